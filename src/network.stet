@@ -1,0 +1,61 @@
+// The caller's graph, checked once and indexed by node.
+
+import graph { Graph }
+
+pub type Direction = directed | undirected
+
+pub type NetworkError = negative_node_count | unknown_node(Int) | too_large
+
+pub NetworkError is Shown {
+  fn text(self) -> Text {
+    match self {
+      :negative_node_count => "the number of nodes is negative"
+      :unknown_node(node) => "an edge names node {node}, which isn't in the network"
+      :too_large => "a network can have at most 2^30 nodes and 2^29 edges"
+    }
+  }
+}
+
+// A graph whose nodes are numbered from 0. Edges may repeat, and may join a node to itself.
+pub type Network {
+  pub readonly direction: Direction,
+  pub readonly node_count: Size,
+  pub readonly edges: List<(Int, Int)>,
+  // Has every edge at both of its ends. A node's outgoing edges come first.
+  adjacency: Graph,
+  out_degrees: List<Size>,
+}
+  claim every edge in @edges { 0 <= edge.0 < @node_count and 0 <= edge.1 < @node_count }
+
+// Each edge is a (from, to) pair. List an undirected edge once, either way around.
+pub fn Network.new(direction: Direction, node_count: Int, edges: [(Int, Int)]) -> Network
+    fails NetworkError {
+  claim if succeeds {
+    result.direction == direction and result.node_count == node_count and result.edges == edges
+  }
+
+  if node_count < 0 { fail :negative_node_count }
+  if graph.Count.of(node_count) is none { fail :too_large }
+  for (from, to) in edges {
+    if not (0 <= from < node_count) { fail :unknown_node(from) }
+    if not (0 <= to < node_count) { fail :unknown_node(to) }
+  }
+
+  both_ways = edges + edges.map(((from, to)) => (to, from))
+  adjacency = Graph.from_edges(node_count, both_ways) else fail :too_large
+  var out_degrees = List.filled(node_count, Size(0))
+  for (from, to) in edges {
+    out_degrees[from] += 1
+    if direction is :undirected { out_degrees[to] += 1 }
+  }
+
+  Network { direction, node_count, edges, adjacency, out_degrees }
+}
+
+// Returns the other end of each of a node's edges. A loop appears twice.
+internal fn Network.neighbors(self, node: Size) -> [u32] { @adjacency.successors(node) }
+
+// In an undirected network, every neighbor counts as a target, and none as a source.
+internal fn Network.targets(self, node: Size) -> [u32] { @neighbors(node)[..@out_degrees[node]] }
+
+internal fn Network.sources(self, node: Size) -> [u32] { @neighbors(node)[@out_degrees[node]..] }
