@@ -1,0 +1,53 @@
+// A division of the nodes into groups that are numbered from 0.
+
+import ./pins { Pins }
+
+pub type Grouping { pub readonly group_of: List<Size>, pub readonly group_count: Size }
+  claim every group in @group_of { group < @group_count }
+  claim every group in 0..@group_count { @group_of.has(group) }
+
+// Groups the nodes that have the same label. Named groups keep their numbers, and the rest follow
+// in the order of their first nodes.
+pub fn Grouping.new(labels: [Size], pins: Pins) -> Grouping {
+  proved require pins.hold_in(labels)
+  claim pins.hold_in(result.group_of)
+
+  var numbers = Map<Size, Size>(), group_of = List<Size>(), group_count = pins.names.size
+  for node, label in labels {
+    invariant group_of.size == node and group_count >= pins.names.size
+    invariant every _, number in numbers { number < group_count }
+    invariant every group in group_of { group < group_count }
+    invariant every group in pins.names.size..group_count { group_of.has(group) }
+    invariant every done in 0..node {
+      if labels[done] < pins.names.size { group_of[done] == labels[done] }
+    }
+
+    group = if label < pins.names.size { label } else { numbers.get(label) else group_count }
+    if group == group_count {
+      numbers[label] = group
+      group_count += 1
+    }
+
+    group_of.push(group)
+  }
+
+  Grouping { group_of, group_count }
+}
+
+// Gives each node that isn't pinned a group of its own.
+pub fn Grouping.finest(pins: Pins) -> Grouping {
+  claim pins.hold_in(result.group_of)
+
+  labels = List.filled_by(
+    pins.group_of.size,
+    node => pins.group_of[node] else Size(pins.names.size + node),
+  )
+  Grouping(labels, pins)
+}
+
+// Returns the nodes of each group, in rising order.
+pub fn Grouping.members(self) -> List<List<Size>> {
+  var members = List.filled(@group_count, List<Size>())
+  for node, group in @group_of { members[group].push(node) }
+  members
+}

@@ -1,0 +1,68 @@
+// The nodes whose group the caller has chosen.
+
+// Keeps a node in the group with this name. Different names are different groups.
+pub data Pin { node: Int, group: Text }
+
+pub type PinError = unknown_node(Int) | two_groups(Int)
+
+pub PinError is Shown {
+  fn text(self) -> Text {
+    match self {
+      :unknown_node(node) => "node {node} is pinned, but isn't in the network"
+      :two_groups(node) => "node {node} is pinned to two different groups"
+    }
+  }
+}
+
+// The named groups have the lowest numbers, in the order that the pins first name them.
+pub type Pins { pub readonly names: List<Text>, pub readonly group_of: List<Size?> }
+  claim every pinned in @group_of {
+    if pinned is some(group) { group < @names.size }
+  }
+  claim every group in 0..@names.size {
+    any pinned in @group_of { pinned == some(group) }
+  }
+
+pub fn Pins.empty(node_count: Size) -> Pins {
+  Pins { names: [], group_of: List.filled(node_count, none) }
+}
+
+pub fn Pins.new(node_count: Size, requested: [Pin]) -> Pins fails PinError {
+  claim if succeeds { result.group_of.size == node_count }
+  claim if succeeds {
+    every pin in requested { result.has(pin) }
+  }
+
+  var pins = Pins.empty(node_count)
+  for pin in requested { pins.add(pin) }
+  pins
+}
+
+fn Pins.add(edit self, pin: Pin) fails PinError {
+  claim @group_of.size == old @group_of.size
+  claim if succeeds { @has(pin) }
+  claim every other: Pin {
+    if (old self).has(other) { @has(other) }
+  }
+
+  if not (0 <= pin.node < @group_of.size) { fail :unknown_node(pin.node) }
+  group = @names.find(pin.group) else @names.size
+  if @group_of[pin.node] is some(earlier) and earlier != group { fail :two_groups(pin.node) }
+  if group == @names.size { @names.push(pin.group) }
+  @group_of[pin.node] = group
+}
+
+pub fn Pins.is_free(self, node: Size) -> Bool { @group_of[node] is none }
+
+pub spec fn Pins.has(self, pin: Pin) -> Bool {
+  0 <= pin.node < @group_of.size
+    and @group_of[pin.node] is some(group)
+    and @names.find(pin.group) == some(group)
+}
+
+// Whether these labels, one for each node, have every pinned node in its group.
+pub spec fn Pins.hold_in(self, labels: [Size]) -> Bool {
+  labels.size == @group_of.size and every node, pinned in @group_of {
+    if pinned is some(group) { labels[node] == group }
+  }
+}
