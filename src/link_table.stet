@@ -1,0 +1,113 @@
+// How many edges lead from each group to each group.
+
+import ./grouping { Grouping }
+import ./network { Direction, Network }
+
+// Up to this many groups, a table has a cell for every pair, which is the fastest to read. A search
+// begins with a group for each node, so larger tables leave out their zeros.
+const max_dense_groups = 1024
+
+type Rows = dense(List<List<Size>>) | sparse(List<Map<Size, Size>>)
+
+// An undirected table is symmetric, and counts an edge inside a group once.
+pub type LinkTable { pub readonly direction: Direction, pub readonly group_count: Size, rows: Rows }
+  claim match @rows {
+    :dense(rows) => rows.size == @group_count and every row in rows { row.size == @group_count }
+    :sparse(rows) => rows.size == @group_count
+  }
+
+// Returns the number of edges from one group to another, or to itself.
+pub fn LinkTable.between(self, from: Int, to: Int) -> Size {
+  require 0 <= from < @group_count, 0 <= to < @group_count
+
+  match @rows {
+    :dense(rows) => rows[from][to]
+    :sparse(rows) => rows[from].get(to) else 0
+  }
+}
+
+fn LinkTable.empty(direction: Direction, group_count: Size) -> LinkTable {
+  rows: Rows = if group_count <= max_dense_groups {
+    :dense(List.filled(group_count, List.filled(group_count, Size(0))))
+  } else {
+    :sparse(List.filled(group_count, Map<Size, Size>()))
+  }
+
+  LinkTable { direction, group_count, rows }
+}
+
+internal fn LinkTable.new(network: Network, grouping: Grouping) -> LinkTable {
+  require grouping.group_of.size == network.node_count
+  claim result.group_count == grouping.group_count and result.direction == network.direction
+  claim result.is_recount(network.edges, grouping.group_of)
+
+  var table = LinkTable.empty(network.direction, grouping.group_count)
+  for at, (source, target) in network.edges {
+    invariant table.group_count == grouping.group_count and table.direction == network.direction
+    invariant table.is_recount(network.edges[..at], grouping.group_of)
+
+    table.add(grouping.group_of[source], grouping.group_of[target], 1)
+  }
+
+  table
+}
+
+// Counts more edges from one group to another, or fewer if the change is negative.
+internal fn LinkTable.add(edit self, source: Size, target: Size, change: Int) {
+  require source < @group_count, target < @group_count
+  claim @group_count == old @group_count and @direction == old @direction
+  claim every from in 0..@group_count {
+    every to in 0..@group_count {
+      @between(from, to)
+        == (old self).between(from, to)
+          + if leads(@direction, source, target, from, to) { change } else { 0 }
+    }
+  }
+
+  @add_to_cell(source, target, change)
+  if @direction is :undirected and source != target { @add_to_cell(target, source, change) }
+}
+
+fn LinkTable.add_to_cell(edit self, from: Size, to: Size, change: Int) {
+  match edit @rows {
+    :dense(rows) => rows[from][to] += change
+    :sparse(rows) => {
+      edit count = rows[from].get_or_insert(to, 0)
+      count += change
+      if count == 0 { rows[from].swap_remove(to) }
+    }
+  }
+}
+
+// Visits each count that isn't 0, with its two groups. An undirected pair is visited once.
+internal fn LinkTable.each(self, visit: fn(Size, Size, Size)) {
+  for from in 0..@group_count {
+    first = if @direction is :directed { 0 } else { from }
+    match @rows {
+      :dense(rows) => for to, count in rows[from] {
+        if to >= first and count > 0 { visit(from, to, count) }
+      }
+      :sparse(rows) => for to, count in rows[from] {
+        if to >= first { visit(from, to, count) }
+      }
+    }
+  }
+}
+
+pub spec fn LinkTable.is_recount(self, edges: [(Int, Int)], group_of: [Size]) -> Bool {
+  every from in 0..@group_count {
+    every to in 0..@group_count {
+      @between(from, to) == edges.count(
+        edge => group_of.get(edge.0) is some(source)
+          and group_of.get(edge.1) is some(target)
+          and leads(@direction, source, target, from, to)
+      )
+    }
+  }
+}
+
+// Whether an edge whose ends are in the groups source and target leads from one group to the other.
+spec fn leads(direction: Direction, source: Int, target: Int, from: Int, to: Int) -> Bool {
+  (source == from and target == to)
+    or (direction is :undirected and source == to and target == from)
+}
