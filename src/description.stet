@@ -1,0 +1,119 @@
+// The length in bits of a network's description, given its groups.
+//
+// This is the degree-corrected block model with flat priors, from Peixoto's "Nonparametric Bayesian
+// inference of the microcanonical stochastic block model" (2017). To a reader who knows how many
+// nodes and edges there are, a description gives the number of groups, their sizes, each node's
+// group, the table of links, each node's degree and finally the edges. Each of those is one choice
+// among all that the earlier ones leave possible.
+
+import ./grouping { Grouping }
+import ./link_table { LinkTable }
+import ./network { Network }
+import ./pins { Pins }
+
+// The size and summed degrees of some nodes. An undirected network has only outgoing degrees.
+pub data Totals { nodes: Size = 0, out_degree: Size = 0, in_degree: Size = 0 }
+
+pub fn Totals.of_node(network: Network, node: Size) -> Totals {
+  Totals { nodes: 1, out_degree: network.targets(node).size, in_degree: network.sources(node).size }
+}
+
+pub fn Totals.plus(self, other: Totals, times: Int = 1) -> Totals {
+  Totals {
+    nodes: @nodes + times * other.nodes,
+    out_degree: @out_degree + times * other.out_degree,
+    in_degree: @in_degree + times * other.in_degree,
+  }
+}
+
+pub fn group_totals(network: Network, grouping: Grouping) -> List<Totals> {
+  var totals = List.filled(grouping.group_count, Totals {})
+  for node, group in grouping.group_of {
+    totals[group] = totals[group].plus(Totals.of_node(network, node))
+  }
+
+  totals
+}
+
+// Measures the descriptions of one network.
+pub type Codebook {
+  pub readonly network: read Network,
+  // Holds log2(n!) for each n that a count can reach.
+  log_factorials: List<F64>,
+  // The part of the length that's the same for every grouping.
+  fixed_bits: F64 = 0.0,
+}
+
+pub fn Codebook.new(network: Network) -> Codebook {
+  largest_count = network.node_count + 2 * network.edges.size
+  log_factorials = List.filled_by(largest_count + 1, count => log_factorial(count))
+  var codebook = Codebook { network, log_factorials }
+  codebook.fixed_bits = codebook.measure_fixed_bits()
+  codebook
+}
+
+fn Codebook.measure_fixed_bits(self) -> F64 {
+  node_count = @network.node_count
+  if node_count == 0 { return 0.0 }
+  var bits = F64(node_count).log2() + @log_factorials[node_count]
+  for node in 0..node_count {
+    totals = Totals.of_node(@network, node)
+    bits -= @log_factorials[totals.out_degree] + @log_factorials[totals.in_degree]
+  }
+
+  // With a group for each node, the table holds the number of times that each edge is repeated.
+  bits + @table_savings(Grouping.finest(Pins.empty(node_count)))
+}
+
+pub fn Codebook.bits(self, grouping: Grouping) -> F64 {
+  var bits = @fixed_bits + @group_count_bits(grouping.group_count)
+  for totals in group_totals(@network, grouping) { bits += @group_bits(totals) }
+  bits - @table_savings(grouping)
+}
+
+// The bits for the groups' sizes and the table, which depend only on how many groups there are.
+pub fn Codebook.group_count_bits(self, group_count: Size) -> F64 {
+  if group_count == 0 { return 0.0 }
+  cell_count = match @network.direction {
+    :directed => group_count * group_count
+    :undirected => group_count * (group_count + 1) / 2
+  }
+
+  log_choose(@network.node_count - 1, group_count - 1)
+    + log_choose(cell_count + @network.edges.size - 1, @network.edges.size)
+}
+
+// One group's share of the length. The bits for its members' degrees and for which of them each
+// edge ends at are both quotients of factorials, and this is what's left of their product.
+pub fn Codebook.group_bits(self, totals: Totals) -> F64 {
+  if totals.nodes == 0 { return 0.0 }
+  others = totals.nodes - 1
+  @log_growth(others, totals.out_degree)
+    + @log_growth(others, totals.in_degree)
+    - @log_factorials[totals.nodes]
+}
+
+// The bits that are saved by adding edges to a cell of the table. The order of a cell's edges
+// needn't be described, and nor does which way around an undirected edge lies inside a group.
+pub fn Codebook.cell_savings(self, count: Size, added: Size, is_inside: Bool) -> F64 {
+  savings = @log_growth(count, added)
+  if is_inside and @network.direction is :undirected { savings + F64(added) } else { savings }
+}
+
+fn Codebook.table_savings(self, grouping: Grouping) -> F64 {
+  var savings = 0.0
+  LinkTable(@network, grouping)
+    .each((from, to, count) => { savings += @cell_savings(0, count, from == to) })
+
+  savings
+}
+
+fn Codebook.log_growth(self, count: Size, added: Size) -> F64 {
+  @log_factorials[count + added] - @log_factorials[count]
+}
+
+const ln_2 = F64(2).ln()
+
+fn log_factorial(n: Int) -> F64 { F64(n + 1).ln_gamma() / ln_2 }
+
+fn log_choose(n: Int, k: Int) -> F64 { log_factorial(n) - log_factorial(n - k) - log_factorial(k) }

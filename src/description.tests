@@ -1,0 +1,43 @@
+import ./network { Direction }
+
+fn bits_of(network: Network, labels: [Size]) -> F64 {
+  Codebook(network).bits(Grouping(labels, Pins.empty(labels.size)))
+}
+
+// Returns every list of this size whose items are below the limit.
+fn all_lists(size: Size, limit: Size) -> List<List<Size>> {
+  if size == 0 { return [[]] }
+  all_lists(size - 1, limit).flat_map(start => List.filled_by(limit, last => start + [Size(last)]))
+}
+
+// A description of b bits stands for a probability of 2^-b. Almost any slip in a formula would make
+// these add up to something else.
+test "the descriptions of all networks of one size make up a complete code" {
+  direction = each(Direction.all)
+  (node_count, edge_count) = each((1, 2), (2, 5), (3, 0), (3, 3), (4, 2))
+  labelings = all_lists(node_count, node_count)
+    .filter(labels => labels.all(label => label == 0 or labels.has(label - 1)))
+
+  var total = 0.0
+  for pairs in all_lists(edge_count, node_count * node_count) {
+    edges = pairs.map(pair => (Int(pair / node_count), Int(pair % node_count)))
+    is_repeat = not pairs.is_sorted() or (direction is :undirected and edges.any(((a, b)) => a > b))
+    if is_repeat { continue }
+    network = Network(direction, node_count, edges)
+    for labels in labelings { total += (-bits_of(network, labels)).exp2() }
+  }
+
+  expect total.is_near(1.0, 1e-9)
+}
+
+test "a path of three nodes has the lengths that counting by hand gives" {
+  path = Network(:undirected, 3, [(0, 1), (1, 2)])
+
+  // There are 3 group counts and 15 lists of degrees, and 2 of the 3 pairings of ends make a path.
+  expect bits_of(path, [0, 0, 0]).exp2().is_near(3.0 * 15.0 * 1.5, 1e-9)
+
+  // There are 3 group counts, 2 lists of sizes, 3 groupings, 6 tables and 3 lists of degrees.
+  expect bits_of(path, [0, 1, 0]).exp2().is_near(3.0 * 2.0 * 3.0 * 6.0 * 3.0, 1e-9)
+}
+
+expect bits_of(Network(:directed, 0, []), []) == 0.0
