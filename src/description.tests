@@ -1,8 +1,5 @@
 import ./network { Direction }
-
-fn bits_of(network: Network, labels: [Size]) -> F64 {
-  Codebook(network).bits(Grouping(labels, Pins.empty(labels.size)))
-}
+import ./samples { bits_of }
 
 // Returns every list of this size whose items are below the limit.
 fn all_lists(size: Size, limit: Size) -> List<List<Size>> {

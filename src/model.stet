@@ -1,0 +1,103 @@
+// A grouping that's being changed, with the running counts that make a change quick to price.
+
+import ./bundle { Bundle }
+import ./description { Codebook, Totals, group_totals }
+import ./grouping { Grouping }
+import ./link_table { LinkTable }
+
+// Groups keep their numbers here, so one that has been merged away stays behind, empty.
+pub type Model {
+  pub readonly group_of: List<Size>,
+  totals: List<Totals>,
+  links: LinkTable,
+  // Counts only the groups that have nodes.
+  group_count: Size,
+  // What having one group fewer would save, apart from where its nodes go.
+  merge_savings: F64,
+}
+
+pub fn Model.new(codebook: Codebook, grouping: Grouping) -> Model {
+  claim result.group_of == grouping.group_of
+
+  Model {
+    group_of: grouping.group_of,
+    totals: group_totals(codebook.network, grouping),
+    links: LinkTable(codebook.network, grouping),
+    group_count: grouping.group_count,
+    merge_savings: merge_savings(codebook, grouping.group_count),
+  }
+}
+
+fn merge_savings(codebook: Codebook, group_count: Size) -> F64 {
+  if group_count <= 1 { return 0.0 }
+  codebook.group_count_bits(group_count) - codebook.group_count_bits(group_count - 1)
+}
+
+pub fn Model.size_of(self, group: Size) -> Size { @totals[group].nodes }
+
+// Returns the description's length with the bundle in this group, less an amount that's the same
+// for every group, including its home. It takes a step for each group that the bundle links to.
+pub fn Model.cost(self, codebook: Codebook, bundle: Bundle, group: Size) -> F64 {
+  require @size_of(group) > 0
+
+  is_home = group == bundle.home
+  others = if is_home { @totals[group].plus(bundle.totals, -1) } else { @totals[group] }
+  var bits = codebook.group_bits(others.plus(bundle.totals)) - codebook.group_bits(others)
+  if not is_home and bundle.totals.nodes == @size_of(bundle.home) { bits -= @merge_savings }
+
+  bits -= codebook.cell_savings(
+    @links_without(bundle, group, group),
+    bundle.edges_inside(group),
+    true,
+  )
+  for target in bundle.targets.groups {
+    if target == group { continue }
+    count = @links_without(bundle, group, target)
+    bits -= codebook.cell_savings(count, bundle.targets.counts[target], false)
+  }
+
+  for source in bundle.sources.groups {
+    if source == group { continue }
+    count = @links_without(bundle, source, group)
+    bits -= codebook.cell_savings(count, bundle.sources.counts[source], false)
+  }
+
+  bits
+}
+
+fn Model.links_without(self, bundle: Bundle, from: Size, to: Size) -> Size {
+  @links.between(from, to) - bundle.share_of_cell(@links.direction, from, to)
+}
+
+// Moves nodes to a group. The bundle must have been filled with them since the last move.
+pub fn Model.move(edit self, codebook: Codebook, nodes: [Size], bundle: Bundle, group: Size) {
+  require @size_of(group) > 0
+  claim @group_of.size == old @group_of.size
+  claim every node in 0..@group_of.size {
+    @group_of[node] == if nodes.has(node) { group } else { (old @group_of)[node] }
+  }
+
+  @count_bundle(bundle, bundle.home, -1)
+  @count_bundle(bundle, group, 1)
+  for node in nodes { @group_of[node] = group }
+  if @size_of(bundle.home) == 0 {
+    @group_count -= 1
+    @merge_savings = merge_savings(codebook, @group_count)
+  }
+}
+
+fn Model.count_bundle(edit self, bundle: Bundle, group: Size, times: Int) {
+  @totals[group] = @totals[group].plus(bundle.totals, times)
+  @links.add(group, group, times * bundle.edges_inside(group))
+  for target in bundle.targets.groups {
+    if target != group {
+      @links.add(group, target, times * bundle.targets.counts[target])
+    }
+  }
+
+  for source in bundle.sources.groups {
+    if source != group {
+      @links.add(source, group, times * bundle.sources.counts[source])
+    }
+  }
+}
