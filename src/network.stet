@@ -59,3 +59,8 @@ internal fn Network.neighbors(self, node: Size) -> [u32] { @adjacency.successors
 internal fn Network.targets(self, node: Size) -> [u32] { @neighbors(node)[..@out_degrees[node]] }
 
 internal fn Network.sources(self, node: Size) -> [u32] { @neighbors(node)[@out_degrees[node]..] }
+
+// Returns the nodes that have this one as a target.
+internal fn Network.predecessors(self, node: Size) -> [u32] {
+  if @direction is :directed { @sources(node) } else { @neighbors(node) }
+}

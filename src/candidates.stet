@@ -1,0 +1,60 @@
+// Chooses which groups to price for a bundle, when there are too many to price them all.
+
+import random { Rng }
+
+import ./bundle { Bundle }
+import ./grouping { Grouping }
+import ./network { Network }
+
+const max_exhaustive_groups = 16
+const draws = 8
+
+pub type Candidates {
+  // The network with each node replaced by its group. It's only a guide, so it ignores later moves.
+  between_groups: Network?,
+  pub readonly groups: List<Size>,
+}
+
+pub fn Candidates.new(network: Network, grouping: Grouping) -> Candidates {
+  if grouping.group_count <= max_exhaustive_groups {
+    groups = List.filled_by(grouping.group_count, group => Size(group))
+    return Candidates { between_groups: none, groups }
+  }
+
+  edges =
+    network.edges.map(((from, to)) => (Int(grouping.group_of[from]), Int(grouping.group_of[to])))
+  between_groups = Network(network.direction, grouping.group_count, edges) catch _ {
+    panic("a valid network stays valid when its nodes are grouped")
+  }
+
+  Candidates { between_groups, groups: [] }
+}
+
+// Sets `groups` to the ones to try for this bundle.
+pub fn Candidates.draw(edit self, bundle: Bundle, edit rng: Rng) {
+  network = @between_groups else return
+  @groups.clear()
+
+  // One draw ignores the links, so that every group can be reached.
+  @groups.push(rng.below(network.node_count))
+  for _ in 1..draws {
+    @groups.push_unique(similar_group(network, bundle, edit rng))
+  }
+}
+
+// Follows one of the bundle's links, and comes back along another. That finds a group that deals
+// with the same others, whether or not it deals with the bundle.
+fn similar_group(between_groups: Network, bundle: Bundle, edit rng: Rng) -> Size {
+  targets = bundle.targets.groups
+  sources = bundle.sources.groups
+  if targets.is_empty() and sources.is_empty() { return rng.below(between_groups.node_count) }
+
+  link = rng.below(targets.size + sources.size)
+  peers = if link < targets.size {
+    between_groups.predecessors(targets[link])
+  } else {
+    between_groups.targets(sources[link - targets.size])
+  }
+
+  if rng.choice(peers) is some(peer) { peer } else { rng.below(between_groups.node_count) }
+}
