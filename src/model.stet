@@ -11,7 +11,7 @@ pub type Model {
   totals: List<Totals>,
   links: LinkTable,
   // Counts only the groups that have nodes.
-  group_count: Size,
+  pub readonly group_count: Size,
   // What having one group fewer would save, apart from where its nodes go.
   merge_savings: F64,
 }

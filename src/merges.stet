@@ -1,0 +1,65 @@
+// Lowers the number of groups, by merging those that are most alike.
+
+import random { Rng }
+
+import ./bundle { Bundle }
+import ./candidates { Candidates }
+import ./description { Codebook }
+import ./grouping { Grouping }
+import ./model { Model }
+import ./pins { Pins }
+
+data Merge { group: Size, into: Size, bits: F64 }
+
+// Makes one round of merges, which takes away a quarter to a half of the unnamed groups, but stops
+// when only `fewest` groups are left. A named group may take in others, but is never taken away.
+pub fn merge_groups(
+  codebook: Codebook,
+  pins: Pins,
+  start: Grouping,
+  fewest: Size,
+  edit rng: Rng,
+) -> Grouping {
+  require max(1, pins.names.size) <= fewest < start.group_count
+  proved require pins.hold_in(start.group_of)
+  claim pins.hold_in(result.group_of)
+
+  network = codebook.network
+  members = start.members()
+  var model = Model(codebook, start), bundle = Bundle(start.group_count)
+  var candidates = Candidates(network, start), merges = List<Merge>()
+  for group in pins.names.size..start.group_count {
+    bundle.fill(network, start.group_of, members[group])
+    candidates.draw(bundle, edit rng)
+
+    // The next group is tried too, in case every draw was the group itself.
+    others = candidates.groups + [Size((group + 1) % start.group_count)]
+    merges.push(cheapest_merge(codebook, model, bundle, others))
+  }
+
+  merges.sort_by(merge => merge.bits)
+  for merge in merges[..merges.size.ceil_div(2)] {
+    if model.group_count == fewest { break }
+    nodes = members[merge.group]
+
+    // A group that has grown since it was priced waits for the next round.
+    if model.size_of(merge.group) != nodes.size { continue }
+    bundle.fill(network, model.group_of, nodes)
+
+    // The partner may have been merged away by now, so this follows one of its nodes.
+    model.move(codebook, nodes, bundle, model.group_of[members[merge.into][0]])
+  }
+
+  Grouping(model.group_of, pins)
+}
+
+fn cheapest_merge(codebook: Codebook, model: Model, bundle: Bundle, groups: [Size]) -> Merge {
+  staying = model.cost(codebook, bundle, bundle.home)
+  merges = groups.filter(into => into != bundle.home).map(into => Merge {
+    group: bundle.home,
+    into,
+    bits: model.cost(codebook, bundle, into) - staying,
+  })
+
+  merges.min_by(merge => merge.bits) else panic("there's another group to merge with")
+}
