@@ -1,0 +1,66 @@
+// The groupings that a search has tried, and the choice among them.
+
+import ./grouping { Grouping }
+
+pub type Bits = F64 where it.is_finite()
+
+// A number of groups that was tried, with the shortest description that was found for it.
+pub data Trial { group_count: Size, bits: Bits }
+
+pub data Fit { grouping: Grouping, bits: Bits }
+
+// Keeps the best fit for each number of groups.
+pub type Trials { pub readonly fits: List<Fit> } where not fits.is_empty()
+
+pub fn Trials.new(take first: Fit) -> Trials { Trials { fits: [first] } }
+
+pub fn Trials.record(edit self, take fit: Fit) {
+  // Nothing is forgotten, except for a fit that's no better than one with as many groups.
+  claim @covers(old fit)
+  claim every earlier in old @fits { @covers(earlier) }
+
+  at = @fits.find_where(kept => kept.grouping.group_count == fit.grouping.group_count) else {
+    @fits.push(fit)
+    return
+  }
+
+  if fit.bits < @fits[at].bits { @fits[at] = fit }
+}
+
+spec fn Trials.covers(self, fit: Fit) -> Bool {
+  any kept in @fits {
+    kept.grouping.group_count == fit.grouping.group_count and kept.bits <= fit.bits
+  }
+}
+
+// Returns the fit with the shortest description. A tie goes to the one with fewer groups.
+pub fn Trials.best(self) -> read Fit {
+  claim every fit in @fits { result.bits <= fit.bits }
+
+  @fits.min_by(fit => (fit.bits, fit.grouping.group_count)) else panic("there's always a fit")
+}
+
+// Returns the fit with the fewest groups, among those that have more than this many.
+pub fn Trials.above(self, group_count: Size) -> read Fit? {
+  nearest = try @group_counts().filter(count => count > group_count).min()
+  @fits.first_where(fit => fit.grouping.group_count == nearest)
+}
+
+// Returns the number of groups in the middle of the wider untried gap beside the best fit, or none
+// if there's no gap on either side.
+pub fn Trials.next_group_count(self) -> Size? {
+  best = @best().grouping.group_count
+  below = @group_counts().filter(count => count < best).max() else best
+  above = @group_counts().filter(count => count > best).min() else best
+  (low, high) = if above - best >= best - below { (best, above) } else { (below, best) }
+  if high - low > 1 { (low + high) / 2 } else { none }
+}
+
+fn Trials.group_counts(self) -> List<Size> { @fits.map(fit => fit.grouping.group_count) }
+
+// Lists the trials from the fewest groups to the most.
+pub fn Trials.summary(self) -> List<Trial> {
+  @fits
+    .map(fit => Trial { group_count: fit.grouping.group_count, bits: fit.bits })
+    .sorted_by(trial => trial.group_count)
+}
