@@ -30,13 +30,13 @@ pub fn Candidates.new(network: Network, grouping: Grouping) -> Candidates {
   Candidates { between_groups, groups: [] }
 }
 
-// Sets `groups` to the ones to try for this bundle.
+// Sets `groups` to the ones to try for this bundle. If it has anywhere to go, one isn't its home.
 pub fn Candidates.draw(edit self, bundle: Bundle, edit rng: Rng) {
   network = @between_groups else return
   @groups.clear()
 
-  // One draw ignores the links, so that every group can be reached.
-  @groups.push(rng.below(network.node_count))
+  // One draw ignores the links, so that every other group can be reached.
+  @groups.push((bundle.home + rng.between(1, network.node_count - 1)) % network.node_count)
   for _ in 1..draws {
     @groups.push_unique(similar_group(network, bundle, edit rng))
   }

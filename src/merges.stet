@@ -31,10 +31,7 @@ pub fn merge_groups(
   for group in pins.names.size..start.group_count {
     bundle.fill(network, start.group_of, members[group])
     candidates.draw(bundle, edit rng)
-
-    // The next group is tried too, in case every draw was the group itself.
-    others = candidates.groups + [Size((group + 1) % start.group_count)]
-    merges.push(cheapest_merge(codebook, model, bundle, others))
+    merges.push(cheapest_merge(codebook, model, bundle, candidates.groups))
   }
 
   merges.sort_by(merge => merge.bits)

@@ -20,7 +20,7 @@ pub fn Model.new(codebook: Codebook, grouping: Grouping) -> Model {
   claim result.group_of == grouping.group_of
 
   Model {
-    group_of: grouping.group_of,
+    group_of: copy grouping.group_of,
     totals: group_totals(codebook.network, grouping),
     links: LinkTable(codebook.network, grouping),
     group_count: grouping.group_count,
