@@ -2,8 +2,8 @@
 
 ## Open questions
 - The spec doesn't say which description to shorten. This uses the degree-corrected microcanonical
-  block model with flat priors (Peixoto, 2017). It has nothing to tune, and its prior on degrees
-  tells a busy core from a quiet fringe.
+  block model (Peixoto, 2017), with a histogram of degrees for each group. So hubs alone don't make a
+  core: its links have to differ from what degrees predict.
 - The spec doesn't say how a pin identifies its group. Here it gives a name, since the number of
   groups isn't known beforehand. Different names are different groups, which are never merged.
 

@@ -1,20 +1,20 @@
 // The nodes that are about to move together, and the groups that they link to. A move is a bundle
 // of one node, and a merge is a bundle of a whole group.
 
-import ./description { Totals }
+import ./description { Totals, degree_bins }
 import ./network { Direction, Network }
 
-// A count for each group, which can be listed and cleared without visiting its zeros.
-pub type Tally { pub readonly counts: List<Size>, pub readonly groups: List<Size> = [] }
+// A count for each small number, which can be listed and cleared without visiting its zeros.
+pub type Tally { pub readonly counts: List<Size> = [], pub readonly keys: List<Size> = [] }
 
-fn Tally.add(edit self, group: Size) {
-  if @counts[group] == 0 { @groups.push(group) }
-  @counts[group] += 1
+fn Tally.add(edit self, key: Size) {
+  if @counts[key] == 0 { @keys.push(key) }
+  @counts[key] += 1
 }
 
 fn Tally.clear(edit self) {
-  for group in @groups { @counts[group] = 0 }
-  @groups.clear()
+  for key in @keys { @counts[key] = 0 }
+  @keys.clear()
 }
 
 // A bundle is as large as the number of groups, so make one and fill it many times.
@@ -22,6 +22,7 @@ pub type Bundle {
   // The group that the nodes are in now.
   pub readonly home: Size = 0,
   pub readonly totals: Totals = Totals {},
+  pub readonly histogram: Tally = Tally {},
   // These two count the edges that have one end outside the bundle, by that end's group.
   pub readonly targets: Tally,
   pub readonly sources: Tally,
@@ -41,11 +42,17 @@ pub fn Bundle.fill(edit self, network: Network, group_of: [Size], nodes: [Size])
   @home = home
   @totals = Totals {}
   @inner_ends = 0
+  @histogram.clear()
   @targets.clear()
   @sources.clear()
   for node in nodes {
     totals = Totals.of_node(network, node)
     @totals = @totals.plus(totals)
+    for bin in degree_bins(network, node) {
+      @histogram.counts.grow_to(bin + 1, 0)
+      @histogram.add(bin)
+    }
+
     for at, neighbor in network.neighbors(node) {
       group = group_of[neighbor]
       if neighbor == node or (nodes.size > 1 and group == home) {

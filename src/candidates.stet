@@ -45,8 +45,8 @@ pub fn Candidates.draw(edit self, bundle: Bundle, edit rng: Rng) {
 // Follows one of the bundle's links, and comes back along another. That finds a group that deals
 // with the same others, whether or not it deals with the bundle.
 fn similar_group(between_groups: Network, bundle: Bundle, edit rng: Rng) -> Size {
-  targets = bundle.targets.groups
-  sources = bundle.sources.groups
+  targets = bundle.targets.keys
+  sources = bundle.sources.keys
   if targets.is_empty() and sources.is_empty() { return rng.below(between_groups.node_count) }
 
   link = rng.below(targets.size + sources.size)

@@ -1,14 +1,16 @@
 // The length in bits of a network's description, given its groups.
 //
-// This is the degree-corrected block model with flat priors, from Peixoto's "Nonparametric Bayesian
-// inference of the microcanonical stochastic block model" (2017). To a reader who knows how many
-// nodes and edges there are, a description gives the number of groups, their sizes, each node's
-// group, the table of links, each node's degree and finally the edges. Each of those is one choice
-// among all that the earlier ones leave possible.
+// This is the degree-corrected block model from Peixoto's "Nonparametric Bayesian inference of the
+// microcanonical stochastic block model" (2017). To a reader who knows how many nodes and edges
+// there are, a description gives the number of groups, their sizes, each node's group, the table of
+// links, each group's histogram of degrees, each node's degree and finally the edges. Each of those
+// is one choice among all that the earlier ones leave possible. In a directed network, outgoing and
+// incoming degrees have separate histograms.
 
 import ./grouping { Grouping }
 import ./link_table { LinkTable }
 import ./network { Network }
+import ./partitions { ln_2, log_partitions }
 import ./pins { Pins }
 
 // The size and summed degrees of some nodes. An undirected network has only outgoing degrees.
@@ -33,6 +35,22 @@ pub fn group_totals(network: Network, grouping: Grouping) -> List<Totals> {
   }
 
   totals
+}
+
+// Returns the two bins of its group's histogram that a node is in. The even bins are for outgoing
+// degrees, and the odd ones for incoming degrees.
+pub fn degree_bins(network: Network, node: Size) -> [Size; 2] {
+  [2 * network.targets(node).size, 2 * network.sources(node).size + 1]
+}
+
+// Returns the number of nodes in each bin, for each group.
+pub fn group_histograms(network: Network, grouping: Grouping) -> List<Map<Size, Size>> {
+  var histograms = List.filled(grouping.group_count, Map<Size, Size>())
+  for node, group in grouping.group_of {
+    for bin in degree_bins(network, node) { histograms[group].get_or_insert(bin, 0) += 1 }
+  }
+
+  histograms
 }
 
 // Measures the descriptions of one network.
@@ -68,6 +86,10 @@ fn Codebook.measure_fixed_bits(self) -> F64 {
 pub fn Codebook.bits(self, grouping: Grouping) -> F64 {
   var bits = @fixed_bits + @group_count_bits(grouping.group_count)
   for totals in group_totals(@network, grouping) { bits += @group_bits(totals) }
+  for histogram in group_histograms(@network, grouping) {
+    for _, count in histogram { bits -= @bin_savings(0, count) }
+  }
+
   bits - @table_savings(grouping)
 }
 
@@ -83,15 +105,20 @@ pub fn Codebook.group_count_bits(self, group_count: Size) -> F64 {
     + log_choose(cell_count + @network.edges.size - 1, @network.edges.size)
 }
 
-// One group's share of the length. The bits for its members' degrees and for which of them each
-// edge ends at are both quotients of factorials, and this is what's left of their product.
+// One group's share of the length, before the savings below.
 pub fn Codebook.group_bits(self, totals: Totals) -> F64 {
   if totals.nodes == 0 { return 0.0 }
-  others = totals.nodes - 1
-  @log_growth(others, totals.out_degree)
-    + @log_growth(others, totals.in_degree)
-    - @log_factorials[totals.nodes]
+  histograms =
+    log_partitions(totals.out_degree, totals.nodes) + log_partitions(totals.in_degree, totals.nodes)
+  edge_ends = @log_factorials[totals.out_degree] + @log_factorials[totals.in_degree]
+
+  // The order of the members is paid for with each of the two histograms, and saved once in saying
+  // which nodes they are.
+  histograms + edge_ends + @log_factorials[totals.nodes]
 }
+
+// The bits that are saved by adding nodes to a histogram's bin, where their order doesn't matter.
+pub fn Codebook.bin_savings(self, count: Size, added: Size) -> F64 { @log_growth(count, added) }
 
 // The bits that are saved by adding edges to a cell of the table. The order of a cell's edges
 // needn't be described, and nor does which way around an undirected edge lies inside a group.
@@ -111,8 +138,6 @@ fn Codebook.table_savings(self, grouping: Grouping) -> F64 {
 fn Codebook.log_growth(self, count: Size, added: Size) -> F64 {
   @log_factorials[count + added] - @log_factorials[count]
 }
-
-const ln_2 = F64(2).ln()
 
 fn log_factorial(n: Int) -> F64 { F64(n + 1).ln_gamma() / ln_2 }
 

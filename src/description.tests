@@ -30,11 +30,12 @@ test "the descriptions of all networks of one size make up a complete code" {
 test "a path of three nodes has the lengths that counting by hand gives" {
   path = Network(:undirected, 3, [(0, 1), (1, 2)])
 
-  // There are 3 group counts and 15 lists of degrees, and 2 of the 3 pairings of ends make a path.
-  expect bits_of(path, [0, 0, 0]).exp2().is_near(3.0 * 15.0 * 1.5, 1e-9)
+  // There are 3 group counts, 4 histograms and 3 orders of the degrees. Of the 3 ways to pair the
+  // edges' ends, 2 make a path.
+  expect bits_of(path, [0, 0, 0]).exp2().is_near(3.0 * 4.0 * 3.0 * 1.5, 1e-9)
 
-  // There are 3 group counts, 2 lists of sizes, 3 groupings, 6 tables and 3 lists of degrees.
-  expect bits_of(path, [0, 1, 0]).exp2().is_near(3.0 * 2.0 * 3.0 * 6.0 * 3.0, 1e-9)
+  // There are 3 group counts, 2 lists of sizes, 3 groupings, 6 tables and 2 histograms.
+  expect bits_of(path, [0, 1, 0]).exp2().is_near(3.0 * 2.0 * 3.0 * 6.0 * 2.0, 1e-9)
 }
 
 expect bits_of(Network(:directed, 0, []), []) == 0.0

@@ -1,7 +1,7 @@
 // A grouping that's being changed, with the running counts that make a change quick to price.
 
 import ./bundle { Bundle }
-import ./description { Codebook, Totals, group_totals }
+import ./description { Codebook, Totals, group_histograms, group_totals }
 import ./grouping { Grouping }
 import ./link_table { LinkTable }
 
@@ -9,6 +9,7 @@ import ./link_table { LinkTable }
 pub type Model {
   pub readonly group_of: List<Size>,
   totals: List<Totals>,
+  histograms: List<Map<Size, Size>>,
   links: LinkTable,
   // Counts only the groups that have nodes.
   pub readonly group_count: Size,
@@ -22,6 +23,7 @@ pub fn Model.new(codebook: Codebook, grouping: Grouping) -> Model {
   Model {
     group_of: copy grouping.group_of,
     totals: group_totals(codebook.network, grouping),
+    histograms: group_histograms(codebook.network, grouping),
     links: LinkTable(codebook.network, grouping),
     group_count: grouping.group_count,
     merge_savings: merge_savings(codebook, grouping.group_count),
@@ -45,18 +47,24 @@ pub fn Model.cost(self, codebook: Codebook, bundle: Bundle, group: Size) -> F64 
   var bits = codebook.group_bits(others.plus(bundle.totals)) - codebook.group_bits(others)
   if not is_home and bundle.totals.nodes == @size_of(bundle.home) { bits -= @merge_savings }
 
+  for bin in bundle.histogram.keys {
+    added = bundle.histogram.counts[bin]
+    count = @histograms[group].get(bin) else 0
+    bits -= codebook.bin_savings(if is_home { count - added } else { count }, added)
+  }
+
   bits -= codebook.cell_savings(
     @links_without(bundle, group, group),
     bundle.edges_inside(group),
     true,
   )
-  for target in bundle.targets.groups {
+  for target in bundle.targets.keys {
     if target == group { continue }
     count = @links_without(bundle, group, target)
     bits -= codebook.cell_savings(count, bundle.targets.counts[target], false)
   }
 
-  for source in bundle.sources.groups {
+  for source in bundle.sources.keys {
     if source == group { continue }
     count = @links_without(bundle, source, group)
     bits -= codebook.cell_savings(count, bundle.sources.counts[source], false)
@@ -88,14 +96,18 @@ pub fn Model.move(edit self, codebook: Codebook, nodes: [Size], bundle: Bundle, 
 
 fn Model.count_bundle(edit self, bundle: Bundle, group: Size, times: Int) {
   @totals[group] = @totals[group].plus(bundle.totals, times)
+  for bin in bundle.histogram.keys {
+    @histograms[group].get_or_insert(bin, 0) += times * bundle.histogram.counts[bin]
+  }
+
   @links.add(group, group, times * bundle.edges_inside(group))
-  for target in bundle.targets.groups {
+  for target in bundle.targets.keys {
     if target != group {
       @links.add(group, target, times * bundle.targets.counts[target])
     }
   }
 
-  for source in bundle.sources.groups {
+  for source in bundle.sources.keys {
     if source != group {
       @links.add(source, group, times * bundle.sources.counts[source])
     }
