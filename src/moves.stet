@@ -11,14 +11,17 @@ import ./pins { Pins }
 
 // A warm sweep draws each node's group by its probability, which lets it out of a poor arrangement
 // that no single move improves. A cold sweep takes the best group.
-pub type Sweep = warm | cold
+type Sweep = warm | cold
+
+// How many sweeps of each kind to make. The cold ones come last, and stop once no node moves.
+pub data Schedule { warm: Size, cold: Size }
 
 // Each sweep visits the nodes that aren't pinned, in a random order.
 pub fn move_nodes(
   codebook: Codebook,
   pins: Pins,
   start: Grouping,
-  sweeps: [Sweep],
+  schedule: Schedule,
   edit rng: Rng,
 ) -> Grouping {
   proved require pins.hold_in(start.group_of)
@@ -28,14 +31,20 @@ pub fn move_nodes(
   var candidates = Candidates(codebook.network, start)
   var order = List.filled_by(start.group_of.size, node => Size(node))
   rng.shuffle(edit order)
-  for sweep in sweeps {
+  for done in 0..schedule.warm + schedule.cold {
+    sweep: Sweep = if done < schedule.warm { :warm } else { :cold }
+    var has_moved = false
     for node in order {
       if not pins.is_free(node) or model.size_of(model.group_of[node]) == 1 { continue }
       bundle.fill(codebook.network, model.group_of, [node])
       candidates.draw(bundle, edit rng)
       group = choose_group(codebook, model, bundle, candidates.groups, sweep, edit rng)
-      if group != bundle.home { model.move(codebook, [node], bundle, group) }
+      if group == bundle.home { continue }
+      model.move(codebook, [node], bundle, group)
+      has_moved = true
     }
+
+    if sweep is :cold and not has_moved { break }
   }
 
   Grouping(model.group_of, pins)

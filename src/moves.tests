@@ -8,8 +8,15 @@ test "sweeps keep every group, and a cold one never lengthens the description" (
   network = small.network()
   codebook = Codebook(network)
   var rng = random.new(seed)
-  warmed = move_nodes(codebook, Pins.empty(small_size), small.grouping(), [:warm], edit rng)
-  cooled = move_nodes(codebook, Pins.empty(small_size), warmed, [:cold], edit rng)
+  warmed = move_nodes(
+    codebook,
+    Pins.empty(small_size),
+    small.grouping(),
+    Schedule { warm: 1, cold: 0 },
+    edit rng,
+  )
+  cooled =
+    move_nodes(codebook, Pins.empty(small_size), warmed, Schedule { warm: 0, cold: 1 }, edit rng)
   expect cooled.group_count == small.grouping().group_count
   expect codebook.bits(cooled) <= codebook.bits(warmed) + 1e-9
 }
@@ -20,7 +27,13 @@ test "a misplaced node finds its role, among few groups or many" {
   network = planted(:directed, role_count, 6, ring)
   var labels = planted_roles(role_count, 6), rng = random.new(1)
   labels[role_count] = 1
-  moved = move_nodes(Codebook(network), Pins.empty(labels.size), grouped(labels), [:cold], edit rng)
+  moved = move_nodes(
+    Codebook(network),
+    Pins.empty(labels.size),
+    grouped(labels),
+    Schedule { warm: 0, cold: 1 },
+    edit rng,
+  )
   expect moved.group_of == planted_roles(role_count, 6)
 }
 
@@ -29,7 +42,7 @@ test "a node that's pinned in the wrong role stays there" {
   pins = Pins(8, [Pin { node: 0, group: "buyer" }, Pin { node: 1, group: "buyer" }])
   start = Grouping([0, 0, 0, 1, 0, 1, 0, 0], pins)
   var rng = random.new(1)
-  moved = move_nodes(Codebook(network), pins, start, [:cold], edit rng)
+  moved = move_nodes(Codebook(network), pins, start, Schedule { warm: 0, cold: 1 }, edit rng)
   expect moved.group_of == [0, 0, 0, 1, 0, 1, 0, 1]
 }
 

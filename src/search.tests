@@ -1,0 +1,54 @@
+import ./network { Direction, Network }
+import ./samples { Small, SmallNode, bits_of, planted, planted_roles, small_size }
+
+fn groups_of(network: Network) -> List<Size> {
+  var rng = random.new(1)
+  trials =
+    search(Codebook(network), Pins.empty(network.node_count), 1, network.node_count, edit rng)
+  trials.best().grouping.group_of
+}
+
+test "tiers are found, though their members never link to each other" {
+  network = planted(:directed, 3, 20, [(0, 1, 120), (1, 2, 120)])
+  expect groups_of(network) == planted_roles(3, 20)
+}
+
+test "the two sides of a market are found without directions" {
+  expect groups_of(planted(:undirected, 2, 30, [(0, 1, 240)])) == planted_roles(2, 30)
+}
+
+test "a core is told from its fringe" {
+  network = planted(:undirected, 2, 200, [(0, 0, 2000), (0, 1, 1200)])
+  expect groups_of(network) == planted_roles(2, 200)
+}
+
+test "a core that's too small to pay for its description is left with its fringe" {
+  network = planted(:undirected, 2, 40, [(0, 0, 400), (0, 1, 240)])
+  expect bits_of(network, planted_roles(1, 80)) < bits_of(network, planted_roles(2, 40))
+  expect groups_of(network) == planted_roles(1, 80)
+}
+
+test "communities are found too" {
+  links = [(0, 0, 120), (1, 1, 120), (2, 2, 120), (0, 1, 10), (1, 2, 10)]
+  expect groups_of(planted(each(Direction.all), 3, 20, links)) == planted_roles(3, 20)
+}
+
+test "no roles are made up for a random network" {
+  expect groups_of(planted(each(Direction.all), 1, 60, [(0, 0, 240)])) == planted_roles(1, 60)
+}
+
+test "both limits are tried, and the numbers next to the best, and nothing beyond" (
+  small: Small,
+  a: SmallNode,
+  b: SmallNode,
+  seed: u32,
+) {
+  (fewest, most) = (min(a, b) + 1, max(a, b) + 1)
+  network = small.network()
+  var rng = random.new(seed)
+  trials = search(Codebook(network), Pins.empty(small_size), fewest, most, edit rng)
+  counts = trials.summary().map(trial => Int(trial.group_count))
+  best = trials.best().grouping.group_count
+  expect counts.first() == fewest and counts.last() == most
+  expect counts.has(max(best - 1, fewest)) and counts.has(min(best + 1, most))
+}
