@@ -5,16 +5,34 @@ import ./description { Totals, degree_bins }
 import ./network { Direction, Network }
 
 // A count for each small number, which can be listed and cleared without visiting its zeros.
-pub type Tally { pub readonly counts: List<Size> = [], pub readonly keys: List<Size> = [] }
+pub type Tally {
+  pub readonly counts: List<Size> = [],
+  pub readonly keys: List<Size> = [],
+  pub readonly total: Size = 0,
+}
 
 fn Tally.add(edit self, key: Size) {
   if @counts[key] == 0 { @keys.push(key) }
   @counts[key] += 1
+  @total += 1
 }
 
 fn Tally.clear(edit self) {
   for key in @keys { @counts[key] = 0 }
   @keys.clear()
+  @total = 0
+}
+
+// Returns the key that would be at this position, if each were listed as many times as it was
+// added.
+pub fn Tally.key_at(self, position: Size) -> Size {
+  var end = 0
+  for key in @keys {
+    end += @counts[key]
+    if position < end { return key }
+  }
+
+  panic("the position is below the total")
 }
 
 // A bundle is as large as the number of groups, so make one and fill it many times.

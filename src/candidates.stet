@@ -45,15 +45,14 @@ pub fn Candidates.draw(edit self, bundle: Bundle, edit rng: Rng) {
 // Follows one of the bundle's links, and comes back along another. That finds a group that deals
 // with the same others, whether or not it deals with the bundle.
 fn similar_group(between_groups: Network, bundle: Bundle, edit rng: Rng) -> Size {
-  targets = bundle.targets.keys
-  sources = bundle.sources.keys
-  if targets.is_empty() and sources.is_empty() { return rng.below(between_groups.node_count) }
+  link_count = bundle.targets.total + bundle.sources.total
+  if link_count == 0 { return rng.below(between_groups.node_count) }
 
-  link = rng.below(targets.size + sources.size)
-  peers = if link < targets.size {
-    between_groups.predecessors(targets[link])
+  link = rng.below(link_count)
+  peers = if link < bundle.targets.total {
+    between_groups.predecessors(bundle.targets.key_at(link))
   } else {
-    between_groups.targets(sources[link - targets.size])
+    between_groups.targets(bundle.sources.key_at(link - bundle.targets.total))
   }
 
   if rng.choice(peers) is some(peer) { peer } else { rng.below(between_groups.node_count) }

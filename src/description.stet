@@ -110,11 +110,15 @@ pub fn Codebook.group_bits(self, totals: Totals) -> F64 {
   if totals.nodes == 0 { return 0.0 }
   histograms =
     log_partitions(totals.out_degree, totals.nodes) + log_partitions(totals.in_degree, totals.nodes)
-  edge_ends = @log_factorials[totals.out_degree] + @log_factorials[totals.in_degree]
 
   // The order of the members is paid for with each of the two histograms, and saved once in saying
   // which nodes they are.
-  histograms + edge_ends + @log_factorials[totals.nodes]
+  histograms + @edge_end_bits(totals) + @log_factorials[totals.nodes]
+}
+
+// The part of a group's share that says which of its members each edge ends at.
+pub fn Codebook.edge_end_bits(self, totals: Totals) -> F64 {
+  @log_factorials[totals.out_degree] + @log_factorials[totals.in_degree]
 }
 
 // The bits that are saved by adding nodes to a histogram's bin, where their order doesn't matter.

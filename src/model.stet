@@ -43,7 +43,7 @@ pub fn Model.cost(self, codebook: Codebook, bundle: Bundle, group: Size) -> F64 
   require @size_of(group) > 0
 
   is_home = group == bundle.home
-  others = if is_home { @totals[group].plus(bundle.totals, -1) } else { @totals[group] }
+  others = @totals_without(bundle, group)
   var bits = codebook.group_bits(others.plus(bundle.totals)) - codebook.group_bits(others)
   if not is_home and bundle.totals.nodes == @size_of(bundle.home) { bits -= @merge_savings }
 
@@ -53,21 +53,34 @@ pub fn Model.cost(self, codebook: Codebook, bundle: Bundle, group: Size) -> F64 
     bits -= codebook.bin_savings(if is_home { count - added } else { count }, added)
   }
 
-  bits -= codebook.cell_savings(
-    @links_without(bundle, group, group),
-    bundle.edges_inside(group),
-    true,
-  )
+  bits - @link_savings(codebook, bundle, group)
+}
+
+// The part of `cost` that describes the edges, once the groups, the table and the degrees are
+// known.
+pub fn Model.edge_cost(self, codebook: Codebook, bundle: Bundle, group: Size) -> F64 {
+  others = @totals_without(bundle, group)
+  ends = codebook.edge_end_bits(others.plus(bundle.totals)) - codebook.edge_end_bits(others)
+  ends - @link_savings(codebook, bundle, group)
+}
+
+fn Model.totals_without(self, bundle: Bundle, group: Size) -> Totals {
+  if group == bundle.home { @totals[group].plus(bundle.totals, -1) } else { @totals[group] }
+}
+
+fn Model.link_savings(self, codebook: Codebook, bundle: Bundle, group: Size) -> F64 {
+  inside = @links_without(bundle, group, group)
+  var bits = codebook.cell_savings(inside, bundle.edges_inside(group), true)
   for target in bundle.targets.keys {
     if target == group { continue }
     count = @links_without(bundle, group, target)
-    bits -= codebook.cell_savings(count, bundle.targets.counts[target], false)
+    bits += codebook.cell_savings(count, bundle.targets.counts[target], false)
   }
 
   for source in bundle.sources.keys {
     if source == group { continue }
     count = @links_without(bundle, source, group)
-    bits -= codebook.cell_savings(count, bundle.sources.counts[source], false)
+    bits += codebook.cell_savings(count, bundle.sources.counts[source], false)
   }
 
   bits

@@ -9,12 +9,14 @@ import ./grouping { Grouping }
 import ./model { Model }
 import ./pins { Pins }
 
-// A warm sweep draws each node's group by its probability, which lets it out of a poor arrangement
-// that no single move improves. A cold sweep takes the best group.
-type Sweep = warm | cold
+// A cold sweep gives each node its best group. A warm one draws the group by its probability, which
+// lets it out of a poor arrangement that no single move improves. A hot one does that by the edges
+// alone. That's what finds roles in a large, sparse network, where warm sweeps tend to sort the
+// nodes by degree and get stuck. But it dissolves a core, which warm sweeps find.
+pub type Sweep = hot | warm | cold
 
-// How many sweeps of each kind to make. The cold ones come last, and stop once no node moves.
-pub data Schedule { warm: Size, cold: Size }
+// So many sweeps of one kind, and then some cold ones. They stop when a cold one moves no node.
+pub data Schedule { kind: Sweep = :cold, sweeps: Size, then_cold: Size = 0 }
 
 // Each sweep visits the nodes that aren't pinned, in a random order.
 pub fn move_nodes(
@@ -31,8 +33,8 @@ pub fn move_nodes(
   var candidates = Candidates(codebook.network, start)
   var order = List.filled_by(start.group_of.size, node => Size(node))
   rng.shuffle(edit order)
-  for done in 0..schedule.warm + schedule.cold {
-    sweep: Sweep = if done < schedule.warm { :warm } else { :cold }
+  for done in 0..schedule.sweeps + schedule.then_cold {
+    sweep: Sweep = if done < schedule.sweeps { schedule.kind } else { :cold }
     var has_moved = false
     for node in order {
       if not pins.is_free(node) or model.size_of(model.group_of[node]) == 1 { continue }
@@ -59,21 +61,29 @@ fn choose_group(
   edit rng: Rng,
 ) -> Size {
   var chosen = bundle.home
-  var lowest = model.cost(codebook, bundle, bundle.home) + noise(sweep, edit rng)
+  var lowest = price(codebook, model, bundle, bundle.home, sweep) + noise(sweep, edit rng)
   for group in groups {
     if group == bundle.home { continue }
-    cost = model.cost(codebook, bundle, group) + noise(sweep, edit rng)
+    cost = price(codebook, model, bundle, group, sweep) + noise(sweep, edit rng)
     if cost < lowest { (chosen, lowest) = (group, cost) }
   }
 
   chosen
 }
 
+fn price(codebook: Codebook, model: Model, bundle: Bundle, group: Size, sweep: Sweep) -> F64 {
+  if sweep is :hot {
+    model.edge_cost(codebook, bundle, group)
+  } else {
+    model.cost(codebook, bundle, group)
+  }
+}
+
 // With this Gumbel noise added to each cost, a group's chance to be lowest is in proportion to
 // 2^-cost.
 fn noise(sweep: Sweep, edit rng: Rng) -> F64 {
   match sweep {
-    :warm => (-rng.float().ln()).log2()
+    :hot | :warm => (-rng.float().ln()).log2()
     :cold => 0.0
   }
 }

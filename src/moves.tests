@@ -12,11 +12,10 @@ test "sweeps keep every group, and a cold one never lengthens the description" (
     codebook,
     Pins.empty(small_size),
     small.grouping(),
-    Schedule { warm: 1, cold: 0 },
+    Schedule { kind: :warm, sweeps: 1 },
     edit rng,
   )
-  cooled =
-    move_nodes(codebook, Pins.empty(small_size), warmed, Schedule { warm: 0, cold: 1 }, edit rng)
+  cooled = move_nodes(codebook, Pins.empty(small_size), warmed, Schedule { sweeps: 1 }, edit rng)
   expect cooled.group_count == small.grouping().group_count
   expect codebook.bits(cooled) <= codebook.bits(warmed) + 1e-9
 }
@@ -31,7 +30,7 @@ test "a misplaced node finds its role, among few groups or many" {
     Codebook(network),
     Pins.empty(labels.size),
     grouped(labels),
-    Schedule { warm: 0, cold: 1 },
+    Schedule { sweeps: 1 },
     edit rng,
   )
   expect moved.group_of == planted_roles(role_count, 6)
@@ -42,7 +41,7 @@ test "a node that's pinned in the wrong role stays there" {
   pins = Pins(8, [Pin { node: 0, group: "buyer" }, Pin { node: 1, group: "buyer" }])
   start = Grouping([0, 0, 0, 1, 0, 1, 0, 0], pins)
   var rng = random.new(1)
-  moved = move_nodes(Codebook(network), pins, start, Schedule { warm: 0, cold: 1 }, edit rng)
+  moved = move_nodes(Codebook(network), pins, start, Schedule { sweeps: 1 }, edit rng)
   expect moved.group_of == [0, 0, 0, 1, 0, 1, 0, 1]
 }
 
@@ -54,4 +53,18 @@ test "a warm sweep takes a choice that's two bits dearer one time in five" {
   }
 
   expect 1880 < taken < 2120
+}
+
+test "hot sweeps find two roles from a start that has three nodes in ten wrong" {
+  network = planted(:undirected, 2, 100, [(0, 1, 800)])
+  start = grouped(List.filled_by(200, node => Size((node + Int(node >= 140)) % 2)))
+  var rng = random.new(1)
+  moved = move_nodes(
+    Codebook(network),
+    Pins.empty(200),
+    start,
+    Schedule { kind: :hot, sweeps: 20 },
+    edit rng,
+  )
+  expect moved.group_of == planted_roles(2, 100)
 }

@@ -5,58 +5,104 @@ import random { Rng }
 import ./description { Codebook }
 import ./grouping { Grouping }
 import ./merges { merge_groups }
-import ./moves { Schedule, move_nodes }
+import ./moves { Schedule, Sweep, move_nodes }
 import ./pins { Pins }
+import ./splits { Cut, split_groups }
 import ./trials { Fit, Trials }
 
-const settling = Schedule { warm: 3, cold: 5 }
+// These were tuned on planted networks of 50 to 50,000 nodes.
+const sweeps_after_merging = 10
+const sweeps_after_splitting = 30
+const cold_sweeps = 2
+const final_sweeps = 30
 
-// Tries numbers of groups from `fewest` to `most`. Those always include both limits, and the
-// numbers next to the best.
-pub fn search(codebook: Codebook, pins: Pins, fewest: Size, most: Size, edit rng: Rng) -> Trials {
-  var grouping = shrink_to(codebook, pins, Grouping.finest(pins), most, edit rng)
-  var trials = Trials(measure(codebook, grouping))
-  while grouping.group_count > fewest {
-    grouping = shrink(codebook, pins, grouping, fewest, edit rng)
-    trials.record(measure(codebook, grouping))
+// The retries take turns to look for these.
+table Goal    | cut: Cut   | kind: Sweep {
+  cores       | :by_degree | :warm
+  other_roles | :at_random | :hot
+}
+
+pub data Search {
+  codebook: read Codebook,
+  pins: read Pins,
+  // The limits on the number of groups. The pins have to allow every number between them.
+  fewest: Size,
+  most: Size,
+}
+
+// Merges down from a group for each node. It then splits the best groups and merges down again,
+// until `patience` such retries in a row have gained next to nothing. Both limits are always tried,
+// and so are the numbers next to the best.
+pub fn Search.run(self, patience: Size, edit rng: Rng) -> Trials {
+  var trials = @descend(Grouping.finest(@pins), @fewest, :hot, edit rng)
+  var retries = 0, misses = 0
+  while misses < patience {
+    before = trials.best().bits
+    @retry(edit trials, Goal.all[retries % Goal.all.size], edit rng)
+    retries += 1
+    misses = if is_progress(before, trials.best().bits) { 0 } else { misses + 1 }
   }
 
-  while trials.next_group_count() is some(group_count) {
-    start = trials.above(group_count) else panic("a gap has a fit on each side")
-    trials.record(
-      measure(codebook, shrink_to(codebook, pins, start.grouping, group_count, edit rng))
-    )
-  }
-
+  @fill_gaps(edit trials, :warm, edit rng)
+  finished = move_nodes(
+    @codebook,
+    @pins,
+    trials.best().grouping,
+    Schedule { sweeps: final_sweeps },
+    edit rng,
+  )
+  trials.record(@measure(finished))
   trials
 }
 
-fn measure(codebook: Codebook, grouping: Grouping) -> Fit {
-  Fit { grouping, bits: codebook.bits(grouping) }
+// A smaller gain is kept too, but in a large network there's always another to be had.
+fn is_progress(before: F64, after: F64) -> Bool { before - after > max(1.0, before / 10_000.0) }
+
+fn Search.retry(self, edit trials: Trials, goal: Goal, edit rng: Rng) {
+  best = trials.best().grouping
+  split = split_groups(@codebook.network, @pins, best, goal.cut, edit rng)
+  schedule = Schedule { kind: goal.kind, sweeps: sweeps_after_splitting, then_cold: cold_sweeps }
+  start = move_nodes(@codebook, @pins, split, schedule, edit rng)
+  found = @descend(start, max(@fewest, best.group_count - 1), goal.kind, edit rng)
+  for fit in found.fits { trials.record(fit) }
 }
 
-fn shrink_to(
-  codebook: Codebook,
-  pins: Pins,
-  start: Grouping,
-  group_count: Size,
-  edit rng: Rng,
-) -> Grouping {
-  var grouping = start
-  while grouping.group_count > group_count {
-    grouping = shrink(codebook, pins, grouping, group_count, edit rng)
+// Each descent has its own trials, so that an earlier, poorer fit doesn't close a gap to it.
+fn Search.descend(self, start: Grouping, lowest: Size, kind: Sweep, edit rng: Rng) -> Trials {
+  var grouping = @shrink_to(start, @most, kind, edit rng)
+  var trials = Trials(@measure(grouping))
+  while grouping.group_count > lowest {
+    grouping = @shrink(grouping, lowest, kind, edit rng)
+    trials.record(@measure(grouping))
   }
 
+  @fill_gaps(edit trials, kind, edit rng)
+  trials
+}
+
+fn Search.fill_gaps(self, edit trials: Trials, kind: Sweep, edit rng: Rng) {
+  while trials.next_group_count() is some(group_count) {
+    start = trials.above(group_count) else panic("a gap has a fit on each side")
+    trials.record(@measure(@shrink_to(start.grouping, group_count, kind, edit rng)))
+  }
+}
+
+fn Search.shrink_to(self, start: Grouping, count: Size, kind: Sweep, edit rng: Rng) -> Grouping {
+  var grouping = start
+  while grouping.group_count > count { grouping = @shrink(grouping, count, kind, edit rng) }
   grouping
 }
 
-fn shrink(
-  codebook: Codebook,
-  pins: Pins,
-  start: Grouping,
-  fewest: Size,
-  edit rng: Rng,
-) -> Grouping {
-  merged = merge_groups(codebook, pins, start, fewest, edit rng)
-  move_nodes(codebook, pins, merged, settling, edit rng)
+fn Search.shrink(self, start: Grouping, lowest: Size, kind: Sweep, edit rng: Rng) -> Grouping {
+  merged = merge_groups(@codebook, @pins, start, lowest, edit rng)
+
+  // While the table has more cells than there are edges, hot sweeps are slow and find little.
+  is_sparse = merged.group_count * merged.group_count > @codebook.network.edges.size
+  if kind is :hot and is_sparse { return merged }
+  schedule = Schedule { kind, sweeps: sweeps_after_merging, then_cold: cold_sweeps }
+  move_nodes(@codebook, @pins, merged, schedule, edit rng)
+}
+
+fn Search.measure(self, grouping: Grouping) -> Fit {
+  Fit { grouping, bits: @codebook.bits(grouping) }
 }

@@ -1,11 +1,15 @@
 import ./network { Direction, Network }
-import ./samples { Small, SmallNode, bits_of, planted, planted_roles, small_size }
+import ./samples { Small, SmallNode, bits_of, planted, planted_roles }
+
+fn trials_of(network: Network, fewest: Size, most: Size, seed: Int) -> Trials {
+  codebook = Codebook(network)
+  pins = Pins.empty(network.node_count)
+  var rng = random.new(seed)
+  Search { codebook, pins, fewest, most }.run(2, edit rng)
+}
 
 fn groups_of(network: Network) -> List<Size> {
-  var rng = random.new(1)
-  trials =
-    search(Codebook(network), Pins.empty(network.node_count), 1, network.node_count, edit rng)
-  trials.best().grouping.group_of
+  trials_of(network, 1, network.node_count, 1).best().grouping.group_of
 }
 
 test "tiers are found, though their members never link to each other" {
@@ -44,11 +48,20 @@ test "both limits are tried, and the numbers next to the best, and nothing beyon
   seed: u32,
 ) {
   (fewest, most) = (min(a, b) + 1, max(a, b) + 1)
-  network = small.network()
-  var rng = random.new(seed)
-  trials = search(Codebook(network), Pins.empty(small_size), fewest, most, edit rng)
+  trials = trials_of(small.network(), fewest, most, seed)
   counts = trials.summary().map(trial => Int(trial.group_count))
   best = trials.best().grouping.group_count
   expect counts.first() == fewest and counts.last() == most
   expect counts.has(max(best - 1, fewest)) and counts.has(min(best + 1, most))
+}
+
+test "a retry parts two roles that were in one group" {
+  network = planted(:directed, 3, 20, [(0, 1, 120), (1, 2, 120), (2, 0, 120)])
+  codebook = Codebook(network)
+  pins = Pins.empty(60)
+  search = Search { codebook, pins, fewest: 1, most: 60 }
+  lumped = Grouping(planted_roles(3, 20).map(role => Size(min(role, 1))), pins)
+  var trials = Trials(search.measure(lumped)), rng = random.new(1)
+  search.retry(edit trials, each(Goal.all), edit rng)
+  expect trials.best().grouping.group_of == planted_roles(3, 20)
 }

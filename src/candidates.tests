@@ -1,0 +1,19 @@
+import ./samples { grouped }
+
+test "a group's twin is drawn, though stray edges lead everywhere else" {
+  // Nodes 0 and 1 both deal mostly with node 2.
+  var edges = List.filled(100, (0, 2)) + List.filled(100, (1, 2))
+  for other in 3..50 { edges.push((0, other)) }
+  if each(false, true) { edges = edges.map(((from, to)) => (to, from)) }
+  network = Network(each(:directed, :undirected), 50, edges)
+  grouping = grouped(List.filled_by(50, node => Size(node)))
+  var bundle = Bundle(50), candidates = Candidates(network, grouping), rng = random.new(1), hits = 0
+  bundle.fill(network, grouping.group_of, [0])
+  for _ in 0..100 {
+    candidates.draw(bundle, edit rng)
+    expect candidates.groups.any(group => group != 0)
+    if candidates.groups.has(1) { hits += 1 }
+  }
+
+  expect hits >= 85
+}
