@@ -1,10 +1,92 @@
 // Groups the nodes of a network that link to the same kinds of others, by fitting a stochastic
-// block model.
+// block model. That reveals cores, fringes and tiers, even where members never link to each other.
 
 pub module
 
+import random { Rng }
+
+import ./src/certainty
+import ./src/description { Codebook }
+import ./src/link_table { count_links }
 import ./src/network as networks
+import ./src/pins as pinning { Pins }
+import ./src/search { Search }
+import ./src/trials as fitting
+
+pub type Bits = fitting.Bits
 
 pub type Direction = networks.Direction
+pub type LinkTable = link_table.LinkTable
+pub type Membership = certainty.Membership
 pub type Network = networks.Network
 pub type NetworkError = networks.NetworkError
+pub type Pin = pinning.Pin
+pub type PinError = pinning.PinError
+pub type Trial = fitting.Trial
+
+pub data Options {
+  pins: List<Pin> = [],
+  min_groups: Size = 0,
+  max_groups: Size? = none,
+  // The search ends after this many retries in a row have gained next to nothing.
+  patience: Size = 2,
+}
+
+// The nodes and pins allow from `fewest` to `most` groups, and the options allow none of those.
+pub data GroupLimitError { fewest: Size, most: Size }
+
+pub GroupLimitError is Shown {
+  fn text(self) -> Text {
+    "min_groups and max_groups have to allow a number of groups from {@fewest} to {@most}"
+  }
+}
+
+pub data Roles {
+  // Each node's group. The groups are numbered from 0, and none is empty.
+  group_of: List<Size>,
+  group_count: Size,
+  // The names of the first groups, which are those that the pins named.
+  names: List<Text>,
+  links: LinkTable,
+  // The length of the network's description with these groups.
+  bits: F64,
+  // Each number of groups that was tried, in rising order.
+  tried: List<Trial>,
+  // Every node that could be in another group, with the least certain first.
+  least_certain: List<Membership>,
+}
+
+// Returns the nodes of a group, in rising order.
+pub fn Roles.members(self, group: Int) -> List<Int> {
+  require 0 <= group < @group_count
+
+  List.filled_by(@group_of.size, node => Int(node)).filter(node => @group_of[node] == group)
+}
+
+// Searches for the groups that give the network its shortest description.
+pub fn find(network: Network, edit rng: Rng, options: Options = Options {}) -> Roles
+    fails PinError | GroupLimitError {
+  pins = Pins(network.node_count, options.pins)
+  (fewest, most) = group_limits(pins, options)
+  codebook = Codebook(network)
+  trials = Search { codebook, pins, fewest, most }.run(options.patience, edit rng)
+  best = trials.best()
+  Roles {
+    group_of: best.grouping.group_of,
+    group_count: best.grouping.group_count,
+    names: pins.names,
+    links: count_links(network, best.grouping),
+    bits: best.bits,
+    tried: trials.summary(),
+    least_certain: certainty.rank_memberships(codebook, pins, best.grouping),
+  }
+}
+
+fn group_limits(pins: Pins, options: Options) -> (Size, Size) {
+  fewest = max(pins.names.size, min(1, pins.group_of.size))
+  most = pins.names.size + pins.group_of.count(group => group is none)
+  low = max(fewest, options.min_groups)
+  high = min(most, options.max_groups else most)
+  if low > high { fail GroupLimitError { fewest, most } }
+  (low, high)
+}

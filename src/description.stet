@@ -8,7 +8,7 @@
 // incoming degrees have separate histograms.
 
 import ./grouping { Grouping }
-import ./link_table { LinkTable }
+import ./link_table { count_links }
 import ./network { Network }
 import ./partitions { ln_2, log_partitions }
 import ./pins { Pins }
@@ -133,7 +133,7 @@ pub fn Codebook.cell_savings(self, count: Size, added: Size, is_inside: Bool) ->
 
 fn Codebook.table_savings(self, grouping: Grouping) -> F64 {
   var savings = 0.0
-  LinkTable(@network, grouping)
+  count_links(@network, grouping)
     .each((from, to, count) => { savings += @cell_savings(0, count, from == to) })
 
   savings

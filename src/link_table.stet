@@ -36,7 +36,7 @@ fn LinkTable.empty(direction: Direction, group_count: Size) -> LinkTable {
   LinkTable { direction, group_count, rows }
 }
 
-internal fn LinkTable.new(network: Network, grouping: Grouping) -> LinkTable {
+pub fn count_links(network: Network, grouping: Grouping) -> LinkTable {
   require grouping.group_of.size == network.node_count
   claim result.group_count == grouping.group_count and result.direction == network.direction
   claim result.is_recount(network.edges, grouping.group_of)

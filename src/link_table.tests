@@ -1,7 +1,7 @@
 import ./pins { Pins }
 
 fn table_of(network: Network, labels: [Size]) -> LinkTable {
-  LinkTable(network, Grouping(labels, Pins.empty(labels.size)))
+  count_links(network, Grouping(labels, Pins.empty(labels.size)))
 }
 
 fn LinkTable.cells(self) -> List<(Int, Int, Int)> {

@@ -3,7 +3,7 @@
 import ./bundle { Bundle }
 import ./description { Codebook, Totals, group_histograms, group_totals }
 import ./grouping { Grouping }
-import ./link_table { LinkTable }
+import ./link_table { LinkTable, count_links }
 
 // Groups keep their numbers here, so one that has been merged away stays behind, empty.
 pub type Model {
@@ -24,7 +24,7 @@ pub fn Model.new(codebook: Codebook, grouping: Grouping) -> Model {
     group_of: copy grouping.group_of,
     totals: group_totals(codebook.network, grouping),
     histograms: group_histograms(codebook.network, grouping),
-    links: LinkTable(codebook.network, grouping),
+    links: count_links(codebook.network, grouping),
     group_count: grouping.group_count,
     merge_savings: merge_savings(codebook, grouping.group_count),
   }

@@ -1,0 +1,110 @@
+import random
+
+import ./src/samples { Small, SmallNode, bits_of, planted, small_size }
+
+fn found(network: Network, options: Options = Options {}, seed: Int = 1) -> Roles {
+  var rng = random.new(seed)
+  find(network, edit rng, options)
+}
+
+fn pin(node: Int, group: Str) -> Pin { Pin { node, group } }
+
+fn chain() -> Network { planted(:directed, 3, 20, [(0, 1, 120), (1, 2, 130)]) }
+
+type Name = farm | mill | shop
+type Patience = Int where 0 <= it <= 3
+
+test "every answer keeps the rules" (
+  small: Small,
+  names: [Name?; small_size],
+  min_groups: SmallNode,
+  spread: SmallNode?,
+  patience: Patience,
+  seed: u32,
+) {
+  network = small.network()
+  var options = Options {
+    min_groups,
+    max_groups: spread.map(more => Size(min_groups + more)),
+    patience,
+  }
+
+  for node, name in names {
+    if name is some(group) { options.pins.push(pin(node, group.name)) }
+  }
+
+  name_count = Name.all.count(name => names.has(name))
+  allowed = List
+    .filled_by(small_size, at => Int(at + 1))
+    .filter(count => name_count <= count <= name_count + small_size - options.pins.size)
+    .filter(count => min_groups <= count <= (options.max_groups else small_size))
+  if allowed.is_empty() {
+    expect found(network, options, seed) fails GroupLimitError { .. }
+    return
+  }
+
+  roles = found(network, options, seed)
+  groups = List.filled_by(roles.group_count, group => roles.members(group))
+  expect groups.flat_map(nodes => nodes).sorted() == [0, 1, 2, 3, 4, 5, 6]
+  expect groups.all(nodes => not nodes.is_empty())
+  expect options.pins.all(pinned => roles.names[roles.group_of[pinned.node]] == pinned.group)
+
+  for from, sources in groups {
+    for to, targets in groups {
+      recount = network.edges.count(
+        ((a, b)) => (sources.has(a) and targets.has(b))
+          or (small.direction is :undirected and sources.has(b) and targets.has(a))
+      )
+      expect roles.links.between(from, to) == recount
+    }
+  }
+
+  expect roles.bits.is_near(bits_of(network, roles.group_of), 1e-9)
+  expect roles.tried.has(Trial { group_count: roles.group_count, bits: roles.bits })
+  expect roles.tried.all(trial => trial.bits >= roles.bits and allowed.has(trial.group_count))
+  expect roles.least_certain.size
+    == if groups.size > 1 { small_size - options.pins.size } else { 0 }
+  expect found(network, options, seed) == roles
+}
+
+test "the table shows the flow between tiers" {
+  roles = found(chain(), seed: each(0..10))
+  table = List.filled_by(3, from => List.filled_by(3, to => roles.links.between(from, to)))
+  expect roles.group_count == 3 and table == [[0, 120, 0], [0, 0, 130], [0, 0, 0]]
+}
+
+test "one pin names a whole role" {
+  roles = found(chain(), Options { pins: [pin(5, "shop")] })
+  expect roles.names == ["shop"] and roles.members(0) == List.filled_by(20, at => 3 * at + 2)
+}
+
+test "pins win against the edges" {
+  roles = found(chain(), Options { pins: [pin(0, "a"), pin(1, "a"), pin(3, "b")] })
+  expect roles.group_of[0] == 0 and roles.group_of[1] == 0 and roles.group_of[3] == 1
+}
+
+test "the number of groups can be fixed" {
+  count = each(1, 2, 17, 60)
+  roles = found(chain(), Options { min_groups: count, max_groups: count })
+  expect roles.group_count == count and roles.tried.size == 1
+}
+
+test "a network with no edges is one group, and one with no nodes has none" {
+  node_count = each(0, 1, 2, 2000)
+  roles = found(Network(each(Direction.all), node_count, []))
+  expect roles.group_count == min(node_count, 1) and roles.least_certain.is_empty()
+}
+
+test "a star has a hub and a fringe" {
+  star = Network(each(Direction.all), 1201, List.filled_by(1200, leaf => (0, Int(leaf + 1))))
+  roles = found(star)
+  expect roles.group_count == 2 and roles.members(0) == [0]
+}
+
+expect found(chain(), Options { pins: [pin(60, "a")] }) fails PinError.unknown_node(60)
+expect found(chain(), Options { min_groups: 61 }) fails GroupLimitError { fewest: 1, most: 60 }
+
+expect found(chain(), Options {
+  pins: [pin(0, "a"), pin(1, "b"), pin(2, "b")],
+  max_groups: 1,
+}) fails GroupLimitError { fewest: 2, most: 59 }
