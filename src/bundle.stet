@@ -1,7 +1,7 @@
 // The nodes that are about to move together, and the groups that they link to. A move is a bundle
 // of one node, and a merge is a bundle of a whole group.
 
-import ./description { Totals, degree_bins }
+import ./description { Totals, each_bin }
 import ./network { Direction, Network }
 
 // A count for each small number, which can be listed and cleared without visiting its zeros.
@@ -66,10 +66,10 @@ pub fn Bundle.fill(edit self, network: Network, group_of: [Size], nodes: [Size])
   for node in nodes {
     totals = Totals.of_node(network, node)
     @totals = @totals.plus(totals)
-    for bin in degree_bins(network, node) {
+    each_bin(network, node, bin => {
       @histogram.counts.grow_to(bin + 1, 0)
       @histogram.add(bin)
-    }
+    })
 
     for at, neighbor in network.neighbors(node) {
       group = group_of[neighbor]

@@ -4,8 +4,12 @@
 // microcanonical stochastic block model" (2017). To a reader who knows how many nodes and edges
 // there are, a description gives the number of groups, their sizes, each node's group, the table of
 // links, each group's histogram of degrees, each node's degree and finally the edges. Each of those
-// is one choice among all that the earlier ones leave possible. In a directed network, outgoing and
-// incoming degrees have separate histograms.
+// is one choice among all that the earlier ones leave possible.
+//
+// In a directed network, each group has two ways to give its degrees. It can have separate
+// histograms for outgoing and incoming degrees, or one for their sums, and then say which of its
+// edges' ends are outgoing. With only the first way, nodes that are busy in both directions would
+// be split from their role, and with only the second, those that are busy in one.
 
 import ./grouping { Grouping }
 import ./link_table { count_links }
@@ -37,17 +41,26 @@ pub fn group_totals(network: Network, grouping: Grouping) -> List<Totals> {
   totals
 }
 
-// Returns the two bins of its group's histogram that a node is in. The even bins are for outgoing
-// degrees, and the odd ones for incoming degrees.
-pub fn degree_bins(network: Network, node: Size) -> [Size; 2] {
-  [2 * network.targets(node).size, 2 * network.sources(node).size + 1]
+// A group's histograms share one list of bins. For each degree, there's a bin for the nodes that
+// have it in all, one for those that have it outgoing, and one for those that have it incoming.
+const bins_per_degree = 3
+
+// Visits the bins that a node is in.
+pub fn each_bin(network: Network, node: Size, visit: fn(Size)) {
+  visit(bins_per_degree * network.neighbors(node).size)
+  if network.direction is :undirected { return }
+  visit(bins_per_degree * network.targets(node).size + 1)
+  visit(bins_per_degree * network.sources(node).size + 2)
 }
+
+// The bits that a group's bins save, for each way to give its degrees.
+pub data BinSavings { summed: F64 = 0.0, separate: F64 = 0.0 }
 
 // Returns the number of nodes in each bin, for each group.
 pub fn group_histograms(network: Network, grouping: Grouping) -> List<Map<Size, Size>> {
   var histograms = List.filled(grouping.group_count, Map<Size, Size>())
   for node, group in grouping.group_of {
-    for bin in degree_bins(network, node) { histograms[group].get_or_insert(bin, 0) += 1 }
+    each_bin(network, node, bin => { histograms[group].get_or_insert(bin, 0) += 1 })
   }
 
   histograms
@@ -73,11 +86,7 @@ pub fn Codebook.new(network: Network) -> Codebook {
 fn Codebook.measure_fixed_bits(self) -> F64 {
   node_count = @network.node_count
   if node_count == 0 { return 0.0 }
-  var bits = F64(node_count).log2() + @log_factorials[node_count]
-  for node in 0..node_count {
-    totals = Totals.of_node(@network, node)
-    bits -= @log_factorials[totals.out_degree] + @log_factorials[totals.in_degree]
-  }
+  bits = F64(node_count).log2() + @log_factorials[node_count]
 
   // With a group for each node, the table holds the number of times that each edge is repeated.
   bits + @table_savings(Grouping.finest(Pins.empty(node_count)))
@@ -85,9 +94,9 @@ fn Codebook.measure_fixed_bits(self) -> F64 {
 
 pub fn Codebook.bits(self, grouping: Grouping) -> F64 {
   var bits = @fixed_bits + @group_count_bits(grouping.group_count)
-  for totals in group_totals(@network, grouping) { bits += @group_bits(totals) }
-  for histogram in group_histograms(@network, grouping) {
-    for _, count in histogram { bits -= @bin_savings(0, count) }
+  histograms = group_histograms(@network, grouping)
+  for group, totals in group_totals(@network, grouping) {
+    bits += @group_bits(totals, @histogram_savings(histograms[group]))
   }
 
   bits - @table_savings(grouping)
@@ -105,18 +114,39 @@ pub fn Codebook.group_count_bits(self, group_count: Size) -> F64 {
     + log_choose(cell_count + @network.edges.size - 1, @network.edges.size)
 }
 
-// One group's share of the length, before the savings below.
-pub fn Codebook.group_bits(self, totals: Totals) -> F64 {
+// One group's share of the length, apart from what the table's cells save.
+pub fn Codebook.group_bits(self, totals: Totals, savings: BinSavings) -> F64 {
   if totals.nodes == 0 { return 0.0 }
-  histograms =
-    log_partitions(totals.out_degree, totals.nodes) + log_partitions(totals.in_degree, totals.nodes)
+  degree = totals.out_degree + totals.in_degree
+  summed = log_partitions(degree, totals.nodes) + @log_factorials[degree] - savings.summed
+  if @network.direction is :undirected { return summed }
 
-  // The order of the members is paid for with each of the two histograms, and saved once in saying
-  // which nodes they are.
-  histograms + @edge_end_bits(totals) + @log_factorials[totals.nodes]
+  // Each histogram has to pay for the order of the members. For the first, that cancels what's
+  // saved in saying which nodes they are.
+  separate = log_partitions(totals.out_degree, totals.nodes)
+    + log_partitions(totals.in_degree, totals.nodes)
+    + @log_factorials[totals.nodes]
+    + @edge_end_bits(totals)
+    - savings.separate
+
+  // This is the length for the mean of the two ways' probabilities.
+  min(summed, separate) + 1.0 - (1.0 + (-(summed - separate).abs()).exp2()).log2()
 }
 
-// The part of a group's share that says which of its members each edge ends at.
+pub fn Codebook.histogram_savings(self, histogram: Map<Size, Size>) -> BinSavings {
+  var savings = BinSavings {}
+  for bin, count in histogram { @change_bin(edit savings, bin, 0, count) }
+  savings
+}
+
+// Updates the savings for a bin that gains or loses nodes. The order of a bin's nodes needn't be
+// described, and nor does the order of each one's edges.
+pub fn Codebook.change_bin(self, edit savings: BinSavings, bin: Size, count: Size, change: Int) {
+  bits = @log_growth(count, change) + F64(change) * @log_factorials[bin / bins_per_degree]
+  if bin % bins_per_degree == 0 { savings.summed += bits } else { savings.separate += bits }
+}
+
+// What a group adds to the bits that say which node each edge ends at, once degrees are known.
 pub fn Codebook.edge_end_bits(self, totals: Totals) -> F64 {
   @log_factorials[totals.out_degree] + @log_factorials[totals.in_degree]
 }
@@ -139,8 +169,8 @@ fn Codebook.table_savings(self, grouping: Grouping) -> F64 {
   savings
 }
 
-fn Codebook.log_growth(self, count: Size, added: Size) -> F64 {
-  @log_factorials[count + added] - @log_factorials[count]
+fn Codebook.log_growth(self, count: Size, change: Int) -> F64 {
+  @log_factorials[count + change] - @log_factorials[count]
 }
 
 fn log_factorial(n: Int) -> F64 { F64(n + 1).ln_gamma() / ln_2 }

@@ -1,14 +1,21 @@
 // A grouping that's being changed, with the running counts that make a change quick to price.
 
 import ./bundle { Bundle }
-import ./description { Codebook, Totals, group_histograms, group_totals }
+import ./description { BinSavings, Codebook, Totals, group_histograms, group_totals }
 import ./grouping { Grouping }
 import ./link_table { LinkTable, count_links }
+
+// A group's share of the description, and what that's worked out from.
+data Share { totals: Totals, savings: BinSavings, bits: F64 }
+
+fn Share.new(codebook: Codebook, totals: Totals, savings: BinSavings) -> Share {
+  Share { totals, savings, bits: codebook.group_bits(totals, savings) }
+}
 
 // Groups keep their numbers here, so one that has been merged away stays behind, empty.
 pub type Model {
   pub readonly group_of: List<Size>,
-  totals: List<Totals>,
+  shares: List<Share>,
   histograms: List<Map<Size, Size>>,
   links: LinkTable,
   // Counts only the groups that have nodes.
@@ -20,10 +27,17 @@ pub type Model {
 pub fn Model.new(codebook: Codebook, grouping: Grouping) -> Model {
   claim result.group_of == grouping.group_of
 
+  totals = group_totals(codebook.network, grouping)
+  histograms = group_histograms(codebook.network, grouping)
+  shares = List.filled_by(
+    grouping.group_count,
+    group => Share(codebook, totals[group], codebook.histogram_savings(histograms[group])),
+  )
+
   Model {
     group_of: copy grouping.group_of,
-    totals: group_totals(codebook.network, grouping),
-    histograms: group_histograms(codebook.network, grouping),
+    shares,
+    histograms,
     links: count_links(codebook.network, grouping),
     group_count: grouping.group_count,
     merge_savings: merge_savings(codebook, grouping.group_count),
@@ -35,22 +49,18 @@ fn merge_savings(codebook: Codebook, group_count: Size) -> F64 {
   codebook.group_count_bits(group_count) - codebook.group_count_bits(group_count - 1)
 }
 
-pub fn Model.size_of(self, group: Size) -> Size { @totals[group].nodes }
+pub fn Model.size_of(self, group: Size) -> Size { @shares[group].totals.nodes }
 
 // Returns the description's length with the bundle in this group, less an amount that's the same
 // for every group, including its home. It takes a step for each group that the bundle links to.
 pub fn Model.cost(self, codebook: Codebook, bundle: Bundle, group: Size) -> F64 {
   require @size_of(group) > 0
 
-  is_home = group == bundle.home
-  others = @totals_without(bundle, group)
-  var bits = codebook.group_bits(others.plus(bundle.totals)) - codebook.group_bits(others)
-  if not is_home and bundle.totals.nodes == @size_of(bundle.home) { bits -= @merge_savings }
-
-  for bin in bundle.histogram.keys {
-    added = bundle.histogram.counts[bin]
-    count = @histograms[group].get(bin) else 0
-    bits -= codebook.bin_savings(if is_home { count - added } else { count }, added)
+  bits = if group == bundle.home {
+    @shares[group].bits - @share_with(codebook, bundle, group, -1).bits
+  } else {
+    merging = if bundle.totals.nodes == @size_of(bundle.home) { @merge_savings } else { 0.0 }
+    @share_with(codebook, bundle, group, 1).bits - @shares[group].bits - merging
   }
 
   bits - @link_savings(codebook, bundle, group)
@@ -59,13 +69,21 @@ pub fn Model.cost(self, codebook: Codebook, bundle: Bundle, group: Size) -> F64 
 // The part of `cost` that describes the edges, once the groups, the table and the degrees are
 // known.
 pub fn Model.edge_cost(self, codebook: Codebook, bundle: Bundle, group: Size) -> F64 {
-  others = @totals_without(bundle, group)
+  totals = @shares[group].totals
+  others = if group == bundle.home { totals.plus(bundle.totals, -1) } else { totals }
   ends = codebook.edge_end_bits(others.plus(bundle.totals)) - codebook.edge_end_bits(others)
   ends - @link_savings(codebook, bundle, group)
 }
 
-fn Model.totals_without(self, bundle: Bundle, group: Size) -> Totals {
-  if group == bundle.home { @totals[group].plus(bundle.totals, -1) } else { @totals[group] }
+// Returns what a group's share would be with the bundle added, or taken out if `times` is -1.
+fn Model.share_with(self, codebook: Codebook, bundle: Bundle, group: Size, times: Int) -> Share {
+  var savings = @shares[group].savings
+  for bin in bundle.histogram.keys {
+    count = @histograms[group].get(bin) else 0
+    codebook.change_bin(edit savings, bin, count, times * bundle.histogram.counts[bin])
+  }
+
+  Share(codebook, @shares[group].totals.plus(bundle.totals, times), savings)
 }
 
 fn Model.link_savings(self, codebook: Codebook, bundle: Bundle, group: Size) -> F64 {
@@ -98,8 +116,8 @@ pub fn Model.move(edit self, codebook: Codebook, nodes: [Size], bundle: Bundle, 
     @group_of[node] == if nodes.has(node) { group } else { (old @group_of)[node] }
   }
 
-  @count_bundle(bundle, bundle.home, -1)
-  @count_bundle(bundle, group, 1)
+  @count_bundle(codebook, bundle, bundle.home, -1)
+  @count_bundle(codebook, bundle, group, 1)
   for node in nodes { @group_of[node] = group }
   if @size_of(bundle.home) == 0 {
     @group_count -= 1
@@ -107,8 +125,8 @@ pub fn Model.move(edit self, codebook: Codebook, nodes: [Size], bundle: Bundle, 
   }
 }
 
-fn Model.count_bundle(edit self, bundle: Bundle, group: Size, times: Int) {
-  @totals[group] = @totals[group].plus(bundle.totals, times)
+fn Model.count_bundle(edit self, codebook: Codebook, bundle: Bundle, group: Size, times: Int) {
+  @shares[group] = @share_with(codebook, bundle, group, times)
   for bin in bundle.histogram.keys {
     @histograms[group].get_or_insert(bin, 0) += times * bundle.histogram.counts[bin]
   }

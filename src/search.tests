@@ -41,6 +41,20 @@ test "no roles are made up for a random network" {
   expect groups_of(planted(each(Direction.all), 1, 60, [(0, 0, 240)])) == planted_roles(1, 60)
 }
 
+test "hubs alone make no role, whether they're busy in one direction or both" {
+  // Without directions, hubs that were drawn at only one end would shun each other, which is a
+  // role.
+  (direction, is_busy_both_ways) =
+    each((Direction.directed, false), (Direction.directed, true), (Direction.undirected, true))
+  var rng = random.new(1), edges = List<(Int, Int)>()
+  for _ in 0..4000 {
+    source = rng.below(if is_busy_both_ways and rng.chance(0.6) { 60 } else { 500 })
+    edges.push((source, rng.below(if rng.chance(0.6) { 60 } else { 500 })))
+  }
+
+  expect groups_of(Network(direction, 500, edges)) == planted_roles(1, 500)
+}
+
 test "both limits are tried, and the numbers next to the best, and nothing beyond" (
   small: Small,
   a: SmallNode,
