@@ -118,7 +118,7 @@ pub fn Codebook.group_count_bits(self, group_count: Size) -> F64 {
 pub fn Codebook.group_bits(self, totals: Totals, savings: BinSavings) -> F64 {
   if totals.nodes == 0 { return 0.0 }
   degree = totals.out_degree + totals.in_degree
-  summed = log_partitions(degree, totals.nodes) + @log_factorials[degree] - savings.summed
+  summed = log_partitions(degree, totals.nodes) + @edge_end_bits(totals) - savings.summed
   if @network.direction is :undirected { return summed }
 
   // Each histogram has to pay for the order of the members. For the first, that cancels what's
@@ -126,11 +126,11 @@ pub fn Codebook.group_bits(self, totals: Totals, savings: BinSavings) -> F64 {
   separate = log_partitions(totals.out_degree, totals.nodes)
     + log_partitions(totals.in_degree, totals.nodes)
     + @log_factorials[totals.nodes]
-    + @edge_end_bits(totals)
+    + @log_factorials[totals.out_degree]
+    + @log_factorials[totals.in_degree]
     - savings.separate
 
-  // This is the length for the mean of the two ways' probabilities.
-  min(summed, separate) + 1.0 - (1.0 + (-(summed - separate).abs()).exp2()).log2()
+  mix(summed, separate)
 }
 
 pub fn Codebook.histogram_savings(self, histogram: Map<Size, Size>) -> BinSavings {
@@ -146,9 +146,9 @@ pub fn Codebook.change_bin(self, edit savings: BinSavings, bin: Size, count: Siz
   if bin % bins_per_degree == 0 { savings.summed += bits } else { savings.separate += bits }
 }
 
-// What a group adds to the bits that say which node each edge ends at, once degrees are known.
+// What a group adds to the bits that say which node each edge ends at, given the summed degrees.
 pub fn Codebook.edge_end_bits(self, totals: Totals) -> F64 {
-  @log_factorials[totals.out_degree] + @log_factorials[totals.in_degree]
+  @log_factorials[totals.out_degree + totals.in_degree]
 }
 
 // The bits that are saved by adding nodes to a histogram's bin, where their order doesn't matter.
@@ -171,6 +171,15 @@ fn Codebook.table_savings(self, grouping: Grouping) -> F64 {
 
 fn Codebook.log_growth(self, count: Size, change: Int) -> F64 {
   @log_factorials[count + change] - @log_factorials[count]
+}
+
+// Returns the length for the mean of two lengths' probabilities.
+fn mix(a: F64, b: F64) -> F64 {
+  gap = (a - b).abs()
+
+  // Usually the longer one is too unlikely to show in a float, and skipping it saves time.
+  shared = if gap > 53.0 { 0.0 } else { (1.0 + (-gap).exp2()).log2() }
+  min(a, b) + 1.0 - shared
 }
 
 fn log_factorial(n: Int) -> F64 { F64(n + 1).ln_gamma() / ln_2 }

@@ -18,7 +18,7 @@ pub type Sweep = hot | warm | cold
 // So many sweeps of one kind, and then some cold ones. They stop when a cold one moves no node.
 pub data Schedule { kind: Sweep = :cold, sweeps: Size, then_cold: Size = 0 }
 
-// Each sweep visits the nodes that aren't pinned, in a random order.
+// Each sweep visits the nodes that aren't pinned, in the order that they lie in memory.
 pub fn move_nodes(
   codebook: Codebook,
   pins: Pins,
@@ -31,12 +31,10 @@ pub fn move_nodes(
 
   var model = Model(codebook, start), bundle = Bundle(start.group_count)
   var candidates = Candidates(codebook.network, start)
-  var order = List.filled_by(start.group_of.size, node => Size(node))
-  rng.shuffle(edit order)
   for done in 0..schedule.sweeps + schedule.then_cold {
     sweep: Sweep = if done < schedule.sweeps { schedule.kind } else { :cold }
     var has_moved = false
-    for node in order {
+    for node in 0..start.group_of.size {
       if not pins.is_free(node) or model.size_of(model.group_of[node]) == 1 { continue }
       bundle.fill(codebook.network, model.group_of, [node])
       candidates.draw(bundle, edit rng)
@@ -52,6 +50,9 @@ pub fn move_nodes(
   Grouping(model.group_of, pins)
 }
 
+// Noise is slow to draw, and makes up this many bits about one time in 30,000.
+const hopeless_bits = 15.0
+
 fn choose_group(
   codebook: Codebook,
   model: Model,
@@ -64,8 +65,10 @@ fn choose_group(
   var lowest = price(codebook, model, bundle, bundle.home, sweep) + noise(sweep, edit rng)
   for group in groups {
     if group == bundle.home { continue }
-    cost = price(codebook, model, bundle, group, sweep) + noise(sweep, edit rng)
-    if cost < lowest { (chosen, lowest) = (group, cost) }
+    cost = price(codebook, model, bundle, group, sweep)
+    if cost > lowest + hopeless_bits { continue }
+    noisy = cost + noise(sweep, edit rng)
+    if noisy < lowest { (chosen, lowest) = (group, noisy) }
   }
 
   chosen

@@ -11,8 +11,7 @@ import ./splits { Cut, split_groups }
 import ./trials { Fit, Trials }
 
 // These were tuned on planted networks of 50 to 50,000 nodes.
-const sweeps_after_merging = 10
-const sweeps_after_splitting = 30
+const exploring_sweeps = 10
 const cold_sweeps = 2
 const final_sweeps = 30
 
@@ -61,8 +60,7 @@ fn is_progress(before: F64, after: F64) -> Bool { before - after > max(1.0, befo
 fn Search.retry(self, edit trials: Trials, goal: Goal, edit rng: Rng) {
   best = trials.best().grouping
   split = split_groups(@codebook.network, @pins, best, goal.cut, edit rng)
-  schedule = Schedule { kind: goal.kind, sweeps: sweeps_after_splitting, then_cold: cold_sweeps }
-  start = move_nodes(@codebook, @pins, split, schedule, edit rng)
+  start = @settle(split, goal.kind, edit rng)
   found = @descend(start, max(@fewest, best.group_count - 1), goal.kind, edit rng)
   for fit in found.fits { trials.record(fit) }
 }
@@ -98,9 +96,12 @@ fn Search.shrink(self, start: Grouping, lowest: Size, kind: Sweep, edit rng: Rng
 
   // While the table has more cells than there are edges, hot sweeps are slow and find little.
   is_sparse = merged.group_count * merged.group_count > @codebook.network.edges.size
-  if kind is :hot and is_sparse { return merged }
-  schedule = Schedule { kind, sweeps: sweeps_after_merging, then_cold: cold_sweeps }
-  move_nodes(@codebook, @pins, merged, schedule, edit rng)
+  if kind is :hot and is_sparse { merged } else { @settle(merged, kind, edit rng) }
+}
+
+fn Search.settle(self, start: Grouping, kind: Sweep, edit rng: Rng) -> Grouping {
+  schedule = Schedule { kind, sweeps: exploring_sweeps, then_cold: cold_sweeps }
+  move_nodes(@codebook, @pins, start, schedule, edit rng)
 }
 
 fn Search.measure(self, grouping: Grouping) -> Fit {
