@@ -66,6 +66,41 @@ pub fn Roles.members(self, group: Int) -> List<Int> {
 // Searches for the groups that give the network its shortest description.
 pub fn find(network: Network, edit rng: Rng, options: Options = Options {}) -> Roles
     fails PinError | GroupLimitError {
+  // Every node has exactly one group, and no group is empty.
+  claim if succeeds { result.group_of.size == network.node_count }
+  claim if succeeds {
+    every group in result.group_of { group < result.group_count }
+  }
+
+  claim if succeeds {
+    every group in 0..result.group_count { result.group_of.has(group) }
+  }
+
+  // The table is a recount of the edges.
+  claim if succeeds {
+    result.links.group_count == result.group_count
+      and result.links.direction == network.direction
+      and result.links.is_recount(network.edges, result.group_of)
+  }
+
+  // Each pinned node is in the group that has its pin's name.
+  claim if succeeds {
+    every pin in options.pins {
+      result.names.find(pin.group) == some(result.group_of[pin.node])
+    }
+  }
+
+  // The answer is one of those that were tried, and none of them was shorter.
+  claim if succeeds {
+    any trial in result.tried {
+      trial.group_count == result.group_count and trial.bits == result.bits
+    }
+  }
+
+  claim if succeeds {
+    every trial in result.tried { result.bits <= trial.bits }
+  }
+
   pins = Pins(network.node_count, options.pins)
   (fewest, most) = group_limits(pins, options)
   codebook = Codebook(network)

@@ -47,6 +47,11 @@ pub fn Grouping.finest(pins: Pins) -> Grouping {
 
 // Returns the nodes of each group, in rising order.
 pub fn Grouping.members(self) -> List<List<Size>> {
+  claim result.size == @group_count
+  claim every group, nodes in result {
+    every node in nodes { @group_of.get(node) == some(group) }
+  }
+
   var members = List.filled(@group_count, List<Size>())
   for node, group in @group_of { members[group].push(node) }
   members

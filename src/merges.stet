@@ -29,6 +29,8 @@ pub fn merge_groups(
   var model = Model(codebook, start), bundle = Bundle(start.group_count)
   var candidates = Candidates(network, start), merges = List<Merge>()
   for group in pins.names.size..start.group_count {
+    invariant every merge in merges { merge.group >= pins.names.size }
+
     bundle.fill(network, start.group_of, members[group])
     candidates.draw(bundle, edit rng)
     merges.push(cheapest_merge(codebook, model, bundle, candidates.groups))
@@ -36,6 +38,8 @@ pub fn merge_groups(
 
   merges.sort_by(merge => merge.bits)
   for merge in merges[..merges.size.ceil_div(2)] {
+    invariant pins.hold_in(model.group_of)
+
     if model.group_count == fewest { break }
     nodes = members[merge.group]
 
@@ -51,6 +55,8 @@ pub fn merge_groups(
 }
 
 fn cheapest_merge(codebook: Codebook, model: Model, bundle: Bundle, groups: [Size]) -> Merge {
+  claim result.group == bundle.home
+
   staying = model.cost(codebook, bundle, bundle.home)
   merges = groups.filter(into => into != bundle.home).map(into => Merge {
     group: bundle.home,

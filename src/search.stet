@@ -33,6 +33,8 @@ pub data Search {
 // until `patience` such retries in a row have gained next to nothing. Both limits are always tried,
 // and so are the numbers next to the best.
 pub fn Search.run(self, patience: Size, edit rng: Rng) -> Trials {
+  claim @keeps_pins(result)
+
   var trials = @descend(Grouping.finest(@pins), @fewest, :hot, edit rng)
   var retries = 0, misses = 0
   while misses < patience {
@@ -58,6 +60,9 @@ pub fn Search.run(self, patience: Size, edit rng: Rng) -> Trials {
 fn is_progress(before: F64, after: F64) -> Bool { before - after > max(1.0, before / 10_000.0) }
 
 fn Search.retry(self, edit trials: Trials, goal: Goal, edit rng: Rng) {
+  proved require @keeps_pins(trials)
+  claim @keeps_pins(trials)
+
   best = trials.best().grouping
   split = split_groups(@codebook.network, @pins, best, goal.cut, edit rng)
   start = @settle(split, goal.kind, edit rng)
@@ -67,6 +72,9 @@ fn Search.retry(self, edit trials: Trials, goal: Goal, edit rng: Rng) {
 
 // Each descent has its own trials, so that an earlier, poorer fit doesn't close a gap to it.
 fn Search.descend(self, start: Grouping, lowest: Size, kind: Sweep, edit rng: Rng) -> Trials {
+  proved require @pins.hold_in(start.group_of)
+  claim @keeps_pins(result)
+
   var grouping = @shrink_to(start, @most, kind, edit rng)
   var trials = Trials(@measure(grouping))
   while grouping.group_count > lowest {
@@ -79,6 +87,9 @@ fn Search.descend(self, start: Grouping, lowest: Size, kind: Sweep, edit rng: Rn
 }
 
 fn Search.fill_gaps(self, edit trials: Trials, kind: Sweep, edit rng: Rng) {
+  proved require @keeps_pins(trials)
+  claim @keeps_pins(trials)
+
   while trials.next_group_count() is some(group_count) {
     start = trials.above(group_count) else panic("a gap has a fit on each side")
     trials.record(@measure(@shrink_to(start.grouping, group_count, kind, edit rng)))
@@ -86,12 +97,18 @@ fn Search.fill_gaps(self, edit trials: Trials, kind: Sweep, edit rng: Rng) {
 }
 
 fn Search.shrink_to(self, start: Grouping, count: Size, kind: Sweep, edit rng: Rng) -> Grouping {
+  proved require @pins.hold_in(start.group_of)
+  claim @pins.hold_in(result.group_of)
+
   var grouping = start
   while grouping.group_count > count { grouping = @shrink(grouping, count, kind, edit rng) }
   grouping
 }
 
 fn Search.shrink(self, start: Grouping, lowest: Size, kind: Sweep, edit rng: Rng) -> Grouping {
+  proved require @pins.hold_in(start.group_of)
+  claim @pins.hold_in(result.group_of)
+
   merged = merge_groups(@codebook, @pins, start, lowest, edit rng)
 
   // While the table has more cells than there are edges, hot sweeps are slow and find little.
@@ -100,10 +117,17 @@ fn Search.shrink(self, start: Grouping, lowest: Size, kind: Sweep, edit rng: Rng
 }
 
 fn Search.settle(self, start: Grouping, kind: Sweep, edit rng: Rng) -> Grouping {
+  proved require @pins.hold_in(start.group_of)
+  claim @pins.hold_in(result.group_of)
+
   schedule = Schedule { kind, sweeps: exploring_sweeps, then_cold: cold_sweeps }
   move_nodes(@codebook, @pins, start, schedule, edit rng)
 }
 
 fn Search.measure(self, grouping: Grouping) -> Fit {
   Fit { grouping, bits: @codebook.bits(grouping) }
+}
+
+pub spec fn Search.keeps_pins(self, trials: Trials) -> Bool {
+  every fit in trials.fits { @pins.hold_in(fit.grouping.group_of) }
 }

@@ -18,6 +18,7 @@ pub fn Trials.record(edit self, take fit: Fit) {
   // Nothing is forgotten, except for a fit that's no better than one with as many groups.
   claim @covers(old fit)
   claim every earlier in old @fits { @covers(earlier) }
+  claim every kept in @fits { kept == old fit or (old @fits).has(kept) }
 
   at = @fits.find_where(kept => kept.grouping.group_count == fit.grouping.group_count) else {
     @fits.push(fit)
@@ -35,6 +36,7 @@ spec fn Trials.covers(self, fit: Fit) -> Bool {
 
 // Returns the fit with the shortest description. A tie goes to the one with fewer groups.
 pub fn Trials.best(self) -> read Fit {
+  claim @fits.has(result)
   claim every fit in @fits { result.bits <= fit.bits }
 
   @fits.min_by(fit => (fit.bits, fit.grouping.group_count)) else panic("there's always a fit")
@@ -60,7 +62,19 @@ fn Trials.group_counts(self) -> List<Size> { @fits.map(fit => fit.grouping.group
 
 // Lists the trials from the fewest groups to the most.
 pub fn Trials.summary(self) -> List<Trial> {
+  claim every fit in @fits {
+    any trial in result { reports(trial, fit) }
+  }
+
+  claim every trial in result {
+    any fit in @fits { reports(trial, fit) }
+  }
+
   @fits
     .map(fit => Trial { group_count: fit.grouping.group_count, bits: fit.bits })
     .sorted_by(trial => trial.group_count)
+}
+
+spec fn reports(trial: Trial, fit: Fit) -> Bool {
+  trial.group_count == fit.grouping.group_count and trial.bits == fit.bits
 }
