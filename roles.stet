@@ -14,7 +14,6 @@ import ./src/search { Search }
 import ./src/trials as fitting
 
 pub type Bits = fitting.Bits
-
 pub type Direction = networks.Direction
 pub type LinkTable = link_table.LinkTable
 pub type Membership = certainty.Membership
