@@ -151,9 +151,6 @@ pub fn Codebook.edge_end_bits(self, totals: Totals) -> F64 {
   @log_factorials[totals.out_degree + totals.in_degree]
 }
 
-// The bits that are saved by adding nodes to a histogram's bin, where their order doesn't matter.
-pub fn Codebook.bin_savings(self, count: Size, added: Size) -> F64 { @log_growth(count, added) }
-
 // The bits that are saved by adding edges to a cell of the table. The order of a cell's edges
 // needn't be described, and nor does which way around an undirected edge lies inside a group.
 pub fn Codebook.cell_savings(self, count: Size, added: Size, is_inside: Bool) -> F64 {
