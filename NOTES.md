@@ -3,7 +3,8 @@
 ## Open questions
 - The spec doesn't say which description to shorten. This uses the degree-corrected microcanonical
   block model (Peixoto, 2017), with a histogram of degrees for each group. So hubs alone don't make a
-  core: its links have to differ from what degrees predict.
+  core: its links have to differ from what degrees predict. To keep that true of directed networks,
+  a group may give its degrees as sums, which that paper doesn't have (src/description.stet).
 - The spec doesn't say how a pin identifies its group. Here it gives a name, since the number of
   groups isn't known beforehand. Different names are different groups, which are never merged.
 
@@ -15,3 +16,14 @@
 5. The length that I'm told is the length for the groups that I got.
 6. The nodes that are called least certain are the least certain.
 7. The same network, options and random numbers give me the same answer.
+
+## Other rules
+- If two numbers of groups tie, the smaller is returned.
+- The fewest and the most groups that are allowed are always tried, and so are the numbers next to the
+  one returned.
+- A network with no nodes has no groups, and a description of 0 bits.
+- A pin may be repeated. Pinned nodes are described like any others, so `bits` can be compared between
+  runs with and without pins.
+- A length is exact up to rounding, except that each count of histograms is estimated, to a tenth of a
+  bit, once a group's degrees add up to more than 256.
+- A network can have at most 2^30 nodes and 2^29 edges, which is what the graph library holds.

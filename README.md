@@ -1,3 +1,83 @@
 # roles
 
-Groups the nodes of a network that link to the same kinds of others.
+A Stet package that groups the nodes of a network by the kinds of others that they link to. It finds
+tiers, cores and fringes, whose members may never link to each other, as well as ordinary communities.
+
+It fits a degree-corrected stochastic block model: it moves nodes, and merges and splits groups, to
+shorten a description of the network. Each group has to pay for itself in bits, so you needn't say
+how many there are.
+
+## Using it
+
+Add this folder to your project with `stet add DIR local/roles`.
+
+```stet
+import random
+import local/roles { Network, Options, Pin }
+
+fn main() {
+  // Nodes 0 to 7 each supply nodes 8 to 39.
+  var edges = List<(Int, Int)>()
+  for supplier in 0..8 {
+    for buyer in 8..40 { edges.push((supplier, buyer)) }
+  }
+
+  network = Network(:directed, 40, edges)
+  var rng = random.new(1)
+  found = roles.find(network, edit rng, Options { pins: [Pin { node: 0, group: "suppliers" }] })
+
+  Console.print("{found.names[0]}: {found.members(0)}")  // suppliers: [0, 1, 2, 3, 4, 5, 6, 7]
+  Console.print("{found.links.between(0, 1)} links to the other group")  // 256
+}
+```
+
+[demo/main.stet](demo/main.stet) is a longer example, which prints every part of an answer.
+
+A network is `:directed` or `:undirected`, and its nodes are numbered from 0. List an undirected edge
+once. Edges may repeat, and may be loops.
+
+| `find` returns | |
+|-|-|
+| `group_of[node]`, `group_count`, `members(group)` | The groups, numbered from 0. Named groups come first, and the rest are in the order of their first nodes. |
+| `names` | The names of the first groups, in the order that the pins first give them. |
+| `links.between(from, to)` | The number of edges from one group to another. An undirected table is symmetric, and counts an edge inside a group once. |
+| `least_certain` | The nodes that aren't pinned, least certain first. Each has its `certainty` from 0 to 1, its `runner_up` group, and the `extra_bits` that moving there would cost. With one group, it's empty. |
+| `bits`, `tried` | The length of the description, and the shortest that was found for each number of groups. |
+
+| Option | Default | |
+|-|-|-|
+| `pins` | `[]` | Keeps nodes in named groups, which other nodes may join. Different names are different groups. |
+| `min_groups`, `max_groups` | No limit | Limits the number of groups. Make them equal to fix it. |
+| `patience` | 2 | The search ends after this many retries in a row have gained next to nothing. The retries are what find cores. |
+
+`Network` fails on an edge to a node that isn't there. `find` fails on a pin to such a node, on a node
+that's pinned to two groups, and on limits that the nodes and pins can't meet.
+
+## What to expect
+
+- The search may miss the shortest description of all. Raise `patience`, or try other seeds and keep
+  the answer with the fewest `bits`.
+- Roles with too little evidence share a group, so a tiny network often has only one. In a chain of
+  three small tiers, the first and the last may share one, since both deal only with the middle.
+- A certainty assumes that every other node stays where it is. It doesn't say how sure the groups
+  themselves are.
+- On one core, 50,000 edges take about 5 seconds, and 500,000 take about a minute and 140 MB.
+  Ranking the nodes prices each in every group, so it's slow if you force many thousands of groups.
+
+## What's proved
+
+Whenever `find` returns an answer:
+
+- Every node has exactly one group, and no group is empty.
+- Every cell of the table equals a recount of your edges.
+- Every pinned node is in the group that has its pin's name.
+- The number of groups and its length are in `tried`, and nothing in `tried` is shorter.
+
+## What's only tested
+
+- That `find` does return for valid input, within the limits on groups, and repeats for the same seed.
+  Its indexes and sums are checked as it runs.
+- That `bits` is the length for the groups returned. The lengths of all tiny networks add up to a
+  complete code, and each move's price and running table match a count from scratch.
+- The certainties and their order, by moving each node and measuring afresh.
+- That planted tiers, cores and communities are found, and that a random network gets one group.

@@ -73,6 +73,27 @@ test "the table shows the flow between tiers" {
   expect roles.group_count == 3 and table == [[0, 120, 0], [0, 0, 130], [0, 0, 0]]
 }
 
+fn market(supplier_count: Int, node_count: Int) -> Network {
+  var edges = List<(Int, Int)>()
+  for supplier in 0..supplier_count {
+    for buyer in supplier_count..node_count { edges.push((supplier, buyer)) }
+  }
+
+  Network(:directed, node_count, edges)
+}
+
+test "the README's suppliers are told from their buyers" {
+  roles = found(market(8, 40), Options { pins: [pin(0, "suppliers")] })
+  expect roles.members(0) == [0, 1, 2, 3, 4, 5, 6, 7] and roles.links.between(0, 1) == 256
+}
+
+test "a tiny market is shorter as one group, but has its two sides if they're asked for" {
+  free = found(market(4, 10))
+  forced = found(market(4, 10), Options { min_groups: 2 })
+  expect free.group_count == 1 and free.bits < forced.bits
+  expect forced.group_count == 2 and forced.members(0) == [0, 1, 2, 3]
+}
+
 test "one pin names a whole role" {
   roles = found(chain(), Options { pins: [pin(5, "shop")] })
   expect roles.names == ["shop"] and roles.members(0) == List.filled_by(20, at => 3 * at + 2)

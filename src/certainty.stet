@@ -11,6 +11,7 @@ pub data Membership {
   // The probability of the node's own group, where each group is weighted by 2^-bits.
   certainty: F64,
   // The likeliest of the other groups, and how much longer the description would be with it there.
+  // That's negative if the search left a better move unmade, as it must to keep `min_groups`.
   runner_up: Size,
   extra_bits: F64,
 }
