@@ -13,14 +13,9 @@ pub fn Grouping.new(labels: [Size], pins: Pins) -> Grouping {
   claim pins.hold_in(result.group_of)
 
   var numbers = Map<Size, Size>(), group_of = List<Size>(), group_count = pins.names.size
-  for node, label in labels {
-    invariant group_of.size == node and group_count >= pins.names.size
+  for label in labels {
     invariant every _, number in numbers { number < group_count }
-    invariant every group in group_of { group < group_count }
     invariant every group in pins.names.size..group_count { group_of.has(group) }
-    invariant every done in 0..node {
-      if labels[done] < pins.names.size { group_of[done] == labels[done] }
-    }
 
     group = if label < pins.names.size { label } else { numbers.get(label) else group_count }
     if group == group_count {

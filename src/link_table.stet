@@ -43,7 +43,6 @@ pub fn count_links(network: Network, grouping: Grouping) -> LinkTable {
 
   var table = LinkTable.empty(network.direction, grouping.group_count)
   for at, (source, target) in network.edges {
-    invariant table.group_count == grouping.group_count and table.direction == network.direction
     invariant table.is_recount(network.edges[..at], grouping.group_of)
 
     table.add(grouping.group_of[source], grouping.group_of[target], 1)

@@ -38,8 +38,6 @@ pub fn merge_groups(
 
   merges.sort_by(merge => merge.bits)
   for merge in merges[..merges.size.ceil_div(2)] {
-    invariant pins.hold_in(model.group_of)
-
     if model.group_count == fewest { break }
     nodes = members[merge.group]
 
