@@ -100,6 +100,15 @@ pub fn find(network: Network, edit rng: Rng, options: Options = Options {}) -> R
     every trial in result.tried { result.bits <= trial.bits }
   }
 
+  // Every length that the search measured is in `tried`, or else one as short for as many groups.
+  claim if succeeds {
+    every Codebook.bits(_, grouping) returned bits {
+      any trial in result.tried {
+        trial.group_count == grouping.group_count and trial.bits <= bits
+      }
+    }
+  }
+
   pins = Pins(network.node_count, options.pins)
   (fewest, most) = group_limits(pins, options)
   codebook = Codebook(network)

@@ -34,10 +34,16 @@ pub data Search {
 // and so are the numbers next to the best.
 pub fn Search.run(self, patience: Size, edit rng: Rng) -> Trials {
   claim @keeps_pins(result)
+  claim covers_all_measured(result)
+
+  // The last sweeps count too, so they can't be dropped by leaving them unmeasured.
+  claim last move_nodes returned swept and Codebook.bits(_, swept) returned _
 
   var trials = @descend(Grouping.finest(@pins), @fewest, :hot, edit rng)
   var retries = 0, misses = 0
   while misses < patience {
+    invariant covers_all_measured(trials)
+
     before = trials.best().bits
     @retry(edit trials, Goal.all[retries % Goal.all.size], edit rng)
     retries += 1
@@ -62,22 +68,30 @@ fn is_progress(before: F64, after: F64) -> Bool { before - after > max(1.0, befo
 fn Search.retry(self, edit trials: Trials, goal: Goal, edit rng: Rng) {
   proved require @keeps_pins(trials)
   claim @keeps_pins(trials)
+  claim covers_all_measured(trials) and trials.covers_all(old trials.fits)
 
   best = trials.best().grouping
   split = split_groups(@codebook.network, @pins, best, goal.cut, edit rng)
   start = @settle(split, goal.kind, edit rng)
   found = @descend(start, max(@fewest, best.group_count - 1), goal.kind, edit rng)
-  for fit in found.fits { trials.record(fit) }
+  for at, fit in found.fits {
+    invariant trials.covers_all(found.fits[..at]) and trials.covers_all(old trials.fits)
+
+    trials.record(fit)
+  }
 }
 
 // Each descent has its own trials, so that an earlier, poorer fit doesn't close a gap to it.
 fn Search.descend(self, start: Grouping, lowest: Size, kind: Sweep, edit rng: Rng) -> Trials {
   proved require @pins.hold_in(start.group_of)
   claim @keeps_pins(result)
+  claim covers_all_measured(result)
 
   var grouping = @shrink_to(start, @most, kind, edit rng)
   var trials = Trials(@measure(grouping))
   while grouping.group_count > lowest {
+    invariant covers_all_measured(trials)
+
     grouping = @shrink(grouping, lowest, kind, edit rng)
     trials.record(@measure(grouping))
   }
@@ -89,8 +103,11 @@ fn Search.descend(self, start: Grouping, lowest: Size, kind: Sweep, edit rng: Rn
 fn Search.fill_gaps(self, edit trials: Trials, kind: Sweep, edit rng: Rng) {
   proved require @keeps_pins(trials)
   claim @keeps_pins(trials)
+  claim covers_all_measured(trials) and trials.covers_all(old trials.fits)
 
   while trials.next_group_count() is some(group_count) {
+    invariant covers_all_measured(trials) and trials.covers_all(old trials.fits)
+
     start = trials.above(group_count) else panic("a gap has a fit on each side")
     trials.record(@measure(@shrink_to(start.grouping, group_count, kind, edit rng)))
   }
@@ -130,4 +147,9 @@ fn Search.measure(self, grouping: Grouping) -> Fit {
 
 pub spec fn Search.keeps_pins(self, trials: Trials) -> Bool {
   every fit in trials.fits { @pins.hold_in(fit.grouping.group_of) }
+}
+
+// Whether the trials account for every length that the call has worked out, in any of its helpers.
+spec fn covers_all_measured(trials: Trials) -> Bool {
+  every Codebook.bits(_, grouping) returned bits { trials.covers(grouping.group_count, bits) }
 }

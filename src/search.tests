@@ -1,5 +1,5 @@
 import ./network { Direction, Network }
-import ./samples { Small, SmallNode, bits_of, planted, planted_roles }
+import ./samples { Small, SmallNode, bits_of, grouped, planted, planted_roles }
 
 fn trials_of(network: Network, fewest: Size, most: Size, seed: Int) -> Trials {
   codebook = Codebook(network)
@@ -78,4 +78,33 @@ test "a retry parts two roles that were in one group" {
   var trials = Trials(search.measure(lumped)), rng = random.new(1)
   search.retry(edit trials, each(Goal.all), edit rng)
   expect trials.best().grouping.group_of == planted_roles(3, 20)
+}
+
+test "a retry keeps a shorter fit that has as many groups as the best so far" {
+  network = planted(:directed, 3, 20, [(0, 1, 120), (1, 2, 120), (2, 0, 120)])
+  codebook = Codebook(network)
+  pins = Pins.empty(60)
+  (fewest, most) = each((1, 60), (3, 3))
+  search = Search { codebook, pins, fewest, most }
+  var misplaced = planted_roles(3, 20)
+  misplaced.swap(58, 59)
+  var trials = Trials(search.measure(Grouping(misplaced, pins))), rng = random.new(1)
+  search.retry(edit trials, each(Goal.all), edit rng)
+  expect trials.best().grouping.group_of == planted_roles(3, 20)
+}
+
+test "the last sweeps leave no node of a noisy network that would be better off elsewhere" {
+  links = [(0, 1, 300), (1, 2, 300), (2, 0, 300), (0, 0, 70), (1, 1, 70), (2, 2, 70), (1, 0, 70)]
+  network = planted(:directed, 3, 100, links)
+  codebook = Codebook(network)
+  trials = trials_of(network, 5, 5, each(1..4))
+  best = trials.best()
+  for node in 0..network.node_count {
+    for group in 0..best.grouping.group_count {
+      var labels = copy best.grouping.group_of
+      labels[node] = group
+      moved = grouped(labels)
+      expect moved.group_count < 5 or codebook.bits(moved) > best.bits - 1e-9
+    }
+  }
 }

@@ -16,8 +16,8 @@ pub fn Trials.new(take first: Fit) -> Trials { Trials { fits: [first] } }
 
 pub fn Trials.record(edit self, take fit: Fit) {
   // Nothing is forgotten, except for a fit that's no better than one with as many groups.
-  claim @covers(old fit)
-  claim every earlier in old @fits { @covers(earlier) }
+  claim @covers(old fit.grouping.group_count, old fit.bits)
+  claim @covers_all(old @fits)
   claim every kept in @fits { kept == old fit or (old @fits).has(kept) }
 
   at = @fits.find_where(kept => kept.grouping.group_count == fit.grouping.group_count) else {
@@ -28,10 +28,15 @@ pub fn Trials.record(edit self, take fit: Fit) {
   if fit.bits < @fits[at].bits { @fits[at] = fit }
 }
 
-spec fn Trials.covers(self, fit: Fit) -> Bool {
+// Whether there's a fit with this many groups that's at least this short.
+pub spec fn Trials.covers(self, group_count: Int, bits: F64) -> Bool {
   any kept in @fits {
-    kept.grouping.group_count == fit.grouping.group_count and kept.bits <= fit.bits
+    kept.grouping.group_count == group_count and kept.bits <= bits
   }
+}
+
+pub spec fn Trials.covers_all(self, fits: [Fit]) -> Bool {
+  every fit in fits { @covers(fit.grouping.group_count, fit.bits) }
 }
 
 // Returns the fit with the shortest description. A tie goes to the one with fewer groups.
