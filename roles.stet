@@ -100,6 +100,20 @@ pub fn find(network: Network, edit rng: Rng, options: Options = Options {}) -> R
     every trial in result.tried { result.bits <= trial.bits }
   }
 
+  // A tie goes to fewer groups.
+  claim if succeeds {
+    every trial in result.tried {
+      result.bits < trial.bits or result.group_count <= trial.group_count
+    }
+  }
+
+  // Each number of groups is in `tried` once, in rising order.
+  claim if succeeds {
+    every at in 1..result.tried.size {
+      result.tried[at - 1].group_count < result.tried[at].group_count
+    }
+  }
+
   // Every length that the search measured is in `tried`, or else one as short for as many groups.
   claim if succeeds {
     every Codebook.bits(_, grouping) returned bits {

@@ -11,6 +11,7 @@ pub data Fit { grouping: Grouping, bits: Bits }
 
 // Keeps the best fit for each number of groups.
 pub type Trials { pub readonly fits: List<Fit> } where not fits.is_empty()
+  claim @fits.all_distinct(fit => fit.grouping.group_count)
 
 pub fn Trials.new(take first: Fit) -> Trials { Trials { fits: [first] } }
 
@@ -43,6 +44,9 @@ pub spec fn Trials.covers_all(self, fits: [Fit]) -> Bool {
 pub fn Trials.best(self) -> read Fit {
   claim @fits.has(result)
   claim every fit in @fits { result.bits <= fit.bits }
+  claim every fit in @fits {
+    result.bits < fit.bits or result.grouping.group_count <= fit.grouping.group_count
+  }
 
   @fits.min_by(fit => (fit.bits, fit.grouping.group_count)) else panic("there's always a fit")
 }
@@ -74,6 +78,8 @@ pub fn Trials.summary(self) -> List<Trial> {
   claim every trial in result {
     any fit in @fits { reports(trial, fit) }
   }
+
+  claim every at in 1..result.size { result[at - 1].group_count < result[at].group_count }
 
   @fits
     .map(fit => Trial { group_count: fit.grouping.group_count, bits: fit.bits })
