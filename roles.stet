@@ -7,6 +7,7 @@ import random { Rng }
 
 import ./src/certainty
 import ./src/description { Codebook }
+import ./src/grouping { Grouping }
 import ./src/link_table { count_links }
 import ./src/network as networks
 import ./src/pins as pinning { Pins }
@@ -86,6 +87,13 @@ pub fn find(network: Network, edit rng: Rng, options: Options = Options {}) -> R
   claim if succeeds {
     every pin in options.pins {
       result.names.find(pin.group) == some(result.group_of[pin.node])
+    }
+  }
+
+  // The length is the one that this network has with these groups.
+  claim if succeeds {
+    any grouping: Grouping {
+      grouping.group_of == result.group_of and Codebook(network).measures(grouping, result.bits)
     }
   }
 

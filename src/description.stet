@@ -102,6 +102,12 @@ pub fn Codebook.bits(self, grouping: Grouping) -> F64 {
   bits - @table_savings(grouping)
 }
 
+// Whether these groups have this length. It keeps the formulas out of the proofs that use it.
+pub spec fn Codebook.measures(self, grouping: Grouping, length: F64) -> Bool {
+  opaque
+  @bits(grouping) returns _ and @bits(grouping) == length
+}
+
 // The bits for the groups' sizes and the table, which depend only on how many groups there are.
 pub fn Codebook.group_count_bits(self, group_count: Size) -> F64 {
   if group_count == 0 { return 0.0 }

@@ -33,15 +33,14 @@ pub data Search {
 // until `patience` such retries in a row have gained next to nothing. Both limits are always tried,
 // and so are the numbers next to the best.
 pub fn Search.run(self, patience: Size, edit rng: Rng) -> Trials {
-  claim @keeps_pins(result)
+  claim @is_sound(result)
   claim covers_all_measured(result)
-
-  // The last sweeps count too, so they can't be dropped by leaving them unmeasured.
-  claim last move_nodes returned swept and Codebook.bits(_, swept) returned _
+  claim Search.polish called
 
   var trials = @descend(Grouping.finest(@pins), @fewest, :hot, edit rng)
   var retries = 0, misses = 0
   while misses < patience {
+    invariant @is_sound(trials)
     invariant covers_all_measured(trials)
 
     before = trials.best().bits
@@ -51,23 +50,30 @@ pub fn Search.run(self, patience: Size, edit rng: Rng) -> Trials {
   }
 
   @fill_gaps(edit trials, :warm, edit rng)
-  finished = move_nodes(
-    @codebook,
-    @pins,
-    trials.best().grouping,
-    Schedule { sweeps: final_sweeps },
-    edit rng,
-  )
-  trials.record(@measure(finished))
+  @polish(edit trials, edit rng)
   trials
+}
+
+// Gives the best fit some more cold sweeps.
+fn Search.polish(self, edit trials: Trials, edit rng: Rng) {
+  proved require @is_sound(trials)
+  claim @is_sound(trials)
+  claim covers_all_measured(trials) and trials.covers_all(old trials.fits)
+
+  // What the sweeps find can't be dropped by leaving it unmeasured.
+  claim last move_nodes returned swept and Codebook.bits(_, swept) returned _
+
+  schedule = Schedule { sweeps: final_sweeps }
+  finished = move_nodes(@codebook, @pins, trials.best().grouping, schedule, edit rng)
+  trials.record(@measure(finished))
 }
 
 // A smaller gain is kept too, but in a large network there's always another to be had.
 fn is_progress(before: F64, after: F64) -> Bool { before - after > max(1.0, before / 10_000.0) }
 
 fn Search.retry(self, edit trials: Trials, goal: Goal, edit rng: Rng) {
-  proved require @keeps_pins(trials)
-  claim @keeps_pins(trials)
+  proved require @is_sound(trials)
+  claim @is_sound(trials)
   claim covers_all_measured(trials) and trials.covers_all(old trials.fits)
 
   best = trials.best().grouping
@@ -75,6 +81,7 @@ fn Search.retry(self, edit trials: Trials, goal: Goal, edit rng: Rng) {
   start = @settle(split, goal.kind, edit rng)
   found = @descend(start, max(@fewest, best.group_count - 1), goal.kind, edit rng)
   for at, fit in found.fits {
+    invariant @is_sound(trials)
     invariant trials.covers_all(found.fits[..at]) and trials.covers_all(old trials.fits)
 
     trials.record(fit)
@@ -84,12 +91,13 @@ fn Search.retry(self, edit trials: Trials, goal: Goal, edit rng: Rng) {
 // Each descent has its own trials, so that an earlier, poorer fit doesn't close a gap to it.
 fn Search.descend(self, start: Grouping, lowest: Size, kind: Sweep, edit rng: Rng) -> Trials {
   proved require @pins.hold_in(start.group_of)
-  claim @keeps_pins(result)
+  claim @is_sound(result)
   claim covers_all_measured(result)
 
   var grouping = @shrink_to(start, @most, kind, edit rng)
   var trials = Trials(@measure(grouping))
   while grouping.group_count > lowest {
+    invariant @is_sound(trials) and @pins.hold_in(grouping.group_of)
     invariant covers_all_measured(trials)
 
     grouping = @shrink(grouping, lowest, kind, edit rng)
@@ -101,11 +109,12 @@ fn Search.descend(self, start: Grouping, lowest: Size, kind: Sweep, edit rng: Rn
 }
 
 fn Search.fill_gaps(self, edit trials: Trials, kind: Sweep, edit rng: Rng) {
-  proved require @keeps_pins(trials)
-  claim @keeps_pins(trials)
+  proved require @is_sound(trials)
+  claim @is_sound(trials)
   claim covers_all_measured(trials) and trials.covers_all(old trials.fits)
 
   while trials.next_group_count() is some(group_count) {
+    invariant @is_sound(trials)
     invariant covers_all_measured(trials) and trials.covers_all(old trials.fits)
 
     start = trials.above(group_count) else panic("a gap has a fit on each side")
@@ -142,11 +151,16 @@ fn Search.settle(self, start: Grouping, kind: Sweep, edit rng: Rng) -> Grouping 
 }
 
 fn Search.measure(self, grouping: Grouping) -> Fit {
+  claim result.grouping == grouping and @codebook.measures(grouping, result.bits)
+
   Fit { grouping, bits: @codebook.bits(grouping) }
 }
 
-pub spec fn Search.keeps_pins(self, trials: Trials) -> Bool {
-  every fit in trials.fits { @pins.hold_in(fit.grouping.group_of) }
+// Whether every fit keeps the pins, and has the length of its own groups.
+pub spec fn Search.is_sound(self, trials: Trials) -> Bool {
+  every fit in trials.fits {
+    @pins.hold_in(fit.grouping.group_of) and @codebook.measures(fit.grouping, fit.bits)
+  }
 }
 
 // Whether the trials account for every length that the call has worked out, in any of its helpers.

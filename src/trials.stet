@@ -19,7 +19,9 @@ pub fn Trials.record(edit self, take fit: Fit) {
   // Nothing is forgotten, except for a fit that's no better than one with as many groups.
   claim @covers(old fit.grouping.group_count, old fit.bits)
   claim @covers_all(old @fits)
-  claim every kept in @fits { kept == old fit or (old @fits).has(kept) }
+  claim every kept in @fits {
+    identical(kept, old fit) or any earlier in old @fits { identical(kept, earlier) }
+  }
 
   at = @fits.find_where(kept => kept.grouping.group_count == fit.grouping.group_count) else {
     @fits.push(fit)
