@@ -131,6 +131,21 @@ pub fn find(network: Network, edit rng: Rng, options: Options = Options {}) -> R
     }
   }
 
+  // Each node that could be in another group is ranked once, and the least certain come first.
+  claim if succeeds {
+    every node in 0..network.node_count {
+      result.least_certain.count(membership => membership.node == node)
+        == Int(result.group_count > 1 and options.pins.all(pin => pin.node != node))
+    }
+  }
+
+  claim if succeeds { certainty.is_least_certain_first(result.least_certain) }
+  claim if succeeds {
+    every membership in result.least_certain {
+      certainty.names_another_group(membership, result.group_of, result.group_count)
+    }
+  }
+
   pins = Pins(network.node_count, options.pins)
   (fewest, most) = group_limits(pins, options)
   codebook = Codebook(network)

@@ -94,6 +94,14 @@ test "a tiny market is shorter as one group, but has its two sides if they're as
   expect forced.group_count == 2 and forced.members(0) == [0, 1, 2, 3]
 }
 
+test "of the nodes that are wholly certain, the cheapest to move come first" {
+  network = planted(each(Direction.all), 2, 10, [(0, 1, 500), (1, 0, 500)])
+  ranked = found(network).least_certain
+  extra_bits = ranked.map(membership => membership.extra_bits)
+  expect ranked.size == 20 and ranked.all(membership => membership.certainty == 1.0)
+  expect extra_bits.is_sorted() and extra_bits[0] < extra_bits[19]
+}
+
 test "one pin names a whole role" {
   roles = found(chain(), Options { pins: [pin(5, "shop")] })
   expect roles.names == ["shop"] and roles.members(0) == List.filled_by(20, at => 3 * at + 2)

@@ -14,14 +14,30 @@ pub data Membership {
   // That's negative if the search left a better move unmade, as it must to keep `min_groups`.
   runner_up: Size,
   extra_bits: F64,
-}
+} where 0.0 <= certainty <= 1.0 and extra_bits.is_finite()
 
 // Lists the nodes from the least certain to the most. It leaves out those that have no choice,
 // because they're pinned or there's only one group.
 pub fn rank_memberships(codebook: Codebook, pins: Pins, grouping: Grouping) -> List<Membership> {
+  require pins.group_of.size == grouping.group_of.size
+  claim is_least_certain_first(result)
+  claim every node in 0..grouping.group_of.size {
+    result.count(membership => membership.node == node)
+      == Int(pins.is_free(node) and grouping.group_count > 1)
+  }
+
+  claim every membership in result {
+    names_another_group(membership, grouping.group_of, grouping.group_count)
+  }
+
   model = Model(codebook, grouping)
   var bundle = Bundle(grouping.group_count), memberships = List<Membership>()
   for node, home in grouping.group_of {
+    invariant every other in 0..grouping.group_of.size {
+      memberships.count(membership => membership.node == other)
+        == Int(other < node and pins.is_free(other) and grouping.group_count > 1)
+    }
+
     if not pins.is_free(node) { continue }
     bundle.fill(codebook.network, grouping.group_of, [node])
     costs = List.filled_by(grouping.group_count, group => model.cost(codebook, bundle, group))
@@ -34,8 +50,35 @@ pub fn rank_memberships(codebook: Codebook, pins: Pins, grouping: Grouping) -> L
 }
 
 fn weigh(node: Size, home: Size, costs: [F64]) -> Membership? {
+  require home < costs.size
+  claim (result is none) == (costs.size == 1)
+  claim if result is some(membership) {
+    membership.node == node and membership.runner_up != home and membership.runner_up < costs.size
+  }
+
   others = List.filled_by(costs.size, group => Size(group)).filter(group => group != home)
   runner_up = try others.min_by(group => costs[group])
   certainty = 1.0 / costs.sum(cost => (costs[home] - cost).exp2())
   Membership { node, certainty, runner_up, extra_bits: costs[runner_up] - costs[home] }
+}
+
+// Whether no node comes before one that's less certain, or as certain but cheaper to move.
+pub spec fn is_least_certain_first(ranked: [Membership]) -> Bool {
+  every at, later in ranked {
+    every earlier in ranked[..at] {
+      earlier.certainty < later.certainty
+        or (earlier.certainty == later.certainty and earlier.extra_bits <= later.extra_bits)
+    }
+  }
+}
+
+// Whether the node exists, and its runner-up is a group that it isn't in.
+pub spec fn names_another_group(
+  membership: Membership,
+  group_of: [Size],
+  group_count: Int,
+) -> Bool {
+  group_of.get(membership.node) is some(home)
+    and membership.runner_up != home
+    and membership.runner_up < group_count
 }

@@ -33,6 +33,12 @@ pub fn Pins.new(node_count: Size, requested: [Pin]) -> Pins fails PinError {
     every pin in requested { result.has(pin) }
   }
 
+  claim if succeeds {
+    every node in 0..node_count {
+      result.is_free(node) == requested.all(pin => pin.node != node)
+    }
+  }
+
   var pins = Pins.empty(node_count)
   for pin in requested { pins.add(pin) }
   pins
@@ -43,6 +49,10 @@ fn Pins.add(edit self, pin: Pin) fails PinError {
   claim if succeeds { @has(pin) }
   claim every other: Pin {
     if (old self).has(other) { @has(other) }
+  }
+
+  claim every node in 0..@group_of.size {
+    node == pin.node or @group_of[node] == (old @group_of)[node]
   }
 
   if not (0 <= pin.node < @group_of.size) { fail :unknown_node(pin.node) }
