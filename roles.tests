@@ -1,6 +1,6 @@
 import random
 
-import ./src/samples { Small, SmallNode, bits_of, planted, small_size }
+import ./src/samples { Small, SmallNode, bits_of, expect_fresh_memberships, planted, small_size }
 
 fn found(network: Network, options: Options = Options {}, seed: Int = 1) -> Roles {
   var rng = random.new(seed)
@@ -62,8 +62,12 @@ test "every answer keeps the rules" (
   expect roles.bits.is_near(bits_of(network, roles.group_of), 1e-9)
   expect roles.tried.has(Trial { group_count: roles.group_count, bits: roles.bits })
   expect roles.tried.all(trial => trial.bits >= roles.bits and allowed.has(trial.group_count))
-  expect roles.least_certain.size
-    == if groups.size > 1 { small_size - options.pins.size } else { 0 }
+  for node, name in names {
+    expect roles.least_certain.count(membership => membership.node == node)
+      == Int(name is none and groups.size > 1)
+  }
+
+  expect_fresh_memberships(network, roles.group_of, roles.least_certain)
   expect found(network, options, seed) == roles
 }
 
@@ -92,6 +96,14 @@ test "a tiny market is shorter as one group, but has its two sides if they're as
   forced = found(market(4, 10), Options { min_groups: 2 })
   expect free.group_count == 1 and free.bits < forced.bits
   expect forced.group_count == 2 and forced.members(0) == [0, 1, 2, 3]
+}
+
+test "the certainties are for the groups returned, which pins have renumbered" {
+  network = chain()
+  pins = [pin(59, "shop"), pin(4, "mill"), pin(3, "mill")]
+  roles = found(network, Options { pins, min_groups: each(0, 18) })
+  expect roles.group_of[59] == 0 and roles.least_certain.size == 57
+  expect_fresh_memberships(network, roles.group_of, roles.least_certain)
 }
 
 test "of the nodes that are wholly certain, the cheapest to move come first" {

@@ -1,6 +1,6 @@
 import ./network { Network }
 import ./pins { Pin }
-import ./samples { Small, bits_of, planted, planted_roles, small_size }
+import ./samples { Small, expect_fresh_memberships, planted, planted_roles, small_size }
 
 test "each membership is what moving the node and measuring afresh gives" (small: Small) {
   network = small.network()
@@ -8,22 +8,7 @@ test "each membership is what moving the node and measuring afresh gives" (small
   ranked = rank_memberships(Codebook(network), Pins.empty(small_size), grouping)
   nodes = ranked.map(membership => membership.node).sorted()
   expect if grouping.group_count == 1 { nodes.is_empty() } else { nodes == [0, 1, 2, 3, 4, 5, 6] }
-  for rank, membership in ranked {
-    home = grouping.group_of[membership.node]
-    lengths = List.filled_by(grouping.group_count, group => {
-      var labels = copy grouping.group_of
-      labels[membership.node] = group
-      bits_of(network, labels)
-    })
-
-    weights = lengths.map(bits => (lengths[home] - bits).exp2())
-    second = lengths[membership.runner_up]
-    expect (membership.certainty - weights[home] / weights.sum()).abs() < 1e-9
-    expect (membership.extra_bits - (second - lengths[home])).abs() < 1e-9
-    expect membership.runner_up != home
-    for group, bits in lengths { expect group == home or second < bits + 1e-9 }
-    expect rank == 0 or ranked[rank - 1].certainty <= membership.certainty
-  }
+  expect_fresh_memberships(network, grouping.group_of, ranked)
 }
 
 test "a node that deals with both sides is the least certain, unless it's pinned" {

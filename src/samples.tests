@@ -2,6 +2,7 @@
 
 import random
 
+import ./certainty { Membership }
 import ./description { Codebook }
 import ./grouping { Grouping }
 import ./network { Direction, Network }
@@ -27,6 +28,30 @@ pub fn Small.grouping(self) -> Grouping { grouped(@labels.map(label => Size(labe
 pub fn grouped(labels: [Size]) -> Grouping { Grouping(labels, Pins.empty(labels.size)) }
 
 pub fn bits_of(network: Network, labels: [Size]) -> F64 { Codebook(network).bits(grouped(labels)) }
+
+// Checks a ranking by putting each of its nodes in each group, and measuring from scratch.
+pub fn expect_fresh_memberships(network: Network, group_of: [Size], ranked: [Membership]) {
+  codebook = Codebook(network)
+  for rank, membership in ranked {
+    home = group_of[membership.node]
+    lengths = List.filled_by(Set.of(group_of).size, group => {
+      var labels = copy group_of
+      labels[membership.node] = group
+      codebook.bits(grouped(labels))
+    })
+
+    weights = lengths.map(bits => (lengths[home] - bits).exp2())
+    second = lengths[membership.runner_up]
+    expect (membership.certainty - weights[home] / weights.sum()).abs() < 1e-9
+    expect (membership.extra_bits - (second - lengths[home])).abs() < 1e-9
+    expect membership.runner_up != home
+    for group, bits in lengths { expect group == home or second < bits + 1e-9 }
+    if ranked.get(rank - 1) is some(earlier) {
+      expect (earlier.certainty, earlier.extra_bits)
+        <= (membership.certainty, membership.extra_bits)
+    }
+  }
+}
 
 // Draws a network in which a node's role is its number modulo role_count. Each of the links names
 // two roles, and the number of edges from the first to the second.
