@@ -1,5 +1,7 @@
+import ./link_table { max_dense_groups }
 import ./network { Direction }
-import ./samples { bits_of }
+import ./plain { plain_bits }
+import ./samples { Small, bits_of, tangle }
 
 // Returns every list of this size whose items are below the limit.
 fn all_lists(size: Size, limit: Size) -> List<List<Size>> {
@@ -36,6 +38,19 @@ test "a path of three nodes has the lengths that counting by hand gives" {
 
   // There are 3 group counts, 2 lists of sizes, 3 groupings, 6 tables and 2 histograms.
   expect bits_of(path, [0, 1, 0]).exp2().is_near(3.0 * 2.0 * 3.0 * 6.0 * 2.0, 1e-9)
+}
+
+test "a length is the plain sum of its choices" (small: Small) {
+  labels = small.grouping().group_of
+  expect (bits_of(small.network(), labels) - plain_bits(small.network(), labels)).abs() < 1e-9
+}
+
+test "a large network has its plain length, whether its table is dense or sparse" {
+  node_count = max_dense_groups + 300
+  network = tangle(each(Direction.all), node_count)
+  group_count = each(1, 5, max_dense_groups, max_dense_groups + 1, node_count)
+  labels = List.filled_by(node_count, node => Size(node % group_count))
+  expect (bits_of(network, labels) - plain_bits(network, labels)).abs() < 1e-6
 }
 
 expect bits_of(Network(:directed, 0, []), []) == 0.0

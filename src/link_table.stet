@@ -5,7 +5,7 @@ import ./network { Direction, Network }
 
 // Up to this many groups, a table has a cell for every pair, which is the fastest to read. A search
 // begins with a group for each node, so larger tables leave out their zeros.
-const max_dense_groups = 1024
+pub const max_dense_groups = 1024
 
 type Rows = dense(List<List<Size>>) | sparse(List<Map<Size, Size>>)
 

@@ -75,3 +75,15 @@ pub fn planted(
 pub fn planted_roles(role_count: Int, role_size: Int) -> List<Size> {
   List.filled_by(role_count * role_size, node => Size(node % role_count))
 }
+
+// Draws a network with no roles. Its lowest nodes are hubs, and some edges are loops or repeats.
+pub fn tangle(direction: Direction, node_count: Int) -> Network {
+  var rng = random.new(7), edges = List<(Int, Int)>()
+  for _ in 0..node_count {
+    (hub, other) = (rng.below(20), rng.below(node_count))
+    edges.push(if rng.chance(0.5) { (hub, other) } else { (other, hub) })
+    edges.push((other, if rng.chance(0.1) { other } else { rng.below(node_count) }))
+  }
+
+  Network(direction, node_count, edges + edges[..node_count / 5])
+}

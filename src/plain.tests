@@ -1,0 +1,78 @@
+// The description's length, written out plainly as a sum of its choices, with nothing cancelled or
+// tabulated. Of the package's formulas, it shares only the count of partitions.
+
+import ./network { Network }
+import ./partitions { log_partitions }
+
+pub fn plain_bits(network: Network, labels: [Size]) -> F64 {
+  (node_count, edge_count) = (network.node_count, network.edges.size)
+  var outgoing = List.filled(node_count, 0), incoming = List.filled(node_count, 0)
+  for (from, to) in network.edges {
+    outgoing[from] += 1
+    incoming[to] += 1
+  }
+
+  nodes = List.filled_by(node_count, node => Size(node))
+  groups = nodes.group_by(node => labels[node])
+  cell_count = match network.direction {
+    :directed => groups.size * groups.size
+    :undirected => groups.size * (groups.size + 1) / 2
+  }
+
+  var bits = F64(node_count).log2()
+    + order_bits([groups.size - 1, node_count - groups.size])
+    + order_bits(groups.map((_, members) => Int(members.size)))
+    + order_bits([cell_count - 1, edge_count])
+
+  for _, members in groups {
+    summed = degree_bits(members.map(node => outgoing[node] + incoming[node]))
+    separate = degree_bits(members.map(node => outgoing[node]))
+      + degree_bits(members.map(node => incoming[node]))
+    bits += if network.direction is :undirected { summed } else { either(summed, separate) }
+  }
+
+  bits - pairing_bits(network, labels) + pairing_bits(network, nodes)
+}
+
+// Counts the edges between each pair of labels. An undirected pair has its lower label first.
+pub fn recount(network: Network, labels: [Size]) -> Map<(Size, Size), Int> {
+  var cells = Map<(Size, Size), Int>()
+  for (source, target) in network.edges {
+    (from, to) = (labels[source], labels[target])
+    cells.increment(
+      if network.direction is :undirected and from > to { (to, from) } else { (from, to) }
+    )
+  }
+
+  cells
+}
+
+// A histogram, which member has each of its degrees, and which member each edge ends at.
+fn degree_bits(degrees: [Int]) -> F64 {
+  histogram = degrees.group_by(degree => degree).map((_, same) => Int(same.size))
+  log_partitions(degrees.sum(), degrees.size) + order_bits(histogram) + order_bits(degrees)
+}
+
+// The orders of each cell's edges, and the ways around that an undirected inner edge can lie.
+fn pairing_bits(network: Network, labels: [Size]) -> F64 {
+  var bits = 0.0
+  for (from, to), count in recount(network, labels) {
+    bits += log_factorial(count)
+    if from == to and network.direction is :undirected { bits += F64(count) }
+  }
+
+  bits
+}
+
+// The length for an even chance of either description.
+fn either(a: F64, b: F64) -> F64 {
+  shorter = min(a, b)
+  shorter - (((shorter - a).exp2() + (shorter - b).exp2()) / 2.0).log2()
+}
+
+// The bits to choose an order for items, given how many there are of each kind.
+fn order_bits(counts: [Int]) -> F64 {
+  log_factorial(counts.sum()) - counts.sum(count => log_factorial(count))
+}
+
+fn log_factorial(n: Int) -> F64 { F64(n + 1).ln_gamma() / F64(2).ln() }
