@@ -1,6 +1,10 @@
 import random
 
-import ./src/samples { Small, SmallNode, bits_of, expect_fresh_memberships, planted, small_size }
+import ./src/link_table { max_dense_groups }
+import ./src/plain { plain_bits }
+import ./src/samples {
+  Small, SmallNode, bits_of, expect_fresh_memberships, planted, small_size, tangle,
+}
 
 fn found(network: Network, options: Options = Options {}, seed: Int = 1) -> Roles {
   var rng = random.new(seed)
@@ -128,6 +132,16 @@ test "the number of groups can be fixed" {
   count = each(1, 2, 17, 60)
   roles = found(chain(), Options { min_groups: count, max_groups: count })
   expect roles.group_count == count and roles.tried.size == 1
+}
+
+test "an answer can have too many groups for a dense table" {
+  count = max_dense_groups + 1
+  network = tangle(each(Direction.all), count + 200)
+  pins = [pin(1200, "a"), pin(0, "b"), pin(1, "a")]
+  roles = found(network, Options { pins, min_groups: count, max_groups: count, patience: 0 })
+  expect roles.group_count == count and roles.least_certain.size == network.node_count - 3
+  expect roles.group_of[..2] == [1, 0] and roles.group_of[1200] == 0
+  expect (roles.bits - plain_bits(network, roles.group_of)).abs() < 1e-6
 }
 
 test "a network with no edges is one group, and one with no nodes has none" {

@@ -1,6 +1,38 @@
-import ./samples { Small, SmallNode, bits_of }
+import random
 
-// Moves a node, or its whole group, to the group of another node.
+import ./link_table { max_dense_groups }
+import ./network { Direction, Network }
+import ./plain { plain_edge_bits, recount }
+import ./samples { Small, SmallNode, grouped, tangle }
+
+// Moves a node, or its whole group, to the group of another node. Returns how far its two prices,
+// in all, were from what measuring afresh gives.
+fn Model.error_of_move(
+  edit self,
+  codebook: Codebook,
+  edit bundle: Bundle,
+  mover: Size,
+  is_merge: Bool,
+  beside: Size,
+) -> F64 {
+  network = codebook.network
+  home = @group_of[mover]
+  group = @group_of[beside]
+  nodes = List
+    .filled_by(network.node_count, node => Size(node))
+    .filter(node => node == mover or (is_merge and @group_of[node] == home))
+  bundle.fill(network, @group_of, nodes)
+  price = @cost(codebook, bundle, group) - @cost(codebook, bundle, home)
+  hot_price = @edge_cost(codebook, bundle, group) - @edge_cost(codebook, bundle, home)
+  before = copy @group_of
+
+  @move(codebook, nodes, bundle, group)
+
+  change = codebook.bits(grouped(@group_of)) - codebook.bits(grouped(before))
+  hot_change = plain_edge_bits(network, @group_of) - plain_edge_bits(network, before)
+  (change - price).abs() + (hot_change - hot_price).abs()
+}
+
 data Step { node: SmallNode, is_merge: Bool, beside: SmallNode }
 
 test "every move and merge costs what it was priced at, and keeps the table a recount" (
@@ -12,18 +44,7 @@ test "every move and merge costs what it was priced at, and keeps the table a re
   group_count = small.grouping().group_count
   var model = Model(codebook, small.grouping()), bundle = Bundle(group_count)
   for step in steps {
-    home = model.group_of[step.node]
-    group = model.group_of[step.beside]
-    nodes = List
-      .filled_by(network.node_count, node => Size(node))
-      .filter(node => node == step.node or (step.is_merge and model.group_of[node] == home))
-    bundle.fill(network, model.group_of, nodes)
-    price = model.cost(codebook, bundle, group) - model.cost(codebook, bundle, home)
-    before = bits_of(network, model.group_of)
-
-    model.move(codebook, nodes, bundle, group)
-
-    expect (bits_of(network, model.group_of) - before - price).abs() < 1e-9
+    expect model.error_of_move(codebook, edit bundle, step.node, step.is_merge, step.beside) < 1e-9
     ends = network.edges.map(((from, to)) => (model.group_of[from], model.group_of[to]))
     for from in 0..group_count {
       for to in 0..group_count {
@@ -33,5 +54,36 @@ test "every move and merge costs what it was priced at, and keeps the table a re
         )
       }
     }
+  }
+}
+
+fn expect_recount(network: Network, model: Model) {
+  cells = recount(network, model.group_of)
+  for from in 0..model.links.group_count {
+    for to in 0..model.links.group_count {
+      pair = if network.direction is :directed {
+        (from, to)
+      } else {
+        (min(from, to), max(from, to))
+      }
+
+      expect model.links.between(from, to) == (cells.get(pair) else 0)
+    }
+  }
+}
+
+test "the prices and the recount hold in the sparse table that a large search begins with" {
+  node_count = max_dense_groups + 1
+  network = tangle(each(Direction.all), node_count)
+  codebook = Codebook(network)
+  var model = Model(codebook, grouped(List.filled_by(node_count, node => Size(node))))
+  var bundle = Bundle(node_count), rng = random.new(1)
+  for step in 1..=200 {
+    // Moving along edges and among the hubs grows groups that link to themselves and each other.
+    (source, target) = network.edges[rng.below(network.edges.size)]
+    mover = if rng.chance(0.8) { source } else { rng.below(40) }
+    beside = if rng.chance(0.5) { target } else { rng.below(40) }
+    expect model.error_of_move(codebook, edit bundle, mover, rng.chance(0.3), beside) < 1e-6
+    if step % 50 == 0 { expect_recount(network, model) }
   }
 }

@@ -34,6 +34,18 @@ pub fn plain_bits(network: Network, labels: [Size]) -> F64 {
   bits - pairing_bits(network, labels) + pairing_bits(network, nodes)
 }
 
+// What a hot sweep prices: the edges, given the table and each node's summed degree. It leaves out
+// the terms that are the same for every grouping.
+pub fn plain_edge_bits(network: Network, labels: [Size]) -> F64 {
+  var ends = Map<Size, Int>()
+  for (from, to) in network.edges {
+    ends.increment(labels[from])
+    ends.increment(labels[to])
+  }
+
+  ends.values().sum(count => log_factorial(count)) - pairing_bits(network, labels)
+}
+
 // Counts the edges between each pair of labels. An undirected pair has its lower label first.
 pub fn recount(network: Network, labels: [Size]) -> Map<(Size, Size), Int> {
   var cells = Map<(Size, Size), Int>()
