@@ -3,7 +3,7 @@ import random
 import ./src/link_table { max_dense_groups }
 import ./src/plain { plain_bits }
 import ./src/samples {
-  Small, SmallNode, bits_of, expect_fresh_memberships, planted, small_size, tangle,
+  Small, SmallNode, bits_of, expect_fresh_memberships, faint_ring, planted, small_size, tangle,
 }
 
 fn found(network: Network, options: Options = Options {}, seed: Int = 1) -> Roles {
@@ -66,6 +66,12 @@ test "every answer keeps the rules" (
   expect roles.bits.is_near(bits_of(network, roles.group_of), 1e-9)
   expect roles.tried.has(Trial { group_count: roles.group_count, bits: roles.bits })
   expect roles.tried.all(trial => trial.bits >= roles.bits and allowed.has(trial.group_count))
+  for count in allowed {
+    is_owed =
+      count == allowed.first() or count == allowed.last() or (count - roles.group_count).abs() == 1
+    expect not is_owed or roles.tried.any(trial => trial.group_count == count)
+  }
+
   for node, name in names {
     expect roles.least_certain.count(membership => membership.node == node)
       == Int(name is none and groups.size > 1)
@@ -126,6 +132,12 @@ test "one pin names a whole role" {
 test "pins win against the edges" {
   roles = found(chain(), Options { pins: [pin(0, "a"), pin(1, "a"), pin(3, "b")] })
   expect roles.group_of[0] == 0 and roles.group_of[1] == 0 and roles.group_of[3] == 1
+}
+
+test "more patience finds a shorter description" {
+  hasty = found(faint_ring(), Options { patience: 1 }, seed: 6)
+  patient = found(faint_ring(), Options { patience: 2 }, seed: 6)
+  expect patient.bits < hasty.bits - 1.0
 }
 
 test "the number of groups can be fixed" {

@@ -76,6 +76,11 @@ pub fn planted_roles(role_count: Int, role_size: Int) -> List<Size> {
   List.filled_by(role_count * role_size, node => Size(node % role_count))
 }
 
+// Twelve tiers, with so few edges that a first descent can get them wrong.
+pub fn faint_ring() -> Network {
+  planted(:directed, 12, 10, List.filled_by(12, role => (Int(role), (role + 1) % 12, 25)))
+}
+
 // Draws a network with no roles. Its lowest nodes are hubs, and some edges are loops or repeats.
 pub fn tangle(direction: Direction, node_count: Int) -> Network {
   var rng = random.new(7), edges = List<(Int, Int)>()

@@ -54,9 +54,9 @@ pub fn Search.run(self, patience: Size, edit rng: Rng) -> Trials {
   trials
 }
 
-// Gives the best fit some more cold sweeps.
+// Gives the best fit some more cold sweeps, once no untried gap is left beside it.
 fn Search.polish(self, edit trials: Trials, edit rng: Rng) {
-  proved require @is_sound(trials)
+  proved require @is_sound(trials) and trials.next_group_count() is none
   claim @is_sound(trials)
   claim covers_all_measured(trials) and trials.covers_all(old trials.fits)
 
@@ -112,6 +112,7 @@ fn Search.fill_gaps(self, edit trials: Trials, kind: Sweep, edit rng: Rng) {
   proved require @is_sound(trials)
   claim @is_sound(trials)
   claim covers_all_measured(trials) and trials.covers_all(old trials.fits)
+  claim trials.next_group_count() is none
 
   while trials.next_group_count() is some(group_count) {
     invariant @is_sound(trials)

@@ -1,5 +1,5 @@
 import ./network { Direction, Network }
-import ./samples { Small, SmallNode, bits_of, grouped, planted, planted_roles }
+import ./samples { Small, SmallNode, bits_of, faint_ring, grouped, planted, planted_roles }
 
 fn trials_of(network: Network, fewest: Size, most: Size, seed: Int) -> Trials {
   codebook = Codebook(network)
@@ -107,4 +107,25 @@ test "the last sweeps leave no node of a noisy network that would be better off 
       expect moved.group_count < 5 or codebook.bits(moved) > best.bits - 1e-9
     }
   }
+}
+
+test "the retries end after `patience` misses in a row, and a gain starts the count again" {
+  network = faint_ring()
+  codebook = Codebook(network)
+  pins = Pins.empty(network.node_count)
+  search = Search { codebook, pins, fewest: 1, most: network.node_count }
+  (patience, retry_count) = each((0, 0), (1, 1), (2, 4), (3, 5))
+
+  // With this seed, only the second retry gains anything.
+  var stepped_rng = random.new(6), rng = random.new(6)
+  var stepped = search.descend(Grouping.finest(pins), 1, :hot, edit stepped_rng)
+  for done in 0..retry_count {
+    before = stepped.best().bits
+    search.retry(edit stepped, Goal.all[done % 2], edit stepped_rng)
+    expect is_progress(before, stepped.best().bits) == (done == 1)
+  }
+
+  search.fill_gaps(edit stepped, :warm, edit stepped_rng)
+  search.polish(edit stepped, edit stepped_rng)
+  expect search.run(patience, edit rng) == stepped and rng.next() == stepped_rng.next()
 }
