@@ -61,8 +61,13 @@ that's pinned to two groups, and on limits that the nodes and pins can't meet.
   three small tiers, the first and the last may share one, since both deal only with the middle.
 - A certainty assumes that every other node stays where it is. It doesn't say how sure the groups
   themselves are.
-- On one core, 50,000 edges take about 5 seconds, and 500,000 take about a minute and 140 MB.
-  Ranking the nodes prices each in every group, so it's slow if you force many thousands of groups.
+- The time depends on the network as well as its size, since the search goes on for as long as its
+  retries gain. On one core, ten clear tiers with 50,000 edges took about 5 seconds, and with 500,000
+  up to a minute ([test/large_network.stet](test/large_network.stet)). Ten tiers with 500,000 edges
+  whose hubs link differently took 100 to 200 seconds, and came out as about 20 groups
+  ([slow/heavy_tails.stet](slow/heavy_tails.stet)). Both used about 140 MB. These aren't upper limits.
+  Lower `patience` to stop sooner.
+- Ranking the nodes prices each in every group, so it's slow if you force many thousands of groups.
 
 ## What's proved
 

@@ -4,7 +4,7 @@
 import random
 import roles
 
-const tier_count = 10
+pub const tier_count = 10
 const edges_per_node = 5
 const stray_share = 0.2
 
@@ -12,6 +12,18 @@ fn draw_node(tier: Int, node_count: Int, edit rng: random.Rng) -> Int {
   tier_size = node_count / tier_count
   rank = rng.below(if rng.chance(0.3) { tier_size / 20 } else { tier_size })
   tier + tier_count * rank
+}
+
+// Counts the nodes whose tier is the commonest in their group.
+pub fn nodes_in_their_tier(found: roles.Roles) -> Int {
+  var agreeing = 0
+  for group in 0..found.group_count {
+    var tiers = [0; tier_count]
+    for node in found.members(group) { tiers[node % tier_count] += 1 }
+    agreeing += tiers.max() else panic("there are tiers")
+  }
+
+  agreeing
 }
 
 fn main() -> u8 {
@@ -30,13 +42,7 @@ fn main() -> u8 {
   }
 
   found = roles.find(roles.Network(:directed, node_count, edges), edit rng)
-  var agreeing = 0
-  for group in 0..found.group_count {
-    var tiers = [0; tier_count]
-    for node in found.members(group) { tiers[node % tier_count] += 1 }
-    agreeing += tiers.max() else panic("there are tiers")
-  }
-
+  agreeing = nodes_in_their_tier(found)
   Console.print("{found.group_count} groups, with {agreeing} of {node_count} nodes in their tier")
   if found.group_count == tier_count and agreeing * 100 >= node_count * 97 { 0 } else { 1 }
 }
