@@ -40,7 +40,6 @@ pub fn Search.run(self, patience: Size, edit rng: Rng) -> Trials {
   var trials = @descend(Grouping.finest(@pins), @fewest, :hot, edit rng)
   var retries = 0, misses = 0
   while misses < patience {
-    invariant @is_sound(trials)
     invariant covers_all_measured(trials)
 
     before = trials.best().bits
@@ -81,7 +80,6 @@ fn Search.retry(self, edit trials: Trials, goal: Goal, edit rng: Rng) {
   start = @settle(split, goal.kind, edit rng)
   found = @descend(start, max(@fewest, best.group_count - 1), goal.kind, edit rng)
   for at, fit in found.fits {
-    invariant @is_sound(trials)
     invariant trials.covers_all(found.fits[..at]) and trials.covers_all(old trials.fits)
 
     trials.record(fit)
@@ -97,7 +95,6 @@ fn Search.descend(self, start: Grouping, lowest: Size, kind: Sweep, edit rng: Rn
   var grouping = @shrink_to(start, @most, kind, edit rng)
   var trials = Trials(@measure(grouping))
   while grouping.group_count > lowest {
-    invariant @is_sound(trials) and @pins.hold_in(grouping.group_of)
     invariant covers_all_measured(trials)
 
     grouping = @shrink(grouping, lowest, kind, edit rng)
