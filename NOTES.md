@@ -12,13 +12,14 @@
 1. Every node has exactly one group, and no group is empty.
 2. The table of links equals a recount of my edges.
 3. A node that I pinned is in the group that I pinned it to.
-4. I get the number of groups whose description was the shortest among those tried.
+4. I get the number of groups whose description was the shortest among those tried, and the smaller
+   number if two tie. Nothing that the search measured was shorter.
 5. The length that I'm told is the length for the groups that I got.
-6. The nodes that are called least certain are the least certain.
+6. The nodes that are called least certain are the least certain. Of equals, the cheapest to move is
+   first.
 7. The same network, options and random numbers give me the same answer.
 
 ## Other rules
-- If two numbers of groups tie, the smaller is returned.
 - The fewest and the most groups that are allowed are always tried, and so are the numbers next to the
   one returned.
 - A network with no nodes has no groups, and a description of 0 bits.

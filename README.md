@@ -64,9 +64,9 @@ that's pinned to two groups, and on limits that the nodes and pins can't meet.
 - The time depends on the network as well as its size, since the search goes on for as long as its
   retries gain. On one core, ten clear tiers with 50,000 edges took about 5 seconds, and with 500,000
   up to a minute ([test/large_network.stet](test/large_network.stet)). Ten tiers with 500,000 edges
-  whose hubs link differently took 100 to 200 seconds, and came out as about 20 groups
-  ([slow/heavy_tails.stet](slow/heavy_tails.stet)). Both used about 140 MB. These aren't upper limits.
-  Lower `patience` to stop sooner.
+  whose hubs link differently came out as about 20 groups, and took 100 to 200 seconds, by the draw
+  and the machine's load ([slow/heavy_tails.stet](slow/heavy_tails.stet)). At that size, both used
+  about 140 MB. These aren't upper limits. Lower `patience` to stop sooner.
 - Ranking the nodes prices each in every group, so it's slow if you force many thousands of groups.
 
 ## What's proved
@@ -76,13 +76,32 @@ Whenever `find` returns an answer:
 - Every node has exactly one group, and no group is empty.
 - Every cell of the table equals a recount of your edges.
 - Every pinned node is in the group that has its pin's name.
-- The number of groups and its length are in `tried`, and nothing in `tried` is shorter.
+- The number of groups and its length are in `tried`, and nothing in `tried` is shorter. A tie goes to
+  fewer groups, and `tried` has each number once, in rising order.
+- Every length that the search measured is in `tried`, or else one at least as short for the same
+  number of groups. A grouping that it only passes through, between moves or merges, isn't measured.
+- `bits` is what the package's formula gives for your network and the groups returned.
+- `least_certain` has each node that isn't pinned exactly once, or is empty if there's one group. It's
+  in order of `certainty`, and equal certainties are in order of `extra_bits`. A `runner_up` is never
+  the node's own group.
+
+The proofs stop at the numbers. They don't say that the formula or a certainty is right, or that the
+search finds good groups. They assume the claims of the graph, random and standard libraries.
+
+## What's checked as it runs
+
+`find` panics rather than go on with an index that's out of range, a sum that overflows, a length or
+`extra_bits` that isn't finite, or a certainty that isn't from 0 to 1.
 
 ## What's only tested
 
 - That `find` does return for valid input, within the limits on groups, and repeats for the same seed.
-  Its indexes and sums are checked as it runs.
-- That `bits` is the length for the groups returned. The lengths of all tiny networks add up to a
-  complete code, and each move's price and running table match a count from scratch.
-- The certainties and their order, by moving each node and measuring afresh.
+- That both limits and the numbers next to the answer are tried, and that `patience` ends the retries.
+- The formula. The lengths of all tiny networks add up to a complete code, and those of networks of 7
+  and 1,324 nodes match a plain version. Both use one count of histograms, which is compared with
+  exact counts.
+- That each move's price and the running table match a count from scratch, on 7 nodes and in the
+  sparse table that's used for over 1,024 groups.
+- Each `certainty`, `runner_up` and `extra_bits` that `find` returns, with and without pins, by moving
+  the node and measuring afresh, on up to 60 nodes.
 - That planted tiers, cores and communities are found, and that a random network gets one group.
