@@ -134,6 +134,13 @@ test "pins win against the edges" {
   expect roles.group_of[0] == 0 and roles.group_of[1] == 0 and roles.group_of[3] == 1
 }
 
+test "two groups that the merges find aren't lost to one group with a longer description" {
+  edges = [(6, 3), (6, 1), (0, 2)].flat_map(edge => List.filled(8, edge))
+  network = Network(:directed, 7, edges)
+  roles = found(network)
+  expect roles.group_count > 1 and roles.bits <= bits_of(network, [0, 0, 1, 0, 0, 0, 1])
+}
+
 test "more patience finds a shorter description" {
   hasty = found(faint_ring(), Options { patience: 1 }, seed: 6)
   patient = found(faint_ring(), Options { patience: 2 }, seed: 6)
