@@ -35,6 +35,7 @@ pub data Search {
 pub fn Search.run(self, patience: Size, edit rng: Rng) -> Trials {
   claim @is_sound(result)
   claim covers_all_measured(result)
+  claim @measures_all_built()
   claim Search.polish called
 
   var trials = @descend(Grouping.finest(@pins), @fewest, :hot, edit rng)
@@ -164,4 +165,13 @@ pub spec fn Search.is_sound(self, trials: Trials) -> Bool {
 // Whether the trials account for every length that the call has worked out, in any of its helpers.
 spec fn covers_all_measured(trials: Trials) -> Bool {
   every Codebook.bits(_, grouping) returned bits { trials.covers(grouping.group_count, bits) }
+}
+
+// Whether the call has measured every grouping that it built, unless the limits rule that one out.
+spec fn Search.measures_all_built(self) -> Bool {
+  after Grouping.new returned built { @has_considered(built) }
+}
+
+spec fn Search.has_considered(self, grouping: Grouping) -> Bool {
+  not (@fewest <= grouping.group_count <= @most) or Codebook.bits(_, grouping) returned _
 }
