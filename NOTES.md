@@ -13,7 +13,7 @@
 2. The table of links equals a recount of my edges.
 3. A node that I pinned is in the group that I pinned it to.
 4. I get the number of groups whose description was the shortest among those tried, and the smaller
-   number if two tie. Nothing that the search measured was shorter.
+   number if two tie. No grouping that the search built, within my limits, was shorter.
 5. The length that I'm told is the length for the groups that I got.
 6. The nodes that are called least certain are the least certain. Of equals, the cheapest to move is
    first.

@@ -78,8 +78,9 @@ Whenever `find` returns an answer:
 - Every pinned node is in the group that has its pin's name.
 - The number of groups and its length are in `tried`, and nothing in `tried` is shorter. A tie goes to
   fewer groups, and `tried` has each number once, in rising order.
-- Every length that the search measured is in `tried`, or else one at least as short for the same
-  number of groups. A grouping that it only passes through, between moves or merges, isn't measured.
+- The search measures every grouping that it builds within the limits, which is one after each split,
+  round of merges and run of sweeps. Its length is in `tried`, or else one at least as short for the
+  same number of groups. The states partway through a round or a run aren't measured.
 - `bits` is what the package's formula gives for your network and the groups returned.
 - `least_certain` has each node that isn't pinned exactly once, or is empty if there's one group. It's
   in order of `certainty`, and equal certainties are in order of `extra_bits`. A `runner_up` is never

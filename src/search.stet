@@ -41,7 +41,7 @@ pub fn Search.run(self, patience: Size, edit rng: Rng) -> Trials {
   var trials = @descend(Grouping.finest(@pins), @fewest, :hot, edit rng)
   var retries = 0, misses = 0
   while misses < patience {
-    invariant covers_all_measured(trials)
+    invariant covers_all_measured(trials) and @measures_all_built()
 
     before = trials.best().bits
     @retry(edit trials, Goal.all[retries % Goal.all.size], edit rng)
@@ -57,8 +57,7 @@ pub fn Search.run(self, patience: Size, edit rng: Rng) -> Trials {
 // Gives the best fit some more cold sweeps, once no untried gap is left beside it.
 fn Search.polish(self, edit trials: Trials, edit rng: Rng) {
   proved require @is_sound(trials) and trials.next_group_count() is none
-  claim @is_sound(trials)
-  claim covers_all_measured(trials) and trials.covers_all(old trials.fits)
+  claim @is_sound(trials) and @loses_nothing(old trials, trials)
 
   // What the sweeps find can't be dropped by leaving it unmeasured.
   claim last move_nodes returned swept and Codebook.bits(_, swept) returned _
@@ -73,15 +72,16 @@ fn is_progress(before: F64, after: F64) -> Bool { before - after > max(1.0, befo
 
 fn Search.retry(self, edit trials: Trials, goal: Goal, edit rng: Rng) {
   proved require @is_sound(trials)
-  claim @is_sound(trials)
-  claim covers_all_measured(trials) and trials.covers_all(old trials.fits)
+  claim @is_sound(trials) and @loses_nothing(old trials, trials)
 
   best = trials.best().grouping
   split = split_groups(@codebook.network, @pins, best, goal.cut, edit rng)
-  start = @settle(split, goal.kind, edit rng)
+  @consider(edit trials, split)
+  start = @settle(edit trials, split, goal.kind, edit rng)
   found = @descend(start, max(@fewest, best.group_count - 1), goal.kind, edit rng)
+  spec earlier = trials
   for at, fit in found.fits {
-    invariant trials.covers_all(found.fits[..at]) and trials.covers_all(old trials.fits)
+    invariant trials.covers_all(found.fits[..at]) and trials.covers_all(earlier.fits)
 
     trials.record(fit)
   }
@@ -91,62 +91,96 @@ fn Search.retry(self, edit trials: Trials, goal: Goal, edit rng: Rng) {
 fn Search.descend(self, start: Grouping, lowest: Size, kind: Sweep, edit rng: Rng) -> Trials {
   proved require @pins.hold_in(start.group_of)
   claim @is_sound(result)
-  claim covers_all_measured(result)
+  claim covers_all_measured(result) and @measures_all_built() and @has_considered(start)
 
-  var grouping = @shrink_to(start, @most, kind, edit rng)
-  var trials = Trials(@measure(grouping))
-  while grouping.group_count > lowest {
-    invariant covers_all_measured(trials)
-
-    grouping = @shrink(grouping, lowest, kind, edit rng)
-    trials.record(@measure(grouping))
-  }
-
+  var trials = Trials()
+  @consider(edit trials, start)
+  highest = @shrink_to(edit trials, start, @most, kind, edit rng)
+  _ = @shrink_to(edit trials, highest, lowest, kind, edit rng)
   @fill_gaps(edit trials, kind, edit rng)
   trials
 }
 
 fn Search.fill_gaps(self, edit trials: Trials, kind: Sweep, edit rng: Rng) {
   proved require @is_sound(trials)
-  claim @is_sound(trials)
-  claim covers_all_measured(trials) and trials.covers_all(old trials.fits)
+  claim @is_sound(trials) and @loses_nothing(old trials, trials)
   claim trials.next_group_count() is none
 
   while trials.next_group_count() is some(group_count) {
-    invariant @is_sound(trials)
-    invariant covers_all_measured(trials) and trials.covers_all(old trials.fits)
+    invariant @is_sound(trials) and @loses_nothing(old trials, trials)
 
     start = trials.above(group_count) else panic("a gap has a fit on each side")
-    trials.record(@measure(@shrink_to(start.grouping, group_count, kind, edit rng)))
+    _ = @shrink_to(edit trials, start.grouping, group_count, kind, edit rng)
   }
 }
 
-fn Search.shrink_to(self, start: Grouping, count: Size, kind: Sweep, edit rng: Rng) -> Grouping {
-  proved require @pins.hold_in(start.group_of)
+fn Search.shrink_to(
+  self,
+  edit trials: Trials,
+  start: Grouping,
+  count: Size,
+  kind: Sweep,
+  edit rng: Rng,
+) -> Grouping {
+  proved require @is_sound(trials) and @pins.hold_in(start.group_of)
+  claim @is_sound(trials) and @loses_nothing(old trials, trials)
   claim @pins.hold_in(result.group_of)
 
   var grouping = start
-  while grouping.group_count > count { grouping = @shrink(grouping, count, kind, edit rng) }
+  while grouping.group_count > count {
+    invariant @is_sound(trials) and @loses_nothing(old trials, trials)
+
+    grouping = @shrink(edit trials, grouping, count, kind, edit rng)
+  }
+
   grouping
 }
 
-fn Search.shrink(self, start: Grouping, lowest: Size, kind: Sweep, edit rng: Rng) -> Grouping {
-  proved require @pins.hold_in(start.group_of)
+fn Search.shrink(
+  self,
+  edit trials: Trials,
+  start: Grouping,
+  lowest: Size,
+  kind: Sweep,
+  edit rng: Rng,
+) -> Grouping {
+  proved require @is_sound(trials) and @pins.hold_in(start.group_of)
+  claim @is_sound(trials) and @loses_nothing(old trials, trials)
   claim @pins.hold_in(result.group_of)
 
   merged = merge_groups(@codebook, @pins, start, lowest, edit rng)
+  @consider(edit trials, merged)
 
   // While the table has more cells than there are edges, hot sweeps are slow and find little.
   is_sparse = merged.group_count * merged.group_count > @codebook.network.edges.size
-  if kind is :hot and is_sparse { merged } else { @settle(merged, kind, edit rng) }
+  if kind is :hot and is_sparse { merged } else { @settle(edit trials, merged, kind, edit rng) }
 }
 
-fn Search.settle(self, start: Grouping, kind: Sweep, edit rng: Rng) -> Grouping {
-  proved require @pins.hold_in(start.group_of)
+// The sweeps explore, so the result may be longer than the start.
+fn Search.settle(
+  self,
+  edit trials: Trials,
+  start: Grouping,
+  kind: Sweep,
+  edit rng: Rng,
+) -> Grouping {
+  proved require @is_sound(trials) and @pins.hold_in(start.group_of)
+  claim @is_sound(trials) and @loses_nothing(old trials, trials)
   claim @pins.hold_in(result.group_of)
 
   schedule = Schedule { kind, sweeps: exploring_sweeps, then_cold: cold_sweeps }
-  move_nodes(@codebook, @pins, start, schedule, edit rng)
+  swept = move_nodes(@codebook, @pins, start, schedule, edit rng)
+  @consider(edit trials, swept)
+  swept
+}
+
+// Records a grouping, if the limits allow it as an answer.
+fn Search.consider(self, edit trials: Trials, grouping: Grouping) {
+  proved require @is_sound(trials) and @pins.hold_in(grouping.group_of)
+  claim @is_sound(trials) and @has_considered(grouping)
+  claim covers_all_measured(trials) and trials.covers_all(old trials.fits)
+
+  if @fewest <= grouping.group_count <= @most { trials.record(@measure(grouping)) }
 }
 
 fn Search.measure(self, grouping: Grouping) -> Fit {
@@ -160,6 +194,11 @@ pub spec fn Search.is_sound(self, trials: Trials) -> Bool {
   every fit in trials.fits {
     @pins.hold_in(fit.grouping.group_of) and @codebook.measures(fit.grouping, fit.bits)
   }
+}
+
+// Whether the trials still account for what they held, and for all that the call has built since.
+spec fn Search.loses_nothing(self, earlier: Trials, trials: Trials) -> Bool {
+  trials.covers_all(earlier.fits) and covers_all_measured(trials) and @measures_all_built()
 }
 
 // Whether the trials account for every length that the call has worked out, in any of its helpers.

@@ -75,7 +75,8 @@ test "a retry parts two roles that were in one group" {
   pins = Pins.empty(60)
   search = Search { codebook, pins, fewest: 1, most: 60 }
   lumped = Grouping(planted_roles(3, 20).map(role => Size(min(role, 1))), pins)
-  var trials = Trials(search.measure(lumped)), rng = random.new(1)
+  var trials = Trials(), rng = random.new(1)
+  search.consider(edit trials, lumped)
   search.retry(edit trials, each(Goal.all), edit rng)
   expect trials.best().grouping.group_of == planted_roles(3, 20)
 }
@@ -88,7 +89,8 @@ test "a retry keeps a shorter fit that has as many groups as the best so far" {
   search = Search { codebook, pins, fewest, most }
   var misplaced = planted_roles(3, 20)
   misplaced.swap(58, 59)
-  var trials = Trials(search.measure(Grouping(misplaced, pins))), rng = random.new(1)
+  var trials = Trials(), rng = random.new(1)
+  search.consider(edit trials, Grouping(misplaced, pins))
   search.retry(edit trials, each(Goal.all), edit rng)
   expect trials.best().grouping.group_of == planted_roles(3, 20)
 }

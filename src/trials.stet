@@ -10,10 +10,10 @@ pub data Trial { group_count: Size, bits: Bits }
 pub data Fit { grouping: Grouping, bits: Bits }
 
 // Keeps the best fit for each number of groups.
-pub type Trials { pub readonly fits: List<Fit> } where not fits.is_empty()
+pub type Trials { pub readonly fits: List<Fit> }
   claim @fits.all_distinct(fit => fit.grouping.group_count)
 
-pub fn Trials.new(take first: Fit) -> Trials { Trials { fits: [first] } }
+pub fn Trials.new() -> Trials { Trials { fits: [] } }
 
 pub fn Trials.record(edit self, take fit: Fit) {
   // Nothing is forgotten, except for a fit that's no better than one with as many groups.
@@ -50,7 +50,7 @@ pub fn Trials.best(self) -> read Fit {
     result.bits < fit.bits or result.grouping.group_count <= fit.grouping.group_count
   }
 
-  @fits.min_by(fit => (fit.bits, fit.grouping.group_count)) else panic("there's always a fit")
+  @fits.min_by(fit => (fit.bits, fit.grouping.group_count)) else panic("a fit has been recorded")
 }
 
 // Returns the fit with the fewest groups, among those that have more than this many.
