@@ -129,6 +129,19 @@ test "one pin names a whole role" {
   expect roles.names == ["shop"] and roles.members(0) == List.filled_by(20, at => 3 * at + 2)
 }
 
+// Each role links to the one that's `step` further around a ring, and one edge in six is a stray.
+fn noisy_ring(direction: Direction, role_count: Int, role_size: Int, step: Int) -> Network {
+  links = List.filled_by(role_count, role => (Int(role), (role + step) % role_count, 5 * role_size))
+  ring = planted(direction, role_count, role_size, links)
+  strays = planted(direction, 1, ring.node_count, [(0, 0, ring.node_count)])
+  Network(direction, ring.node_count, ring.edges + strays.edges)
+}
+
+test "the group that one pinned farm names holds the farms, in a noisy network too" {
+  roles = found(noisy_ring(:directed, 3, 400, 1), Options { pins: [pin(0, "farm")] })
+  expect roles.members(0).count(node => node % 3 == 0) >= 390
+}
+
 test "pins win against the edges" {
   roles = found(chain(), Options { pins: [pin(0, "a"), pin(1, "a"), pin(3, "b")] })
   expect roles.group_of[0] == 0 and roles.group_of[1] == 0 and roles.group_of[3] == 1
