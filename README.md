@@ -105,4 +105,5 @@ search finds good groups. They assume the claims of the graph, random and standa
   sparse table that's used for over 1,024 groups.
 - Each `certainty`, `runner_up` and `extra_bits` that `find` returns, with and without pins, by moving
   the node and measuring afresh, on up to 60 nodes.
+- That a name goes to the role that its pinned nodes play, on noisy networks of up to 20 roles.
 - That planted tiers, cores and communities are found, and that a random network gets one group.

@@ -11,8 +11,8 @@ import ./pins { Pins }
 
 data Merge { group: Size, into: Size, bits: F64 }
 
-// Makes one round of merges, which takes away a quarter to a half of the unnamed groups, but stops
-// when only `fewest` groups are left. A named group may take in others, but is never taken away.
+// Makes one round of merges, which takes away up to half of the groups, but stops when only
+// `fewest` are left. A named group may take in others, but is never taken away.
 pub fn merge_groups(
   codebook: Codebook,
   pins: Pins,
@@ -28,12 +28,14 @@ pub fn merge_groups(
   members = start.members()
   var model = Model(codebook, start), bundle = Bundle(start.group_count)
   var candidates = Candidates(network, start), merges = List<Merge>()
-  for group in pins.names.size..start.group_count {
+  for group in 0..start.group_count {
     invariant every merge in merges { merge.group >= pins.names.size }
 
     bundle.fill(network, start.group_of, members[group])
     candidates.draw(bundle, edit rng)
-    merges.push(cheapest_merge(codebook, model, bundle, candidates.groups))
+    if cheapest_merge(codebook, pins, model, bundle, candidates.groups) is some(merge) {
+      merges.push(merge)
+    }
   }
 
   merges.sort_by(merge => merge.bits)
@@ -52,15 +54,24 @@ pub fn merge_groups(
   Grouping(model.group_of, pins)
 }
 
-fn cheapest_merge(codebook: Codebook, model: Model, bundle: Bundle, groups: [Size]) -> Merge {
-  claim result.group == bundle.home
+// A named group looks for a partner too, since a large role would seldom draw a small group.
+// Returns none if the bundle's group and all the others are named.
+fn cheapest_merge(
+  codebook: Codebook,
+  pins: Pins,
+  model: Model,
+  bundle: Bundle,
+  groups: [Size],
+) -> Merge? {
+  claim if result is some(merge) { merge.group >= pins.names.size }
 
-  staying = model.cost(codebook, bundle, bundle.home)
-  merges = groups.filter(into => into != bundle.home).map(into => Merge {
-    group: bundle.home,
-    into,
-    bits: model.cost(codebook, bundle, into) - staying,
-  })
-
-  merges.min_by(merge => merge.bits) else panic("there's another group to merge with")
+  home = bundle.home
+  partners = groups.filter(group => group != home and max(group, home) >= pins.names.size)
+  partner = try partners.min_by(group => model.cost(codebook, bundle, group))
+  bits = model.cost(codebook, bundle, partner) - model.cost(codebook, bundle, home)
+  if home < pins.names.size {
+    Merge { group: partner, into: home, bits }
+  } else {
+    Merge { group: home, into: partner, bits }
+  }
 }

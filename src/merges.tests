@@ -30,3 +30,13 @@ test "two named groups stay apart, however alike they are" {
   merged = merge_groups(Codebook(network), pins, Grouping.finest(pins), 2, edit rng)
   expect merged.group_count == 2 and merged.group_of[..2] == [0, 1]
 }
+
+test "a pinned node that's alone finds its role, among too many groups to price them all" {
+  ring = List.filled_by(20, role => (Int(role), (role + 1) % 20, 500))
+  network = planted(:directed, 20, 100, ring)
+  pins = Pins(network.node_count, [Pin { node: 0, group: "farm" }])
+  var labels = planted_roles(20, 100).map(role => Size(role + 1)), rng = random.new(each(1..4))
+  labels[0] = 0
+  merged = merge_groups(Codebook(network), pins, Grouping(labels, pins), 20, edit rng)
+  expect merged.group_of == planted_roles(20, 100)
+}

@@ -6,6 +6,7 @@ import ./description { Codebook }
 import ./grouping { Grouping }
 import ./merges { merge_groups }
 import ./moves { Schedule, Sweep, move_nodes }
+import ./names { move_names }
 import ./pins { Pins }
 import ./splits { Cut, split_groups }
 import ./trials { Fit, Trials }
@@ -171,7 +172,11 @@ fn Search.settle(
   schedule = Schedule { kind, sweeps: exploring_sweeps, then_cold: cold_sweeps }
   swept = move_nodes(@codebook, @pins, start, schedule, edit rng)
   @consider(edit trials, swept)
-  swept
+  if @pins.names.is_empty() { return swept }
+
+  renamed = move_names(@codebook, @pins, swept, edit rng)
+  @consider(edit trials, renamed)
+  renamed
 }
 
 // Records a grouping, if the limits allow it as an answer.
