@@ -182,6 +182,13 @@ test "two groups that the merges find aren't lost to one group with a longer des
   expect roles.group_count > 1 and roles.bits <= bits_of(network, [0, 0, 1, 0, 0, 0, 1])
 }
 
+test "a tie goes to fewer groups, though its two lengths are summed differently" {
+  // With three groups there are 5 * 6 * 20 descriptions to choose from, and with five, 5 * 1 * 120.
+  pins = [pin(0, "a"), pin(1, "b"), pin(2, "c")]
+  roles = found(Network(:undirected, 5, []), Options { pins })
+  expect roles.group_count == 3 and roles.bits.exp2().is_near(600.0, 1e-9)
+}
+
 test "more patience finds a shorter description" {
   hasty = found(faint_ring(), Options { patience: 1 }, seed: 6)
   patient = found(faint_ring(), Options { patience: 2 }, seed: 6)
