@@ -9,24 +9,49 @@ fn all_lists(size: Size, limit: Size) -> List<List<Size>> {
   all_lists(size - 1, limit).flat_map(start => List.filled_by(limit, last => start + [Size(last)]))
 }
 
+// Returns each way to put the nodes in numbered groups, none of them empty.
+fn all_labelings(node_count: Size) -> List<List<Size>> {
+  all_lists(node_count, node_count)
+    .filter(labels => labels.all(label => label == 0 or labels.has(label - 1)))
+}
+
+fn all_networks(direction: Direction, node_count: Size, edge_count: Size) -> List<Network> {
+  var networks = List<Network>()
+  for pairs in all_lists(edge_count, node_count * node_count) {
+    edges = pairs.map(pair => (Int(pair / node_count), Int(pair % node_count)))
+    is_repeat = not pairs.is_sorted() or (direction is :undirected and edges.any(((a, b)) => a > b))
+    if not is_repeat { networks.push(Network(direction, node_count, edges)) }
+  }
+
+  networks
+}
+
 // A description of b bits stands for a probability of 2^-b. Almost any slip in a formula would make
 // these add up to something else.
 test "the descriptions of all networks of one size make up a complete code" {
   direction = each(Direction.all)
   (node_count, edge_count) = each((1, 2), (2, 5), (3, 0), (3, 3), (4, 2))
-  labelings = all_lists(node_count, node_count)
-    .filter(labels => labels.all(label => label == 0 or labels.has(label - 1)))
+  labelings = all_labelings(node_count)
 
   var total = 0.0
-  for pairs in all_lists(edge_count, node_count * node_count) {
-    edges = pairs.map(pair => (Int(pair / node_count), Int(pair % node_count)))
-    is_repeat = not pairs.is_sorted() or (direction is :undirected and edges.any(((a, b)) => a > b))
-    if is_repeat { continue }
-    network = Network(direction, node_count, edges)
+  for network in all_networks(direction, node_count, edge_count) {
     for labels in labelings { total += (-bits_of(network, labels)).exp2() }
   }
 
   expect total.is_near(1.0, 1e-9)
+}
+
+// In networks this small, lengths that really differ are far more than a millionth of a bit apart.
+test "groupings that tie have the very same length, in all networks of one size" {
+  direction = each(Direction.all)
+  (node_count, edge_count) = each((2, 6), (3, 4), (4, 2), (5, 0), (5, 1))
+  labelings = all_labelings(node_count)
+  for network in all_networks(direction, node_count, edge_count) {
+    lengths = labelings.map(labels => bits_of(network, labels)).sorted()
+    for at in 1..lengths.size {
+      expect lengths[at] == lengths[at - 1] or lengths[at] - lengths[at - 1] > 1e-6
+    }
+  }
 }
 
 test "a path of three nodes has the lengths that counting by hand gives" {
