@@ -27,4 +27,5 @@
   runs with and without pins.
 - A length is exact up to rounding, except that each count of histograms is estimated, to a tenth of a
   bit, once a group's degrees add up to more than 256.
+- Lengths are rounded to steps of 2^-32 bits, and two tie if they're then equal.
 - A network can have at most 2^30 nodes and 2^29 edges, which is what the graph library holds.

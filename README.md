@@ -100,7 +100,7 @@ search finds good groups. They assume the claims of the graph, random and standa
 - That both limits and the numbers next to the answer are tried, and that `patience` ends the retries.
 - The formula. The lengths of all tiny networks add up to a complete code, and those of networks of 7
   and 1,324 nodes match a plain version. Both use one count of histograms, which is compared with
-  exact counts.
+  exact counts. Groupings of tiny networks that tie get the very same length.
 - That each move's price and the running table match a count from scratch, on 7 nodes and in the
   sparse table that's used for over 1,024 groups.
 - Each `certainty`, `runner_up` and `extra_bits` that `find` returns, with and without pins, by moving

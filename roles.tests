@@ -186,7 +186,7 @@ test "a tie goes to fewer groups, though its two lengths are summed differently"
   // With three groups there are 5 * 6 * 20 descriptions to choose from, and with five, 5 * 1 * 120.
   pins = [pin(0, "a"), pin(1, "b"), pin(2, "c")]
   roles = found(Network(:undirected, 5, []), Options { pins })
-  expect roles.group_count == 3 and roles.bits.exp2().is_near(600.0, 1e-9)
+  expect roles.group_count == 3 and roles.bits.is_near(F64(600).log2(), 1e-9)
 }
 
 test "more patience finds a shorter description" {

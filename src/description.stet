@@ -99,8 +99,14 @@ pub fn Codebook.bits(self, grouping: Grouping) -> F64 {
     bits += @group_bits(totals, @histogram_savings(histograms[group]))
   }
 
-  bits - @table_savings(grouping)
+  rounded(bits - @table_savings(grouping))
 }
+
+const steps_per_bit = F64(1 << 32)
+
+// Two groupings of a tiny network can tie, and still differ in their sums' last digits. This keeps
+// such a tie a tie.
+fn rounded(bits: F64) -> F64 { (bits * steps_per_bit).round() / steps_per_bit }
 
 // Whether these groups have this length. It keeps the formulas out of the proofs that use it.
 pub spec fn Codebook.measures(self, grouping: Grouping, length: F64) -> Bool {

@@ -59,10 +59,10 @@ test "a path of three nodes has the lengths that counting by hand gives" {
 
   // There are 3 group counts, 4 histograms and 3 orders of the degrees. Of the 3 ways to pair the
   // edges' ends, 2 make a path.
-  expect bits_of(path, [0, 0, 0]).exp2().is_near(3.0 * 4.0 * 3.0 * 1.5, 1e-9)
+  expect bits_of(path, [0, 0, 0]) == rounded(F64(3.0 * 4.0 * 3.0 * 1.5).log2())
 
   // There are 3 group counts, 2 lists of sizes, 3 groupings, 6 tables and 2 histograms.
-  expect bits_of(path, [0, 1, 0]).exp2().is_near(3.0 * 2.0 * 3.0 * 6.0 * 2.0, 1e-9)
+  expect bits_of(path, [0, 1, 0]) == rounded(F64(3.0 * 2.0 * 3.0 * 6.0 * 2.0).log2())
 }
 
 test "a length is the plain sum of its choices" (small: Small) {
