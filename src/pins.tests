@@ -9,3 +9,10 @@ test "groups are numbered as they're first named, and a pin may be repeated" {
 expect Pins(2, [pin(2, "farm")]) fails :unknown_node(2)
 expect Pins(2, [pin(-1, "farm")]) fails :unknown_node(-1)
 expect Pins(2, [pin(1, "farm"), pin(1, "mill")]) fails :two_groups(1)
+
+// Searching the names for each pin would take minutes.
+test "half a million names are read in time" {
+  count = 500_000
+  pins = Pins(count, List.filled_by(count, node => pin(node, "firm {node}")))
+  expect pins.names.size == count and pins.group_of[count - 1] == count - 1
+}
