@@ -15,7 +15,12 @@ pub PinError is Shown {
 }
 
 // The named groups have the lowest numbers, in the order that the pins first name them.
-pub type Pins { pub readonly names: List<Text>, pub readonly group_of: List<Size?> }
+pub type Pins {
+  pub readonly names: List<Text>,
+  pub readonly group_of: List<Size?>,
+  numbers: Map<Text, Size>,
+}
+  claim every name: Text { @numbers.get(name) == @names.find(name) }
   claim every pinned in @group_of {
     if pinned is some(group) { group < @names.size }
   }
@@ -24,7 +29,7 @@ pub type Pins { pub readonly names: List<Text>, pub readonly group_of: List<Size
   }
 
 pub fn Pins.empty(node_count: Size) -> Pins {
-  Pins { names: [], group_of: List.filled(node_count, none) }
+  Pins { names: [], group_of: List.filled(node_count, none), numbers: Map() }
 }
 
 pub fn Pins.new(node_count: Size, requested: [Pin]) -> Pins fails PinError {
@@ -56,9 +61,13 @@ fn Pins.add(edit self, pin: Pin) fails PinError {
   }
 
   if not (0 <= pin.node < @group_of.size) { fail :unknown_node(pin.node) }
-  group = @names.find(pin.group) else @names.size
+  group = @numbers.get(pin.group) else @names.size
   if @group_of[pin.node] is some(earlier) and earlier != group { fail :two_groups(pin.node) }
-  if group == @names.size { @names.push(pin.group) }
+  if group == @names.size {
+    @names.push(pin.group)
+    @numbers[pin.group] = group
+  }
+
   @group_of[pin.node] = group
 }
 
