@@ -76,6 +76,7 @@ Whenever `find` returns an answer:
 - Every node has exactly one group, and no group is empty.
 - Every cell of the table equals a recount of your edges.
 - Every pinned node is in the group that has its pin's name.
+- The number of groups is within `min_groups` and `max_groups`.
 - The number of groups and its length are in `tried`, and nothing in `tried` is shorter. A tie goes to
   fewer groups, and `tried` has each number once, in rising order.
 - The search measures every grouping that it builds within the limits, which is one after each split,
@@ -96,7 +97,7 @@ search finds good groups. They assume the claims of the graph, random and standa
 
 ## What's only tested
 
-- That `find` does return for valid input, within the limits on groups, and repeats for the same seed.
+- That `find` does return for valid input, and repeats for the same seed.
 - That both limits and the numbers next to the answer are tried, and that `patience` ends the retries.
 - The formula. The lengths of all tiny networks add up to a complete code, and those of networks of 7
   and 1,324 nodes match a plain version. Both use one count of histograms, which is compared with

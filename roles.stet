@@ -90,6 +90,10 @@ pub fn find(network: Network, edit rng: Rng, options: Options = Options {}) -> R
     }
   }
 
+  // The number of groups is within the limits.
+  claim if succeeds { options.min_groups <= result.group_count }
+  claim if succeeds and options.max_groups is some(most) { result.group_count <= most }
+
   // The length is the one that this network has with these groups.
   claim if succeeds {
     any grouping: Grouping {

@@ -60,12 +60,9 @@ fn Search.polish(self, edit trials: Trials, edit rng: Rng) {
   proved require @is_sound(trials) and trials.next_group_count() is none
   claim @is_sound(trials) and @loses_nothing(old trials, trials)
 
-  // What the sweeps find can't be dropped by leaving it unmeasured.
-  claim last move_nodes returned swept and Codebook.bits(_, swept) returned _
-
   schedule = Schedule { sweeps: final_sweeps }
   finished = move_nodes(@codebook, @pins, trials.best().grouping, schedule, edit rng)
-  trials.record(@measure(finished))
+  @consider(edit trials, finished)
 }
 
 // A smaller gain is kept too, but in a large network there's always another to be had.
@@ -185,8 +182,10 @@ fn Search.consider(self, edit trials: Trials, grouping: Grouping) {
   claim @is_sound(trials) and @has_considered(grouping)
   claim covers_all_measured(trials) and trials.covers_all(old trials.fits)
 
-  if @fewest <= grouping.group_count <= @most { trials.record(@measure(grouping)) }
+  if @allows(grouping) { trials.record(@measure(grouping)) }
 }
+
+fn Search.allows(self, grouping: Grouping) -> Bool { @fewest <= grouping.group_count <= @most }
 
 fn Search.measure(self, grouping: Grouping) -> Fit {
   claim result.grouping == grouping and @codebook.measures(grouping, result.bits)
@@ -194,10 +193,12 @@ fn Search.measure(self, grouping: Grouping) -> Fit {
   Fit { grouping, bits: @codebook.bits(grouping) }
 }
 
-// Whether every fit keeps the pins, and has the length of its own groups.
+// Whether every fit keeps the pins and the limits, and has the length of its own groups.
 pub spec fn Search.is_sound(self, trials: Trials) -> Bool {
   every fit in trials.fits {
-    @pins.hold_in(fit.grouping.group_of) and @codebook.measures(fit.grouping, fit.bits)
+    @pins.hold_in(fit.grouping.group_of)
+      and @allows(fit.grouping)
+      and @codebook.measures(fit.grouping, fit.bits)
   }
 }
 
@@ -217,5 +218,5 @@ spec fn Search.measures_all_built(self) -> Bool {
 }
 
 spec fn Search.has_considered(self, grouping: Grouping) -> Bool {
-  not (@fewest <= grouping.group_count <= @most) or Codebook.bits(_, grouping) returned _
+  not @allows(grouping) or Codebook.bits(_, grouping) returned _
 }
