@@ -71,9 +71,12 @@ that's pinned to two groups, and on limits that the nodes and pins can't meet.
 
 ## What's proved
 
+`Network` refuses just the networks that have a bad size or an edge to a node that isn't there. `find`
+fails with a `PinError` just when the pins are bad, and with a `GroupLimitError` only if you set a limit.
+
 Whenever `find` returns an answer:
 
-- Every node has exactly one group, and no group is empty.
+- Every node has exactly one group, and no group is empty. `members` has just that group's nodes.
 - Every cell of the table equals a recount of your edges.
 - Every pinned node is in the group that has its pin's name.
 - The number of groups is within `min_groups` and `max_groups`.

@@ -59,6 +59,9 @@ pub data Roles {
 // Returns the nodes of a group, in rising order.
 pub fn Roles.members(self, group: Int) -> List<Int> {
   require 0 <= group < @group_count
+  claim every node: Int {
+    result.has(node) == (0 <= node < @group_of.size and @group_of[node] == group)
+  }
 
   List.filled_by(@group_of.size, node => Int(node)).filter(node => @group_of[node] == group)
 }
@@ -66,6 +69,10 @@ pub fn Roles.members(self, group: Int) -> List<Int> {
 // Searches for the groups that give the network its shortest description.
 pub fn find(network: Network, edit rng: Rng, options: Options = Options {}) -> Roles
     fails PinError | GroupLimitError {
+  // Only bad pins, or a limit that the caller set, can be refused. Bad pins always are.
+  claim (fails PinError) == not pinning.are_valid(network.node_count, options.pins)
+  claim if fails GroupLimitError(_) { options.min_groups > 0 or options.max_groups is not none }
+
   // Every node has exactly one group, and no group is empty.
   claim if succeeds { result.group_of.size == network.node_count }
   claim if succeeds {

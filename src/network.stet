@@ -34,6 +34,11 @@ pub fn Network.new(direction: Direction, node_count: Int, edges: [(Int, Int)]) -
     result.direction == direction and result.node_count == node_count and result.edges == edges
   }
 
+  claim succeeds
+    == (0 <= node_count <= 1 << 30
+      and edges.size <= 1 << 29
+      and every edge in edges { 0 <= edge.0 < node_count and 0 <= edge.1 < node_count })
+
   if node_count < 0 { fail :negative_node_count }
   if graph.Count.of(node_count) is none { fail :too_large }
   for (from, to) in edges {

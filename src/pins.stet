@@ -33,6 +33,7 @@ pub fn Pins.empty(node_count: Size) -> Pins {
 }
 
 pub fn Pins.new(node_count: Size, requested: [Pin]) -> Pins fails PinError {
+  claim succeeds == are_valid(node_count, requested)
   claim if succeeds { result.group_of.size == node_count }
   claim if succeeds {
     every pin in requested { result.has(pin) }
@@ -45,12 +46,26 @@ pub fn Pins.new(node_count: Size, requested: [Pin]) -> Pins fails PinError {
   }
 
   var pins = Pins.empty(node_count)
-  for pin in requested { pins.add(pin) }
+  for at, pin in requested {
+    invariant every earlier in requested[..at] { pins.has(earlier) }
+    invariant every node in 0..node_count {
+      pins.is_free(node) == requested[..at].all(earlier => earlier.node != node)
+    }
+
+    prove if 0 <= pin.node < node_count and not pins.is_free(pin.node) {
+      any earlier in requested { earlier.node == pin.node and pins.has(earlier) }
+    }
+
+    pins.add(pin)
+  }
+
   pins
 }
 
 fn Pins.add(edit self, pin: Pin) fails PinError {
   claim @group_of.size == old @group_of.size
+  claim succeeds
+    == (0 <= pin.node < @group_of.size and ((old self).is_free(pin.node) or (old self).has(pin)))
   claim if succeeds { @has(pin) }
   claim every other: Pin {
     if (old self).has(other) { @has(other) }
@@ -72,6 +87,14 @@ fn Pins.add(edit self, pin: Pin) fails PinError {
 }
 
 pub fn Pins.is_free(self, node: Size) -> Bool { @group_of[node] is none }
+
+// Whether each pin names a node that's there, and no two put one node in different groups.
+pub spec fn are_valid(node_count: Int, requested: [Pin]) -> Bool {
+  every pin in requested {
+    0 <= pin.node < node_count
+      and every other in requested { other.node != pin.node or other.group == pin.group }
+  }
+}
 
 pub spec fn Pins.has(self, pin: Pin) -> Bool {
   0 <= pin.node < @group_of.size
