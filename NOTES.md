@@ -7,6 +7,11 @@
   a group may give its degrees as sums, which that paper doesn't have (src/description.stet).
 - The spec doesn't say how a pin identifies its group. Here it gives a name, since the number of
   groups isn't known beforehand. Different names are different groups, which are never merged.
+- The spec doesn't say what counts as tried. Here it's each whole grouping that the search builds.
+  Pricing a move isn't, so `least_certain` can name a move that would shorten the answer. The search
+  could go on until there's none, at the cost of pricing every node in every group on each pass.
+- The spec doesn't say whether a limit makes a node certain. Here a node that's alone in its group is
+  ranked by its links, even if `min_groups` holds it there. It could be left out, as a pinned one is.
 
 ## Rules that must always hold
 1. Every node has exactly one group, and no group is empty.

@@ -56,11 +56,15 @@ that's pinned to two groups, and on limits that the nodes and pins can't meet.
 ## What to expect
 
 - The search may miss the shortest description of all. Raise `patience`, or try other seeds and keep
-  the answer with the fewest `bits`.
+  the answer with the fewest `bits`. Patience doesn't always help: an undirected chain of five tiers
+  was missed in 8 runs of 60, at a patience of 2 and of 10. Fixing the number of groups found it.
 - Roles with too little evidence share a group, so a tiny network often has only one. In a chain of
   three small tiers, the first and the last may share one, since both deal only with the middle.
 - A certainty assumes that every other node stays where it is. It doesn't say how sure the groups
   themselves are.
+- `extra_bits` is negative where the search left a better move unmade, as it can with over 16 groups,
+  or for a node that's alone in its group. Moving that one would leave one group fewer, and is priced
+  even if `min_groups` forbids it.
 - The time depends on the network as well as its size, since the search goes on for as long as its
   retries gain. On one core, ten clear tiers with 50,000 edges took about 5 seconds, and with 500,000
   up to a minute ([test/large_network.stet](test/large_network.stet)). Ten tiers with 500,000 edges
@@ -101,6 +105,7 @@ search finds good groups. They assume the claims of the graph, random and standa
 ## What's only tested
 
 - That `find` does return for valid input, and repeats for the same seed.
+- That it allows every number of groups that your limits, nodes and pins do.
 - That both limits and the numbers next to the answer are tried, and that `patience` ends the retries.
 - The formula. The lengths of all tiny networks add up to a complete code, and those of networks of 7
   and 1,324 nodes match a plain version. Both use one count of histograms, which is compared with
