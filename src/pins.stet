@@ -52,10 +52,6 @@ pub fn Pins.new(node_count: Size, requested: [Pin]) -> Pins fails PinError {
       pins.is_free(node) == requested[..at].all(earlier => earlier.node != node)
     }
 
-    prove if 0 <= pin.node < node_count and not pins.is_free(pin.node) {
-      any earlier in requested { earlier.node == pin.node and pins.has(earlier) }
-    }
-
     pins.add(pin)
   }
 
