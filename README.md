@@ -67,7 +67,7 @@ that's pinned to two groups, and on limits that the nodes and pins can't meet.
   even if `min_groups` forbids it.
 - The time depends on the network as well as its size, since the search goes on for as long as its
   retries gain. On one core, ten clear tiers with 50,000 edges took about 5 seconds, and with 500,000
-  up to a minute ([test/large_network.stet](test/large_network.stet)). Ten tiers with 500,000 edges
+  40 to 120 seconds ([test/large_network.stet](test/large_network.stet)). Ten tiers with 500,000 edges
   whose hubs link differently came out as about 20 groups, and took 100 to 200 seconds, by the draw
   and the machine's load ([slow/heavy_tails.stet](slow/heavy_tails.stet)). At that size, both used
   about 140 MB. These aren't upper limits. Lower `patience` to stop sooner.
