@@ -1,17 +1,7 @@
 # Notes
 
 ## Open questions
-- The spec doesn't say which description to shorten. This uses the degree-corrected microcanonical
-  block model (Peixoto, 2017), with a histogram of degrees for each group. So hubs alone don't make a
-  core: its links have to differ from what degrees predict. To keep that true of directed networks,
-  a group may give its degrees as sums, which that paper doesn't have (src/description.stet).
-- The spec doesn't say how a pin identifies its group. Here it gives a name, since the number of
-  groups isn't known beforehand. Different names are different groups, which are never merged.
-- The spec doesn't say what counts as tried. Here it's each whole grouping that the search builds.
-  Pricing a move isn't, so `least_certain` can name a move that would shorten the answer. The search
-  could go on until there's none, at the cost of pricing every node in every group on each pass.
-- The spec doesn't say whether a limit makes a node certain. Here a node that's alone in its group is
-  ranked by its links, even if `min_groups` holds it there. It could be left out, as a pinned one is.
+None.
 
 ## Rules that must always hold
 1. Every node has exactly one group, and no group is empty.
@@ -25,6 +15,13 @@
 7. The same network, options and random numbers give me the same answer.
 
 ## Other rules
+- The description is the degree-corrected microcanonical block model (Peixoto, 2017), with a histogram
+  of degrees for each group. So hubs alone don't make a core: its links have to differ from what
+  degrees predict. In a directed network, a group may also give its degrees as sums
+  (src/description.stet). Where lumping small roles together is shorter, that's the right answer.
+- A pin names its group by text. Different names are different groups, which are never merged.
+- What's tried is each whole grouping that the search builds. Pricing a move isn't.
+- A node that only `min_groups` keeps alone is in `least_certain`, priced as if it could move.
 - The fewest and the most groups that are allowed are always tried, and so are the numbers next to the
   one returned.
 - A network with no nodes has no groups, and a description of 0 bits.
