@@ -182,6 +182,21 @@ test "two groups that the merges find aren't lost to one group with a longer des
   expect roles.group_count > 1 and roles.bits <= bits_of(network, [0, 0, 1, 0, 0, 0, 1])
 }
 
+test "a node that's alone joins another group, if that's shorter" {
+  network = Network(:directed, 8, [(1, 6), (5, 3)].flat_map(edge => List.filled(12, edge)))
+  roles = found(network)
+  expect roles.group_count == 2 and roles.bits.to_fixed(4) == "48.6295"
+}
+
+test "a node that only min_groups keeps alone is ranked, at what its move would save" {
+  roles = found(Network(:undirected, 3, [(0, 1), (1, 2)]), Options { min_groups: 3 })
+  expect roles.group_count == 3 and roles.bits.to_fixed(4) == "8.5622"
+  expect roles.least_certain.map(membership => membership.node) == [0, 2, 1]
+  for end in roles.least_certain[..2] {
+    expect end.certainty.is_near(0.3, 1e-9) and end.extra_bits.to_fixed(4) == "-0.8074"
+  }
+}
+
 test "a tie goes to fewer groups, though its two lengths are summed differently" {
   // With three groups there are 5 * 6 * 20 descriptions to choose from, and with five, 5 * 1 * 120.
   pins = [pin(0, "a"), pin(1, "b"), pin(2, "c")]
