@@ -8,11 +8,14 @@ None.
 2. The table of links equals a recount of my edges.
 3. A node that I pinned is in the group that I pinned it to.
 4. I get the number of groups whose description was the shortest among those tried, and the smaller
-   number if two tie. No grouping that the search built, within my limits, was shorter.
+   number if two tie. No grouping that the search built, within my limits, was shorter. The numbers
+   next to mine were tried, where my limits allow them.
 5. The length that I'm told is the length for the groups that I got.
 6. The nodes that are called least certain are the least certain. Of equals, the cheapest to move is
    first.
 7. The same network, options and random numbers give me the same answer.
+8. I can't shorten my answer by more than a millionth of a bit by moving one node to another of its
+   groups, where my pins and limits allow that move. That includes a node that's alone in its group.
 
 ## Other rules
 - The description is the degree-corrected microcanonical block model (Peixoto, 2017), with a histogram
@@ -22,8 +25,7 @@ None.
 - A pin names its group by text. Different names are different groups, which are never merged.
 - What's tried is each whole grouping that the search builds. Pricing a move isn't.
 - A node that only `min_groups` keeps alone is in `least_certain`, priced as if it could move.
-- The fewest and the most groups that are allowed are always tried, and so are the numbers next to the
-  one returned.
+- The fewest and the most groups that are allowed are always tried.
 - A network with no nodes has no groups, and a description of 0 bits.
 - A pin may be repeated. Pinned nodes are described like any others, so `bits` can be compared between
   runs with and without pins.

@@ -157,6 +157,15 @@ pub fn find(network: Network, edit rng: Rng, options: Options = Options {}) -> R
     }
   }
 
+  // No node's move is priced to save over a millionth of a bit, unless `min_groups` forbids it.
+  claim if succeeds {
+    every membership in result.least_certain {
+      membership.extra_bits >= -0.000001
+        or (result.group_count == options.min_groups
+          and result.group_of.count(group => group == result.group_of[membership.node]) == 1)
+    }
+  }
+
   pins = Pins(network.node_count, options.pins)
   (fewest, most) = group_limits(pins, options)
   codebook = Codebook(network)

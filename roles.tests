@@ -3,7 +3,8 @@ import random
 import ./src/link_table { max_dense_groups }
 import ./src/plain { plain_bits }
 import ./src/samples {
-  Small, SmallNode, bits_of, expect_fresh_memberships, faint_ring, planted, small_size, tangle,
+  Small, SmallNode, bits_of, expect_fresh_memberships, faint_ring, grouped, planted, small_size,
+  tangle,
 }
 
 fn found(network: Network, options: Options = Options {}, seed: Int = 1) -> Roles {
@@ -14,6 +15,20 @@ fn found(network: Network, options: Options = Options {}, seed: Int = 1) -> Role
 fn pin(node: Int, group: Str) -> Pin { Pin { node, group } }
 
 fn chain() -> Network { planted(:directed, 3, 20, [(0, 1, 120), (1, 2, 130)]) }
+
+// Makes each move that the options allow, and measures from scratch. It doesn't read the ranking.
+fn expect_no_better_move(network: Network, options: Options, roles: Roles) {
+  codebook = Codebook(network)
+  for node in 0..network.node_count {
+    if options.pins.any(pinned => pinned.node == node) { continue }
+    for group in 0..roles.group_count {
+      var labels = copy roles.group_of
+      labels[node] = group
+      moved = grouped(labels)
+      expect moved.group_count < options.min_groups or codebook.bits(moved) >= roles.bits - 1e-6
+    }
+  }
+}
 
 type Name = farm | mill | shop
 type Patience = Int where 0 <= it <= 3
@@ -78,7 +93,27 @@ test "every answer keeps the rules" (
   }
 
   expect_fresh_memberships(network, roles.group_of, roles.least_certain)
+  expect_no_better_move(network, options, roles)
   expect found(network, options, seed) == roles
+}
+
+test "no move shortens an answer with many groups, and the numbers next to it were tried" {
+  set_time_limit(120s)
+  network = tangle(each(Direction.all), 48)
+  (name_count, min_groups) = each((0, 18), (2, 30), (20, 0), (18, 22))
+  options = Options {
+    pins: List.filled_by(name_count, at => pin(2 * at, "{at}")),
+    min_groups,
+    max_groups: 36,
+    patience: each(0, 2),
+  }
+
+  roles = found(network, options, seed: each(1..3))
+  expect_no_better_move(network, options, roles)
+  for count in [roles.group_count - 1, roles.group_count + 1] {
+    expect roles.tried.any(trial => trial.group_count == count)
+      == (max(name_count, min_groups) <= count <= 36)
+  }
 }
 
 test "the table shows the flow between tiers" {
