@@ -1,7 +1,9 @@
 # Notes
 
 ## Open questions
-None.
+- Should rule 8's millionth of a bit grow with the network? From about 100 million edges, a float can't
+  hold a length that finely, so a tie could be priced as a saving. `find` then panics, rather than
+  return an answer that names a better one. That size hasn't been run.
 
 ## Rules that must always hold
 1. Every node has exactly one group, and no group is empty.

@@ -62,16 +62,18 @@ that's pinned to two groups, and on limits that the nodes and pins can't meet.
   three small tiers, the first and the last may share one, since both deal only with the middle.
 - A certainty assumes that every other node stays where it is. It doesn't say how sure the groups
   themselves are.
-- `extra_bits` is negative where the search left a better move unmade, as it can with over 16 groups,
-  or for a node that's alone in its group. Moving that one would leave one group fewer, and is priced
-  even if `min_groups` forbids it.
+- You can't shorten an answer by more than a millionth of a bit by moving one node to another of its
+  groups, where your pins and limits allow that. This holds at any `patience`.
+- So `extra_bits` is negative beyond that rounding for just one kind of node: one that only
+  `min_groups` keeps alone in its group. It tells you that you've forced a group too many.
 - The time depends on the network as well as its size, since the search goes on for as long as its
   retries gain. On one core, ten clear tiers with 50,000 edges took about 5 seconds, and with 500,000
   40 to 120 seconds ([test/large_network.stet](test/large_network.stet)). Ten tiers with 500,000 edges
   whose hubs link differently came out as about 20 groups, and took 100 to 200 seconds, by the draw
   and the machine's load ([slow/heavy_tails.stet](slow/heavy_tails.stet)). At that size, both used
   about 140 MB. These aren't upper limits. Lower `patience` to stop sooner.
-- Ranking the nodes prices each in every group, so it's slow if you force many thousands of groups.
+- Ranking the nodes prices each in every group, and is repeated until it finds no better move. So
+  it's slow if limits or pins force a thousand groups or more.
 
 ## What's proved
 
@@ -93,14 +95,17 @@ Whenever `find` returns an answer:
 - `least_certain` has each node that isn't pinned exactly once, or is empty if there's one group. It's
   in order of `certainty`, and equal certainties are in order of `extra_bits`. A `runner_up` is never
   the node's own group.
+- No `extra_bits` is below -0.000001, unless its node is alone and there are just `min_groups` groups.
 
-The proofs stop at the numbers. They don't say that the formula or a certainty is right, or that the
-search finds good groups. They assume the claims of the graph, random and standard libraries.
+The proofs stop at the numbers. They don't say that the formula, a certainty or an `extra_bits` is
+right, or that the search finds good groups. They assume the claims of the graph, random and standard
+libraries.
 
 ## What's checked as it runs
 
 `find` panics rather than go on with an index that's out of range, a sum that overflows, a length or
-`extra_bits` that isn't finite, or a certainty that isn't from 0 to 1.
+`extra_bits` that isn't finite, a certainty that isn't from 0 to 1, or last moves that were priced as
+a saving but don't shorten the description.
 
 ## What's only tested
 
@@ -114,5 +119,6 @@ search finds good groups. They assume the claims of the graph, random and standa
   sparse table that's used for over 1,024 groups.
 - Each `certainty`, `runner_up` and `extra_bits` that `find` returns, with and without pins, by moving
   the node and measuring afresh, on up to 60 nodes.
+- That no allowed move shortens an answer, by making each one and measuring afresh, on up to 48 nodes.
 - That a name goes to the role that its pinned nodes play, on noisy networks of up to 20 roles.
 - That planted tiers, cores and communities are found, and that a random network gets one group.

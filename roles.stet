@@ -169,8 +169,11 @@ pub fn find(network: Network, edit rng: Rng, options: Options = Options {}) -> R
   pins = Pins(network.node_count, options.pins)
   (fewest, most) = group_limits(pins, options)
   codebook = Codebook(network)
-  trials = Search { codebook, pins, fewest, most }.run(options.patience, edit rng)
+  search = Search { codebook, pins, fewest, most }
+  var trials = search.run(options.patience, edit rng)
+  least_certain = search.finish(edit trials, edit rng)
   best = trials.best()
+  proof pins.accompany_free_nodes(best.grouping.group_of)
   Roles {
     group_of: best.grouping.group_of,
     group_count: best.grouping.group_count,
@@ -178,7 +181,7 @@ pub fn find(network: Network, edit rng: Rng, options: Options = Options {}) -> R
     links: count_links(network, best.grouping),
     bits: best.bits,
     tried: trials.summary(),
-    least_certain: certainty.rank_memberships(codebook, pins, best.grouping),
+    least_certain,
   }
 }
 

@@ -11,7 +11,7 @@ pub data Membership {
   // The probability of the node's own group, where each group is weighted by 2^-bits.
   certainty: F64,
   // The likeliest of the other groups, and how much longer the description would be with it there.
-  // That's negative if the search left a better move unmade, as it must to keep `min_groups`.
+  // In an answer, that's below -0.000001 only for a node that `min_groups` keeps alone.
   runner_up: Size,
   extra_bits: F64,
 } where 0.0 <= certainty <= 1.0 and extra_bits.is_finite()
@@ -20,15 +20,7 @@ pub data Membership {
 // because they're pinned or there's only one group.
 pub fn rank_memberships(codebook: Codebook, pins: Pins, grouping: Grouping) -> List<Membership> {
   require pins.group_of.size == grouping.group_of.size
-  claim is_least_certain_first(result)
-  claim every node in 0..grouping.group_of.size {
-    result.count(membership => membership.node == node)
-      == Int(pins.is_free(node) and grouping.group_count > 1)
-  }
-
-  claim every membership in result {
-    names_another_group(membership, grouping.group_of, grouping.group_count)
-  }
+  claim is_ranking(result, pins, grouping)
 
   model = Model(codebook, grouping)
   var bundle = Bundle(grouping.group_count), memberships = List<Membership>()
@@ -60,6 +52,19 @@ fn weigh(node: Size, home: Size, costs: [F64]) -> Membership? {
   runner_up = try others.min_by(group => costs[group])
   certainty = 1.0 / costs.sum(cost => (costs[home] - cost).exp2())
   Membership { node, certainty, runner_up, extra_bits: costs[runner_up] - costs[home] }
+}
+
+// Whether this lists just the nodes that have a choice, once each and in order.
+pub spec fn is_ranking(ranked: [Membership], pins: Pins, grouping: Grouping) -> Bool {
+  has_each_once = every node in 0..grouping.group_of.size {
+    ranked.count(membership => membership.node == node)
+      == Int(pins.is_free(node) and grouping.group_count > 1)
+  }
+
+  has_each_once and is_least_certain_first(ranked) and every membership in ranked {
+    names_another_group(membership, grouping.group_of, grouping.group_count)
+      and pins.is_free(membership.node)
+  }
 }
 
 // Whether no node comes before one that's less certain, or as certain but cheaper to move.

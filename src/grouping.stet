@@ -40,6 +40,15 @@ pub fn Grouping.finest(pins: Pins) -> Grouping {
   Grouping(labels, pins)
 }
 
+pub fn Grouping.sizes(self) -> List<Size> {
+  claim result.size == @group_count
+  claim every group, size in result { size == @group_of.count(other => other == group) }
+
+  var sizes = List.filled(@group_count, Size(0))
+  for group in @group_of { sizes[group] += 1 }
+  sizes
+}
+
 // Returns the nodes of each group, in rising order.
 pub fn Grouping.members(self) -> List<List<Size>> {
   claim result.size == @group_count

@@ -1,9 +1,10 @@
-// Shortens a description by moving one node at a time, without changing the number of groups.
+// Shortens a description by moving one node at a time.
 
 import random { Rng }
 
 import ./bundle { Bundle }
 import ./candidates { Candidates }
+import ./certainty { Membership }
 import ./description { Codebook }
 import ./grouping { Grouping }
 import ./model { Model }
@@ -18,7 +19,8 @@ pub type Sweep = hot | warm | cold
 // So many sweeps of one kind, and then some cold ones. They stop when a cold one moves no node.
 pub data Schedule { kind: Sweep = :cold, sweeps: Size, then_cold: Size = 0 }
 
-// Each sweep visits the nodes that aren't pinned, in the order that they lie in memory.
+// Each sweep visits the nodes that aren't pinned, in the order that they lie in memory. It never
+// changes the number of groups.
 pub fn move_nodes(
   codebook: Codebook,
   pins: Pins,
@@ -45,6 +47,34 @@ pub fn move_nodes(
     }
 
     if sweep is :cold and not has_moved { break }
+  }
+
+  Grouping(model.group_of, pins)
+}
+
+// Moves each of these nodes to its runner-up, unless an earlier move has taken the gain away. A
+// node that's alone goes too, while there are more than `fewest` groups.
+pub fn move_to_runners_up(
+  codebook: Codebook,
+  pins: Pins,
+  start: Grouping,
+  misplaced: [Membership],
+  fewest: Size,
+) -> Grouping {
+  proved require pins.hold_in(start.group_of)
+  proved require every membership in misplaced { pins.is_free(membership.node) }
+  claim pins.hold_in(result.group_of)
+
+  var model = Model(codebook, start), bundle = Bundle(start.group_count)
+  for membership in misplaced {
+    (node, group) = (membership.node, membership.runner_up)
+    home = model.group_of[node]
+    is_held = model.size_of(home) == 1 and model.group_count == fewest
+    if is_held or model.size_of(group) == 0 { continue }
+    bundle.fill(codebook.network, model.group_of, [node])
+    if model.cost(codebook, bundle, group) < model.cost(codebook, bundle, home) {
+      model.move(codebook, [node], bundle, group)
+    }
   }
 
   Grouping(model.group_of, pins)

@@ -1,5 +1,6 @@
+import ./certainty { rank_memberships }
 import ./pins { Pin }
-import ./samples { Small, grouped, planted, planted_roles, small_size }
+import ./samples { Small, SmallNode, grouped, planted, planted_roles, small_size }
 
 test "sweeps keep every group, and a cold one never lengthens the description" (
   small: Small,
@@ -18,6 +19,18 @@ test "sweeps keep every group, and a cold one never lengthens the description" (
   cooled = move_nodes(codebook, Pins.empty(small_size), warmed, Schedule { sweeps: 1 }, edit rng)
   expect cooled.group_count == small.grouping().group_count
   expect codebook.bits(cooled) <= codebook.bits(warmed) + 1e-9
+}
+
+test "moves to runners-up never lengthen the description, or leave too few groups" (
+  small: Small,
+  spare: SmallNode,
+) {
+  network = small.network()
+  codebook = Codebook(network)
+  (pins, start) = (Pins.empty(small_size), small.grouping())
+  fewest = max(1, start.group_count - spare)
+  moved = move_to_runners_up(codebook, pins, start, rank_memberships(codebook, pins, start), fewest)
+  expect moved.group_count >= fewest and codebook.bits(moved) <= codebook.bits(start) + 1e-9
 }
 
 test "a misplaced node finds its role, among few groups or many" {

@@ -104,3 +104,11 @@ pub spec fn Pins.hold_in(self, labels: [Size]) -> Bool {
     if pinned is some(group) { labels[node] == group }
   }
 }
+
+// A named group has a pinned node, so a free node there is never alone.
+pub proof fn Pins.accompany_free_nodes(self, labels: [Size]) {
+  require @hold_in(labels)
+  claim every node, home in labels {
+    if @is_free(node) and home < @names.size { labels.count(group => group == home) > 1 }
+  }
+}

@@ -2,10 +2,11 @@
 
 import random { Rng }
 
+import ./certainty { Membership, is_ranking, rank_memberships }
 import ./description { Codebook }
 import ./grouping { Grouping }
 import ./merges { merge_groups }
-import ./moves { Schedule, Sweep, move_nodes }
+import ./moves { Schedule, Sweep, move_nodes, move_to_runners_up }
 import ./names { move_names }
 import ./pins { Pins }
 import ./splits { Cut, split_groups }
@@ -55,9 +56,66 @@ pub fn Search.run(self, patience: Size, edit rng: Rng) -> Trials {
   trials
 }
 
-// Gives the best fit some more cold sweeps, once no untried gap is left beside it.
+// Sweeps skip a node that's alone, and may price only a sample of the groups. So this ranks the
+// best fit's nodes, which prices every move, and makes the better moves until the limits allow no
+// more. It returns the last ranking, which can be slow to repeat.
+pub fn Search.finish(self, edit trials: Trials, edit rng: Rng) -> List<Membership> {
+  proved require @is_sound(trials)
+  claim @is_sound(trials) and @loses_nothing(old trials, trials)
+  claim trials.next_group_count() is none
+  claim rank_memberships(_, _, trials.best().grouping) returned result
+  claim is_ranking(result, @pins, trials.best().grouping)
+  claim every membership in result { @may_stay(trials.best().grouping, membership) }
+
+  loop {
+    invariant @is_sound(trials) and @loses_nothing(old trials, trials)
+
+    // The moves may have left fewer groups, with a new gap beside them.
+    @fill_gaps(edit trials, :warm, edit rng)
+    best = trials.best().grouping
+    ranked = rank_memberships(@codebook, @pins, best)
+    misplaced = @misplaced(best, ranked)
+    if misplaced.is_empty() { return ranked }
+    @move_misplaced(edit trials, misplaced, edit rng)
+  }
+}
+
+fn Search.move_misplaced(self, edit trials: Trials, misplaced: [Membership], edit rng: Rng) {
+  proved require @is_sound(trials)
+  proved require every membership in misplaced { @pins.is_free(membership.node) }
+  claim @is_sound(trials) and @loses_nothing(old trials, trials)
+
+  before = trials.best().bits
+  moved = move_to_runners_up(@codebook, @pins, trials.best().grouping, misplaced, @fewest)
+  @consider(edit trials, moved)
+
+  // Without a gain, `finish` would find the same moves forever.
+  if trials.best().bits >= before { panic("a move that's priced as a saving is shorter") }
+
+  // One move leads to others, and sweeps find most of those for far less than a ranking costs.
+  @polish(edit trials, edit rng)
+}
+
+// A move that saves no more than this may be a tie that rounding has split.
+const negligible_bits = 0.000001
+
+// Returns the nodes that would be better off elsewhere, and that the limits allow to go.
+fn Search.misplaced(self, grouping: Grouping, ranked: [Membership]) -> List<Membership> {
+  claim every membership in result { ranked.has(membership) }
+  claim if result.is_empty() {
+    every membership in ranked { @may_stay(grouping, membership) }
+  }
+
+  sizes = grouping.sizes()
+  ranked.filter(
+    membership => membership.extra_bits < -negligible_bits
+      and (grouping.group_count > @fewest or sizes[grouping.group_of[membership.node]] > 1)
+  )
+}
+
+// Gives the best fit some more cold sweeps.
 fn Search.polish(self, edit trials: Trials, edit rng: Rng) {
-  proved require @is_sound(trials) and trials.next_group_count() is none
+  proved require @is_sound(trials)
   claim @is_sound(trials) and @loses_nothing(old trials, trials)
 
   schedule = Schedule { sweeps: final_sweeps }
@@ -200,6 +258,13 @@ pub spec fn Search.is_sound(self, trials: Trials) -> Bool {
       and @allows(fit.grouping)
       and @codebook.measures(fit.grouping, fit.bits)
   }
+}
+
+// Whether a node's best move would save next to nothing, or leave too few groups.
+pub spec fn Search.may_stay(self, grouping: Grouping, membership: Membership) -> Bool {
+  membership.extra_bits >= -negligible_bits
+    or (grouping.group_count <= @fewest
+      and grouping.group_of.count(group => group == grouping.group_of[membership.node]) == 1)
 }
 
 // Whether the trials still account for what they held, and for all that the call has built since.
