@@ -88,6 +88,7 @@ Whenever `find` returns an answer:
 - The number of groups is within `min_groups` and `max_groups`.
 - The number of groups and its length are in `tried`, and nothing in `tried` is shorter. A tie goes to
   fewer groups, and `tried` has each number once, in rising order.
+- If `tried` has fewer groups than the answer, it has exactly one fewer too, and likewise for more.
 - The search measures every grouping that it builds within the limits, which is one after each split,
   round of merges and run of sweeps. Its length is in `tried`, or else one at least as short for the
   same number of groups. The states partway through a round or a run aren't measured.
@@ -111,7 +112,8 @@ a saving but don't shorten the description.
 
 - That `find` does return for valid input, and repeats for the same seed.
 - That it allows every number of groups that your limits, nodes and pins do.
-- That both limits and the numbers next to the answer are tried, and that `patience` ends the retries.
+- That both limits are tried, which is what makes sure of the numbers next to the answer, and that
+  `patience` ends the retries.
 - The formula. The lengths of all tiny networks add up to a complete code, and those of networks of 7
   and 1,324 nodes match a plain version. Both use one count of histograms, which is compared with
   exact counts. Groupings of tiny networks that tie get the very same length.

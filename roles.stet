@@ -126,6 +126,15 @@ pub fn find(network: Network, edit rng: Rng, options: Options = Options {}) -> R
     }
   }
 
+  // If fewer groups were tried, so was one fewer, and if more were, so was one more.
+  claim if succeeds {
+    every trial in result.tried {
+      any next in result.tried {
+        next.group_count == result.group_count + (trial.group_count - result.group_count).sign()
+      }
+    }
+  }
+
   // Each number of groups is in `tried` once, in rising order.
   claim if succeeds {
     every at in 1..result.tried.size {

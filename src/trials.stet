@@ -62,11 +62,22 @@ pub fn Trials.above(self, group_count: Size) -> read Fit? {
 // Returns the number of groups in the middle of the wider untried gap beside the best fit, or none
 // if there's no gap on either side.
 pub fn Trials.next_group_count(self) -> Size? {
+  claim if result is none { @has_no_gap_beside(@best().grouping.group_count) }
+
   best = @best().grouping.group_count
   below = @group_counts().filter(count => count < best).max() else best
   above = @group_counts().filter(count => count > best).min() else best
   (low, high) = if above - best >= best - below { (best, above) } else { (below, best) }
   if high - low > 1 { (low + high) / 2 } else { none }
+}
+
+// Whether the next number was tried, on each side of this one where any was.
+pub spec fn Trials.has_no_gap_beside(self, group_count: Int) -> Bool {
+  every fit in @fits {
+    any next in @fits {
+      next.grouping.group_count == group_count + (fit.grouping.group_count - group_count).sign()
+    }
+  }
 }
 
 fn Trials.group_counts(self) -> List<Size> { @fits.map(fit => fit.grouping.group_count) }
