@@ -27,6 +27,8 @@
 - A pin names its group by text. Different names are different groups, which are never merged.
 - What's tried is each whole grouping that the search builds. Pricing a move isn't.
 - A node that only `min_groups` keeps alone is in `least_certain`, priced as if it could move.
+- An undirected chain of five tiers is missed in at most one run in 100 at the default patience, and
+  more patience cures a miss.
 - The fewest and the most groups that are allowed are always tried.
 - A network with no nodes has no groups, and a description of 0 bits.
 - A pin may be repeated. Pinned nodes are described like any others, so `bits` can be compared between

@@ -81,6 +81,23 @@ test "a retry parts two roles that were in one group" {
   expect trials.best().grouping.group_of == planted_roles(3, 20)
 }
 
+test "ten retries unfold a chain whose alternate tiers share a group" {
+  tier_count = each(5, 6, 7)
+  links = List.filled_by(tier_count - 1, tier => (Int(tier), Int(tier + 1), 250))
+  network = planted(:undirected, tier_count, 50, links)
+  codebook = Codebook(network)
+  pins = Pins.empty(network.node_count)
+  search = Search { codebook, pins, fewest: 1, most: network.node_count }
+  var trials = Trials(), rng = random.new(each(1..=5))
+  search.consider(edit trials, grouped(planted_roles(tier_count, 50).map(tier => Size(tier % 2))))
+  for done in 0..10 {
+    if trials.best().grouping.group_count == tier_count { break }
+    search.retry(edit trials, Goal.all[done % 2], edit rng)
+  }
+
+  expect trials.best().grouping.group_count == tier_count
+}
+
 test "a retry keeps a shorter fit that has as many groups as the best so far" {
   network = planted(:directed, 3, 20, [(0, 1, 120), (1, 2, 120), (2, 0, 120)])
   codebook = Codebook(network)
