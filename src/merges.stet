@@ -9,6 +9,10 @@ import ./grouping { Grouping }
 import ./model { Model }
 import ./pins { Pins }
 
+// With more groups than this, they're mostly scraps of roles, and a round may pile several
+// together. With fewer, that can join whole roles, which sweeps can't part again.
+const max_groups_to_pair = 16
+
 data Merge { group: Size, into: Size, bits: F64 }
 
 // Makes one round of merges, which takes away up to half of the groups, but stops when only
@@ -45,6 +49,10 @@ pub fn merge_groups(
 
     // A group that has grown since it was priced waits for the next round.
     if model.size_of(merge.group) != nodes.size { continue }
+
+    // Among few groups, so does one whose partner has changed.
+    is_stale = model.size_of(merge.into) != members[merge.into].size
+    if is_stale and start.group_count <= max_groups_to_pair { continue }
     bundle.fill(network, model.group_of, nodes)
 
     // The partner may have been merged away by now, so this follows one of its nodes.

@@ -15,6 +15,17 @@ test "a round makes at least one merge, and never too many" (small: Small, seed:
   }
 }
 
+test "a round among few groups joins only pairs, since that's what it priced" (
+  small: Small,
+  seed: u32,
+) {
+  network = small.network()
+  pins = Pins.empty(small_size)
+  var rng = random.new(seed)
+  merged = merge_groups(Codebook(network), pins, Grouping.finest(pins), 1, edit rng)
+  expect merged.sizes().max() == 2
+}
+
 test "the two halves of a role are merged, though they never link to each other" {
   network = planted(:directed, 3, 4, [(0, 1, 40), (1, 2, 40)])
   halved = grouped([0, 1, 2, 0, 1, 2, 0, 3, 2, 0, 3, 2])

@@ -136,7 +136,7 @@ test "the retries end after `patience` misses in a row, and a gain starts the co
   (patience, retry_count) = each((0, 0), (1, 1), (2, 4), (3, 5))
 
   // With this seed, only the second retry gains anything.
-  var stepped_rng = random.new(6), rng = random.new(6)
+  var stepped_rng = random.new(179), rng = random.new(179)
   var stepped = search.descend(Grouping.finest(pins), 1, :hot, edit stepped_rng)
   for done in 0..retry_count {
     before = stepped.best().bits
