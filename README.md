@@ -56,8 +56,9 @@ that's pinned to two groups, and on limits that the nodes and pins can't meet.
 ## What to expect
 
 - The search may miss the shortest description of all. Raise `patience`, or try other seeds and keep
-  the answer with the fewest `bits`. Patience doesn't always help: an undirected chain of five tiers
-  was missed in 8 runs of 60, at a patience of 2 and of 10. Fixing the number of groups found it.
+  the answer with the fewest `bits`. At the default patience, undirected chains of five tiers, with
+  250 to 1,500 nodes, were missed in 2 draws of 2,000, and a patience of 10 cured both. One chain of
+  500 nodes was found with all of 1,000 seeds ([slow/miss_rate.stet](slow/miss_rate.stet)).
 - Roles with too little evidence share a group, so a tiny network often has only one. In a chain of
   three small tiers, the first and the last may share one, since both deal only with the middle.
 - A certainty assumes that every other node stays where it is. It doesn't say how sure the groups
