@@ -68,13 +68,13 @@ that's pinned to two groups, and on limits that the nodes and pins can't meet.
 - So `extra_bits` is negative beyond that rounding for just one kind of node: one that only
   `min_groups` keeps alone in its group. It tells you that you've forced a group too many.
 - The time depends on the network as well as its size, since the search goes on for as long as its
-  retries gain. On one core, ten clear tiers with 50,000 edges took about 5 seconds, and with 500,000
-  40 to 120 seconds ([test/large_network.stet](test/large_network.stet)). Ten tiers with 500,000 edges
-  whose hubs link differently came out as about 20 groups, and took 100 to 200 seconds, by the draw
-  and the machine's load ([slow/heavy_tails.stet](slow/heavy_tails.stet)). At that size, both used
-  about 140 MB. These aren't upper limits. Lower `patience` to stop sooner.
+  retries gain. On one core, ten clear tiers with 50,000 edges took about 7 seconds, and with 500,000
+  about 100 ([test/large_network.stet](test/large_network.stet)). Ten tiers with 500,000 edges whose
+  hubs link differently came out as 10 to 20 groups, and took 110 to 260 seconds, by the draw and the
+  machine's load ([slow/heavy_tails.stet](slow/heavy_tails.stet)). At that size, both used about
+  140 MB. These aren't upper limits. Lower `patience` to stop sooner.
 - Ranking the nodes prices each in every group, and is repeated until it finds no better move. So
-  it's slow if limits or pins force a thousand groups or more.
+  it's slow if limits or pins force many groups: 16,000 nodes in 1,000 groups took about a minute.
 
 ## What's proved
 
@@ -125,3 +125,4 @@ a saving but don't shorten the description.
 - That no allowed move shortens an answer, by making each one and measuring afresh, on up to 48 nodes.
 - That a name goes to the role that its pinned nodes play, on noisy networks of up to 20 roles.
 - That planted tiers, cores and communities are found, and that a random network gets one group.
+- That at most one undirected chain of five tiers in 100 is missed, and that retries unfold one.
