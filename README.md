@@ -58,7 +58,9 @@ that's pinned to two groups, and on limits that the nodes and pins can't meet.
 - The search may miss the shortest description of all. Raise `patience`, or try other seeds and keep
   the answer with the fewest `bits`. At the default patience, undirected chains of five tiers, with
   250 to 1,500 nodes, were missed in 2 draws of 2,000, and a patience of 10 cured both. One chain of
-  500 nodes was found with all of 1,000 seeds ([slow/miss_rate.stet](slow/miss_rate.stet)).
+  500 nodes was found with all of 1,000 seeds ([slow/miss_rate.stet](slow/miss_rate.stet)). Chains of
+  four tiers of 100, with 500 edges between neighbors, were missed in 5 draws of 1,000, and cured
+  likewise. A miss is another number of groups, with a longer description than the tiers have.
 - Roles with too little evidence share a group, so a tiny network often has only one. In a chain of
   three small tiers, the first and the last may share one, since both deal only with the middle.
 - A certainty assumes that every other node stays where it is. It doesn't say how sure the groups
@@ -91,8 +93,8 @@ Whenever `find` returns an answer:
   fewer groups, and `tried` has each number once, in rising order.
 - If `tried` has fewer groups than the answer, it has exactly one fewer too, and likewise for more.
 - The search measures every grouping that it builds within the limits, which is one after each split,
-  round of merges and run of sweeps. Its length is in `tried`, or else one at least as short for the
-  same number of groups. The states partway through a round or a run aren't measured.
+  round of merges or of last moves, and run of sweeps. Its length is in `tried`, or else one at least
+  as short for the same number of groups. The states partway through a round or a run aren't measured.
 - `bits` is what the package's formula gives for your network and the groups returned.
 - `least_certain` has each node that isn't pinned exactly once, or is empty if there's one group. It's
   in order of `certainty`, and equal certainties are in order of `extra_bits`. A `runner_up` is never
