@@ -1,13 +1,12 @@
 # Notes
 
 ## Open questions
-- Should rule 8's millionth of a bit grow with the network? From about 100 million edges, a float can't
-  hold a length that finely, so a tie could be priced as a saving. `find` then panics, rather than
-  return an answer that names a better one. That size hasn't been run.
+None.
 
 ## Rules that must always hold
 1. Every node has exactly one group, and no group is empty.
-2. The table of links equals a recount of my edges.
+2. The table of links equals a recount of my edges. With amounts, so do the amounts and the bands'
+   counts between groups.
 3. A node that I pinned is in the group that I pinned it to.
 4. I get the number of groups whose description was the shortest among those tried, and the smaller
    number if two tie. No grouping that the search built, within my limits, was shorter. The numbers
@@ -17,13 +16,22 @@
    first.
 7. The same network, options and random numbers give me the same answer.
 8. I can't shorten my answer by more than a millionth of a bit by moving one node to another of its
-   groups, where my pins and limits allow that move. That includes a node that's alone in its group.
+   groups, where my pins and limits allow that move. That includes a node that's alone in its group,
+   and a network with amounts. The millionth doesn't grow with the network.
+9. With amounts, my groups, lengths and ranking don't depend on my unit, on the order of my edges, on
+   which way around an undirected one is, or on how a relation is split into edges.
 
 ## Other rules
 - The description is the degree-corrected microcanonical block model (Peixoto, 2017), with a histogram
   of degrees for each group. So hubs alone don't make a core: its links have to differ from what
   degrees predict. In a directed network, a group may also give its degrees as sums
   (src/description.stet). Where lumping small roles together is shorter, that's the right answer.
+- With amounts, the length is that of the network with one edge for each relation, plus a term for
+  each cell of the table. For n relations, with n1 to nK in the K bands that hold any, the term is
+  log2((n + K − 1)! / ((K − 1)! × n1! × … × nK!)). An undirected pair of groups is one cell.
+- A network with amounts is refused first for its size or nodes, then for its first amount under 1, and
+  then for a total over 10^18. Pins and limits are judged later, by `find`.
+- With amounts in six bands, a search may take about twice as long as its relations take without them.
 - A pin names its group by text. Different names are different groups, which are never merged.
 - What's tried is each whole grouping that the search builds. Pricing a move isn't.
 - A node that only `min_groups` keeps alone is in `least_certain`, priced as if it could move.
@@ -36,4 +44,5 @@
 - A length is exact up to rounding, except that each count of histograms is estimated, to a tenth of a
   bit, once a group's degrees add up to more than 256.
 - Lengths are rounded to steps of 2^-32 bits, and two tie if they're then equal.
-- A network can have at most 2^30 nodes and 2^29 edges, which is what the graph library holds.
+- A network can have at most 2^30 nodes and 2^29 edges, which is what the graph library holds. With
+  amounts, that counts the edges that I give, and not their relations.
