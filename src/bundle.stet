@@ -2,7 +2,8 @@
 // of one node, and a merge is a bundle of a whole group.
 
 import ./description { Totals, each_bin }
-import ./network { Direction, Network }
+import ./link_table { LinkTable }
+import ./network { Network }
 
 // A count for each small number, which can be listed and cleared without visiting its zeros.
 pub type Tally {
@@ -35,47 +36,31 @@ pub fn Tally.key_at(self, position: Size) -> Size {
   panic("the position is below the total")
 }
 
-// A bundle is as large as the number of groups, so make one and fill it many times.
-pub type Bundle {
-  // The group that the nodes are in now.
-  pub readonly home: Size = 0,
-  pub readonly totals: Totals = Totals {},
-  pub readonly histogram: Tally = Tally {},
-  // These two count the edges that have one end outside the bundle, by that end's group.
+// The edges of a bundle's nodes, counted by the group at their other end.
+pub type Reach {
+  // These two count the edges that have one end outside the bundle.
   pub readonly targets: Tally,
   pub readonly sources: Tally,
   inner_ends: Size = 0,
 }
 
-pub fn Bundle.new(group_count: Size) -> Bundle {
+fn Reach.new(group_count: Size) -> Reach {
   tally = Tally { counts: List.filled(group_count, Size(0)) }
-  Bundle { targets: tally, sources: tally }
+  Reach { targets: tally, sources: tally }
 }
 
-// Takes either one node, or all the nodes of a group.
-pub fn Bundle.fill(edit self, network: Network, group_of: [Size], nodes: [Size]) {
-  require not nodes.is_empty()
-
+fn Reach.fill(edit self, network: Network, group_of: [Size], nodes: [Size]) {
   home = group_of[nodes[0]]
-  @home = home
-  @totals = Totals {}
   @inner_ends = 0
-  @histogram.clear()
   @targets.clear()
   @sources.clear()
   for node in nodes {
-    totals = Totals.of_node(network, node)
-    @totals = @totals.plus(totals)
-    each_bin(network, node, bin => {
-      @histogram.counts.grow_to(bin + 1, 0)
-      @histogram.add(bin)
-    })
-
+    out_degree = network.targets(node).size
     for at, neighbor in network.neighbors(node) {
       group = group_of[neighbor]
       if neighbor == node or (nodes.size > 1 and group == home) {
         @inner_ends += 1
-      } else if at < totals.out_degree {
+      } else if at < out_degree {
         @targets.add(group)
       } else {
         @sources.add(group)
@@ -84,18 +69,62 @@ pub fn Bundle.fill(edit self, network: Network, group_of: [Size], nodes: [Size])
   }
 }
 
-// The number of the bundle's edges that would lie inside this group, if it were there.
-pub fn Bundle.edges_inside(self, group: Size) -> Size {
+// Visits each cell of the table that the edges would lie in, if the bundle were in this group. It
+// gives the cell's two groups, and the number of edges.
+pub inline fn Reach.each_cell(self, group: Size, visit: fn(Size, Size, Size)) {
+  visit(group, group, @edges_inside(group))
+  for target in @targets.keys {
+    if target != group { visit(group, target, @targets.counts[target]) }
+  }
+
+  for source in @sources.keys {
+    if source != group { visit(source, group, @sources.counts[source]) }
+  }
+}
+
+// The number of the edges that would lie inside this group, if the bundle were there.
+fn Reach.edges_inside(self, group: Size) -> Size {
   @targets.counts[group] + @sources.counts[group] + @inner_ends / 2
 }
 
-// The number of the bundle's edges that a cell of the table counts while the bundle is at home.
-pub fn Bundle.share_of_cell(self, direction: Direction, from: Size, to: Size) -> Size {
-  if from == @home {
-    if to == @home { @edges_inside(@home) } else { @targets.counts[to] }
-  } else if to == @home {
-    if direction is :directed { @sources.counts[from] } else { @targets.counts[from] }
+// Returns what a cell of the table counts besides these edges, while the bundle is at home.
+pub fn Reach.others_in_cell(self, links: LinkTable, home: Size, from: Size, to: Size) -> Size {
+  own = if from == home {
+    if to == home { @edges_inside(home) } else { @targets.counts[to] }
+  } else if to == home {
+    if links.direction is :directed { @sources.counts[from] } else { @targets.counts[from] }
   } else {
     0
   }
+
+  links.between(from, to) - own
+}
+
+// A bundle is as large as the number of groups, so make one and fill it many times.
+pub type Bundle {
+  // The group that the nodes are in now.
+  pub readonly home: Size = 0,
+  pub readonly totals: Totals = Totals {},
+  pub readonly histogram: Tally = Tally {},
+  pub readonly links: Reach,
+}
+
+pub fn Bundle.new(group_count: Size) -> Bundle { Bundle { links: Reach(group_count) } }
+
+// Takes either one node, or all the nodes of a group.
+pub fn Bundle.fill(edit self, network: Network, group_of: [Size], nodes: [Size]) {
+  require not nodes.is_empty()
+
+  @home = group_of[nodes[0]]
+  @totals = Totals {}
+  @histogram.clear()
+  for node in nodes {
+    @totals = @totals.plus(Totals.of_node(network, node))
+    each_bin(network, node, bin => {
+      @histogram.counts.grow_to(bin + 1, 0)
+      @histogram.add(bin)
+    })
+  }
+
+  @links.fill(network, group_of, nodes)
 }

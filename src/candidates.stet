@@ -2,7 +2,7 @@
 
 import random { Rng }
 
-import ./bundle { Bundle }
+import ./bundle { Bundle, Reach }
 import ./grouping { Grouping }
 import ./network { Network }
 
@@ -38,21 +38,21 @@ pub fn Candidates.draw(edit self, bundle: Bundle, edit rng: Rng) {
   // One draw ignores the links, so that every other group can be reached.
   @groups.push((bundle.home + rng.between(1, network.node_count - 1)) % network.node_count)
   for _ in 1..draws {
-    @groups.push_unique(similar_group(network, bundle, edit rng))
+    @groups.push_unique(similar_group(network, bundle.links, edit rng))
   }
 }
 
 // Follows one of the bundle's links, and comes back along another. That finds a group that deals
 // with the same others, whether or not it deals with the bundle.
-fn similar_group(between_groups: Network, bundle: Bundle, edit rng: Rng) -> Size {
-  link_count = bundle.targets.total + bundle.sources.total
+fn similar_group(between_groups: Network, reach: Reach, edit rng: Rng) -> Size {
+  link_count = reach.targets.total + reach.sources.total
   if link_count == 0 { return rng.below(between_groups.node_count) }
 
   link = rng.below(link_count)
-  peers = if link < bundle.targets.total {
-    between_groups.predecessors(bundle.targets.key_at(link))
+  peers = if link < reach.targets.total {
+    between_groups.predecessors(reach.targets.key_at(link))
   } else {
-    between_groups.targets(bundle.sources.key_at(link - bundle.targets.total))
+    between_groups.targets(reach.sources.key_at(link - reach.targets.total))
   }
 
   if rng.choice(peers) is some(peer) { peer } else { rng.below(between_groups.node_count) }

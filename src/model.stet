@@ -87,25 +87,13 @@ fn Model.share_with(self, codebook: Codebook, bundle: Bundle, group: Size, times
 }
 
 fn Model.link_savings(self, codebook: Codebook, bundle: Bundle, group: Size) -> F64 {
-  inside = @links_without(bundle, group, group)
-  var bits = codebook.cell_savings(inside, bundle.edges_inside(group), true)
-  for target in bundle.targets.keys {
-    if target == group { continue }
-    count = @links_without(bundle, group, target)
-    bits += codebook.cell_savings(count, bundle.targets.counts[target], false)
-  }
-
-  for source in bundle.sources.keys {
-    if source == group { continue }
-    count = @links_without(bundle, source, group)
-    bits += codebook.cell_savings(count, bundle.sources.counts[source], false)
-  }
+  var bits = 0.0
+  bundle.links.each_cell(group, (from, to, added) => {
+    count = bundle.links.others_in_cell(@links, bundle.home, from, to)
+    bits += codebook.cell_savings(count, added, from == to)
+  })
 
   bits
-}
-
-fn Model.links_without(self, bundle: Bundle, from: Size, to: Size) -> Size {
-  @links.between(from, to) - bundle.share_of_cell(@links.direction, from, to)
 }
 
 // Moves nodes to a group. The bundle must have been filled with them since the last move.
@@ -131,16 +119,5 @@ fn Model.count_bundle(edit self, codebook: Codebook, bundle: Bundle, group: Size
     @histograms[group].get_or_insert(bin, 0) += times * bundle.histogram.counts[bin]
   }
 
-  @links.add(group, group, times * bundle.edges_inside(group))
-  for target in bundle.targets.keys {
-    if target != group {
-      @links.add(group, target, times * bundle.targets.counts[target])
-    }
-  }
-
-  for source in bundle.sources.keys {
-    if source != group {
-      @links.add(source, group, times * bundle.sources.counts[source])
-    }
-  }
+  bundle.links.each_cell(group, (from, to, count) => @links.add(from, to, times * count))
 }
