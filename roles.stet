@@ -8,12 +8,14 @@ import random { Rng }
 import ./src/certainty
 import ./src/description { Codebook }
 import ./src/grouping { Grouping }
+import ./src/ledger
 import ./src/link_table { count_links }
 import ./src/network as networks
 import ./src/pins as pinning { Pins }
 import ./src/search { Search }
 import ./src/trials as fitting
 
+pub type AmountError = ledger.AmountError
 pub type Bits = fitting.Bits
 pub type Direction = networks.Direction
 pub type LinkTable = link_table.LinkTable
@@ -187,7 +189,7 @@ pub fn find(network: Network, edit rng: Rng, options: Options = Options {}) -> R
     group_of: best.grouping.group_of,
     group_count: best.grouping.group_count,
     names: pins.names,
-    links: count_links(network, best.grouping),
+    links: count_links(network.direction, network.edges, best.grouping),
     bits: best.bits,
     tried: trials.summary(),
     least_certain,

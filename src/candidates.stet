@@ -21,8 +21,8 @@ pub fn Candidates.new(network: Network, grouping: Grouping) -> Candidates {
     return Candidates { between_groups: none, groups }
   }
 
-  edges =
-    network.edges.map(((from, to)) => (Int(grouping.group_of[from]), Int(grouping.group_of[to])))
+  edges = network.described_edges()
+    .map(((from, to)) => (Int(grouping.group_of[from]), Int(grouping.group_of[to])))
   between_groups = Network(network.direction, grouping.group_count, edges) catch _ {
     panic("a valid network stays valid when its nodes are grouped")
   }

@@ -76,7 +76,7 @@ pub type Codebook {
 }
 
 pub fn Codebook.new(network: Network) -> Codebook {
-  largest_count = network.node_count + 2 * network.edges.size
+  largest_count = network.node_count + 2 * network.described_edges().size
   log_factorials = List.filled_by(largest_count + 1, count => log_factorial(count))
   var codebook = Codebook { network, log_factorials }
   codebook.fixed_bits = codebook.measure_fixed_bits()
@@ -123,7 +123,7 @@ pub fn Codebook.group_count_bits(self, group_count: Size) -> F64 {
   }
 
   log_choose(@network.node_count - 1, group_count - 1)
-    + log_choose(cell_count + @network.edges.size - 1, @network.edges.size)
+    + log_choose(cell_count + @network.described_edges().size - 1, @network.described_edges().size)
 }
 
 // One group's share of the length, apart from what the table's cells save.
@@ -172,7 +172,7 @@ pub fn Codebook.cell_savings(self, count: Size, added: Size, is_inside: Bool) ->
 
 fn Codebook.table_savings(self, grouping: Grouping) -> F64 {
   var savings = 0.0
-  count_links(@network, grouping)
+  count_links(@network.direction, @network.described_edges(), grouping)
     .each((from, to, count) => { savings += @cell_savings(0, count, from == to) })
 
   savings

@@ -1,7 +1,7 @@
 // How many edges lead from each group to each group.
 
 import ./grouping { Grouping }
-import ./network { Direction, Network }
+import ./network { Direction }
 
 // Up to this many groups, a table has a cell for every pair, which is the fastest to read. A search
 // begins with a group for each node, so larger tables leave out their zeros.
@@ -36,14 +36,13 @@ fn LinkTable.empty(direction: Direction, group_count: Size) -> LinkTable {
   LinkTable { direction, group_count, rows }
 }
 
-pub fn count_links(network: Network, grouping: Grouping) -> LinkTable {
-  require grouping.group_of.size == network.node_count
-  claim result.group_count == grouping.group_count and result.direction == network.direction
-  claim result.is_recount(network.edges, grouping.group_of)
+pub fn count_links(direction: Direction, edges: [(Int, Int)], grouping: Grouping) -> LinkTable {
+  claim result.group_count == grouping.group_count and result.direction == direction
+  claim result.is_recount(edges, grouping.group_of)
 
-  var table = LinkTable.empty(network.direction, grouping.group_count)
-  for at, (source, target) in network.edges {
-    invariant table.is_recount(network.edges[..at], grouping.group_of)
+  var table = LinkTable.empty(direction, grouping.group_count)
+  for at, (source, target) in edges {
+    invariant table.is_recount(edges[..at], grouping.group_of)
 
     table.add(grouping.group_of[source], grouping.group_of[target], 1)
   }

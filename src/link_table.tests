@@ -1,7 +1,8 @@
+import ./network { Network }
 import ./pins { Pins }
 
 fn table_of(network: Network, labels: [Size]) -> LinkTable {
-  count_links(network, Grouping(labels, Pins.empty(labels.size)))
+  count_links(network.direction, network.edges, Grouping(labels, Pins.empty(labels.size)))
 }
 
 fn LinkTable.cells(self) -> List<(Int, Int, Int)> {

@@ -38,7 +38,7 @@ pub fn Model.new(codebook: Codebook, grouping: Grouping) -> Model {
     group_of: copy grouping.group_of,
     shares,
     histograms,
-    links: count_links(codebook.network, grouping),
+    links: count_links(codebook.network.direction, codebook.network.described_edges(), grouping),
     group_count: grouping.group_count,
     merge_savings: merge_savings(codebook, grouping.group_count),
   }

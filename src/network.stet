@@ -2,6 +2,8 @@
 
 import graph { Graph }
 
+import ./ledger { AmountError, Ledger, Row, ends_of }
+
 pub type Direction = directed | undirected
 
 pub type NetworkError = negative_node_count | unknown_node(Int) | too_large
@@ -21,7 +23,9 @@ pub type Network {
   pub readonly direction: Direction,
   pub readonly node_count: Size,
   pub readonly edges: List<(Int, Int)>,
-  // Has every edge at both of its ends. A node's outgoing edges come first.
+  // A network has a ledger only if its edges have amounts.
+  internal readonly ledger: Ledger? = none,
+  // Has every described edge at both of its ends. A node's outgoing edges come first.
   adjacency: Graph,
   out_degrees: List<Size>,
 }
@@ -39,6 +43,24 @@ pub fn Network.new(direction: Direction, node_count: Int, edges: [(Int, Int)]) -
       and edges.size <= 1 << 29
       and every edge in edges { 0 <= edge.0 < node_count and 0 <= edge.1 < node_count })
 
+  check_edges(node_count, edges)
+  indexed(direction, node_count, edges)
+}
+
+// Each edge is (from, to, amount), with an amount of at least 1. All the edges from one node to
+// another make one relation, whose amount is their sum.
+pub fn Network.with_amounts(direction: Direction, node_count: Int, edges: [Row]) -> Network
+    fails NetworkError | AmountError {
+  ends = ends_of(edges)
+  check_edges(node_count, ends)
+  ledger = Ledger(direction, edges)
+  Network { ..indexed(direction, node_count, ledger.relations), edges: ends, ledger }
+}
+
+// The graph library has to hold each edge twice.
+const max_edges = 1 << 29
+
+fn check_edges(node_count: Int, edges: [(Int, Int)]) fails NetworkError {
   if node_count < 0 { fail :negative_node_count }
   if graph.Count.of(node_count) is none { fail :too_large }
   for (from, to) in edges {
@@ -46,8 +68,12 @@ pub fn Network.new(direction: Direction, node_count: Int, edges: [(Int, Int)]) -
     if not (0 <= to < node_count) { fail :unknown_node(to) }
   }
 
+  if edges.size > max_edges { fail :too_large }
+}
+
+fn indexed(direction: Direction, node_count: Size, edges: [(Int, Int)]) -> Network {
   both_ways = edges + edges.map(((from, to)) => (to, from))
-  adjacency = Graph.from_edges(node_count, both_ways) else fail :too_large
+  adjacency = Graph.from_edges(node_count, both_ways) else panic("the edges have been checked")
   var out_degrees = List.filled(node_count, Size(0))
   for (from, to) in edges {
     out_degrees[from] += 1
@@ -57,7 +83,13 @@ pub fn Network.new(direction: Direction, node_count: Int, edges: [(Int, Int)]) -
   Network { direction, node_count, edges, adjacency, out_degrees }
 }
 
-// Returns the other end of each of a node's edges. A loop appears twice.
+// Returns the edges that a description gives, and a search sees. With amounts, that's one for each
+// relation.
+internal fn Network.described_edges(self) -> [(Int, Int)] {
+  if @ledger is some(ledger) { ledger.relations } else { @edges }
+}
+
+// Returns the other end of each of a node's described edges. A loop appears twice.
 internal fn Network.neighbors(self, node: Size) -> [u32] { @adjacency.successors(node) }
 
 // In an undirected network, every neighbor counts as a target, and none as a source.

@@ -208,7 +208,7 @@ fn Search.shrink(
   @consider(edit trials, merged)
 
   // While the table has more cells than there are edges, hot sweeps are slow and find little.
-  is_sparse = merged.group_count * merged.group_count > @codebook.network.edges.size
+  is_sparse = merged.group_count * merged.group_count > @codebook.network.described_edges().size
   if kind is :hot and is_sparse { merged } else { @settle(edit trials, merged, kind, edit rng) }
 }
 
