@@ -4,7 +4,7 @@ import ./src/link_table { max_dense_groups }
 import ./src/plain { plain_bits }
 import ./src/samples {
   Small, SmallNode, bits_of, expect_fresh_memberships, faint_ring, grouped, planted, small_size,
-  tangle,
+  tangle, with_drawn_amounts,
 }
 
 fn found(network: Network, options: Options = Options {}, seed: Int = 1) -> Roles {
@@ -41,7 +41,7 @@ test "every answer keeps the rules" (
   patience: Patience,
   seed: u32,
 ) {
-  network = small.network()
+  network = each(small.network(), small.with_amounts())
   var options = Options {
     min_groups,
     max_groups: spread.map(more => Size(min_groups + more)),
@@ -99,7 +99,8 @@ test "every answer keeps the rules" (
 
 test "no move shortens an answer with many groups, and the numbers next to it were tried" {
   set_time_limit(120s)
-  network = tangle(each(Direction.all), 48)
+  bare = tangle(each(Direction.all), 48)
+  network = each(bare, with_drawn_amounts(bare))
   (name_count, min_groups) = each((0, 18), (2, 30), (20, 0), (18, 22))
   options = Options {
     pins: List.filled_by(name_count, at => pin(2 * at, "{at}")),
@@ -281,3 +282,16 @@ expect found(chain(), Options {
   pins: [pin(0, "a"), pin(1, "b"), pin(2, "b")],
   max_groups: 1,
 }) fails GroupLimitError { fewest: 2, most: 59 }
+
+test "a node joins the buyers whose amounts are like its own" {
+  (amount, home, runner_up) = each((1000, "large", "small"), (10, "small", "large"))
+  edges = [(0, 1, 1000), (0, 2, 1000), (0, 3, 10), (0, 4, 10), (0, 5, amount)]
+  pins = [pin(0, "seller"), pin(1, "large"), pin(2, "large"), pin(3, "small"), pin(4, "small")]
+  roles = found(Network.with_amounts(:directed, 6, edges), Options { pins })
+  expect roles.group_count == 3 and roles.bits.to_fixed(4) == "28.3135"
+  expect roles.tried.map(trial => trial.bits.to_fixed(4)) == ["28.3135", "33.4890"]
+
+  [doubt] = roles.least_certain else panic("only one node is free")
+  expect roles.names[roles.group_of[5]] == home and roles.names[doubt.runner_up] == runner_up
+  expect doubt.certainty.to_fixed(4) == "0.7310" and doubt.extra_bits.to_fixed(4) == "1.5850"
+}

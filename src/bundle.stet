@@ -107,9 +107,13 @@ pub type Bundle {
   pub readonly totals: Totals = Totals {},
   pub readonly histogram: Tally = Tally {},
   pub readonly links: Reach,
+  // The same for each band's relations, if the network has amounts.
+  pub readonly bands: List<Reach>,
 }
 
-pub fn Bundle.new(group_count: Size) -> Bundle { Bundle { links: Reach(group_count) } }
+pub fn Bundle.new(network: Network, group_count: Size) -> Bundle {
+  Bundle { links: Reach(group_count), bands: network.bands.map(_ => Reach(group_count)) }
+}
 
 // Takes either one node, or all the nodes of a group.
 pub fn Bundle.fill(edit self, network: Network, group_of: [Size], nodes: [Size]) {
@@ -127,4 +131,5 @@ pub fn Bundle.fill(edit self, network: Network, group_of: [Size], nodes: [Size])
   }
 
   @links.fill(network, group_of, nodes)
+  for at, band in network.bands { @bands[at].fill(band, group_of, nodes) }
 }

@@ -7,7 +7,10 @@ test "a group's twin is drawn, though stray edges lead everywhere else" {
   if each(false, true) { edges = edges.map(((from, to)) => (to, from)) }
   network = Network(each(:directed, :undirected), 50, edges)
   grouping = grouped(List.filled_by(50, node => Size(node)))
-  var bundle = Bundle(50), candidates = Candidates(network, grouping), rng = random.new(1), hits = 0
+  var bundle = Bundle(network, 50)
+  var candidates = Candidates(network, grouping)
+  var rng = random.new(1)
+  var hits = 0
   bundle.fill(network, grouping.group_of, [0])
   for _ in 0..100 {
     candidates.draw(bundle, edit rng)

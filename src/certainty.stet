@@ -23,7 +23,7 @@ pub fn rank_memberships(codebook: Codebook, pins: Pins, grouping: Grouping) -> L
   claim is_ranking(result, pins, grouping)
 
   model = Model(codebook, grouping)
-  var bundle = Bundle(grouping.group_count), memberships = List<Membership>()
+  var bundle = Bundle(codebook.network, grouping.group_count), memberships = List<Membership>()
   for node, home in grouping.group_of {
     invariant every other in 0..grouping.group_of.size {
       memberships.count(membership => membership.node == other)

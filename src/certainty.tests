@@ -3,7 +3,7 @@ import ./pins { Pin }
 import ./samples { Small, expect_fresh_memberships, planted, planted_roles, small_size }
 
 test "each membership is what moving the node and measuring afresh gives" (small: Small) {
-  network = small.network()
+  network = each(small.network(), small.with_amounts())
   grouping = small.grouping()
   ranked = rank_memberships(Codebook(network), Pins.empty(small_size), grouping)
   nodes = ranked.map(membership => membership.node).sorted()

@@ -10,9 +10,12 @@
 // histograms for outgoing and incoming degrees, or one for their sums, and then say which of its
 // edges' ends are outgoing. With only the first way, nodes that are busy in both directions would
 // be split from their role, and with only the second, those that are busy in one.
+//
+// With amounts, there's an edge for each relation. Each cell of the table then says how many of its
+// relations are in each band, and which those are.
 
 import ./grouping { Grouping }
-import ./link_table { count_links }
+import ./link_table { LinkTable, count_bands, count_links }
 import ./network { Network }
 import ./partitions { ln_2, log_partitions }
 import ./pins { Pins }
@@ -89,7 +92,7 @@ fn Codebook.measure_fixed_bits(self) -> F64 {
   bits = F64(node_count).log2() + @log_factorials[node_count]
 
   // With a group for each node, the table holds the number of times that each edge is repeated.
-  bits + @table_savings(Grouping.finest(Pins.empty(node_count)))
+  bits + @table_savings(@links(Grouping.finest(Pins.empty(node_count))))
 }
 
 pub fn Codebook.bits(self, grouping: Grouping) -> F64 {
@@ -99,7 +102,8 @@ pub fn Codebook.bits(self, grouping: Grouping) -> F64 {
     bits += @group_bits(totals, @histogram_savings(histograms[group]))
   }
 
-  rounded(bits - @table_savings(grouping))
+  links = @links(grouping)
+  rounded(bits - @table_savings(links) + @band_bits(links, count_bands(@network, grouping)))
 }
 
 const steps_per_bit = F64(1 << 32)
@@ -170,12 +174,35 @@ pub fn Codebook.cell_savings(self, count: Size, added: Size, is_inside: Bool) ->
   if is_inside and @network.direction is :undirected { savings + F64(added) } else { savings }
 }
 
-fn Codebook.table_savings(self, grouping: Grouping) -> F64 {
-  var savings = 0.0
-  count_links(@network.direction, @network.described_edges(), grouping)
-    .each((from, to, count) => { savings += @cell_savings(0, count, from == to) })
+// What a cell pays for the bands of the relations that are added to it, before `band_savings`.
+pub fn Codebook.band_choice_bits(self, count: Size, added: Size) -> F64 {
+  if @network.bands.is_empty() { return 0.0 }
+  @log_growth(count + @network.bands.size - 1, added)
+}
 
+// The bits that are saved by adding relations to one band of a cell, whose order needn't be
+// described.
+pub fn Codebook.band_savings(self, count: Size, added: Size) -> F64 { @log_growth(count, added) }
+
+pub fn Codebook.links(self, grouping: Grouping) -> LinkTable {
+  count_links(@network.direction, @network.described_edges(), grouping)
+}
+
+fn Codebook.table_savings(self, links: LinkTable) -> F64 {
+  var savings = 0.0
+  links.each((from, to, count) => { savings += @cell_savings(0, count, from == to) })
   savings
+}
+
+fn Codebook.band_bits(self, links: LinkTable, bands: [LinkTable]) -> F64 {
+  if bands.is_empty() { return 0.0 }
+  var bits = 0.0
+  links.each((_, _, count) => { bits += @band_choice_bits(0, count) })
+  for band in bands {
+    band.each((_, _, count) => { bits -= @band_savings(0, count) })
+  }
+
+  bits
 }
 
 fn Codebook.log_growth(self, count: Size, change: Int) -> F64 {

@@ -1,7 +1,7 @@
 import ./link_table { max_dense_groups }
 import ./network { Direction }
 import ./plain { plain_bits }
-import ./samples { Small, bits_of, tangle }
+import ./samples { Small, bits_of, tangle, with_drawn_amounts }
 
 // Returns every list of this size whose items are below the limit.
 fn all_lists(size: Size, limit: Size) -> List<List<Size>> {
@@ -54,6 +54,25 @@ test "groupings that tie have the very same length, in all networks of one size"
   }
 }
 
+// Each relation has an amount of 1 or 4. Two more have a cell to themselves, and keep both bands in
+// use.
+test "the bands of a cell's relations make up a complete code" {
+  pairs = [(0, 1), (1, 1), (1, 2), (2, 0)]
+  direction = each(Direction.all)
+  labels = each(all_labelings(3)).map(label => Size(label + 1)) + [0, 0]
+  bare = bits_of(Network(direction, 5, pairs + [(3, 3), (3, 4)]), labels)
+
+  var total = 0.0
+  for bands in all_lists(pairs.size, 2) {
+    rows = List.filled_by(pairs.size, at => (pairs[at].0, pairs[at].1, 1 + 3 * bands[at]))
+    network = Network.with_amounts(direction, 5, rows + [(3, 3, 1), (3, 4, 4)])
+    total += (bare - bits_of(network, labels)).exp2()
+  }
+
+  // That cell has 3 ways to count its bands, and 2 to say which relation is in which.
+  expect total.is_near(1.0 / 6.0, 1e-9)
+}
+
 test "a path of three nodes has the lengths that counting by hand gives" {
   path = Network(:undirected, 3, [(0, 1), (1, 2)])
 
@@ -67,12 +86,14 @@ test "a path of three nodes has the lengths that counting by hand gives" {
 
 test "a length is the plain sum of its choices" (small: Small) {
   labels = small.grouping().group_of
-  expect (bits_of(small.network(), labels) - plain_bits(small.network(), labels)).abs() < 1e-9
+  network = each(small.network(), small.with_amounts())
+  expect (bits_of(network, labels) - plain_bits(network, labels)).abs() < 1e-9
 }
 
 test "a large network has its plain length, whether its table is dense or sparse" {
   node_count = max_dense_groups + 300
-  network = tangle(each(Direction.all), node_count)
+  bare = tangle(each(Direction.all), node_count)
+  network = each(bare, with_drawn_amounts(bare))
   group_count = each(1, 5, max_dense_groups, max_dense_groups + 1, node_count)
   labels = List.filled_by(node_count, node => Size(node % group_count))
   expect (bits_of(network, labels) - plain_bits(network, labels)).abs() < 1e-6

@@ -1,7 +1,7 @@
 // How many edges lead from each group to each group.
 
 import ./grouping { Grouping }
-import ./network { Direction }
+import ./network { Direction, Network }
 
 // Up to this many groups, a table has a cell for every pair, which is the fastest to read. A search
 // begins with a group for each node, so larger tables leave out their zeros.
@@ -48,6 +48,11 @@ pub fn count_links(direction: Direction, edges: [(Int, Int)], grouping: Grouping
   }
 
   table
+}
+
+// Returns a table of each band's relations. A network without amounts has none.
+pub fn count_bands(network: Network, grouping: Grouping) -> List<LinkTable> {
+  network.bands.map(band => count_links(network.direction, band.edges, grouping))
 }
 
 // Counts more edges from one group to another, or fewer if the change is negative.

@@ -30,7 +30,7 @@ pub fn merge_groups(
 
   network = codebook.network
   members = start.members()
-  var model = Model(codebook, start), bundle = Bundle(start.group_count)
+  var model = Model(codebook, start), bundle = Bundle(network, start.group_count)
   var candidates = Candidates(network, start), merges = List<Merge>()
   for group in 0..start.group_count {
     invariant every merge in merges { merge.group >= pins.names.size }

@@ -3,7 +3,7 @@
 import ./bundle { Bundle }
 import ./description { BinSavings, Codebook, Totals, group_histograms, group_totals }
 import ./grouping { Grouping }
-import ./link_table { LinkTable, count_links }
+import ./link_table { LinkTable, count_bands }
 
 // A group's share of the description, and what that's worked out from.
 data Share { totals: Totals, savings: BinSavings, bits: F64 }
@@ -18,6 +18,8 @@ pub type Model {
   shares: List<Share>,
   histograms: List<Map<Size, Size>>,
   links: LinkTable,
+  // A table for each band's relations, if the network has amounts.
+  bands: List<LinkTable>,
   // Counts only the groups that have nodes.
   pub readonly group_count: Size,
   // What having one group fewer would save, apart from where its nodes go.
@@ -38,7 +40,8 @@ pub fn Model.new(codebook: Codebook, grouping: Grouping) -> Model {
     group_of: copy grouping.group_of,
     shares,
     histograms,
-    links: count_links(codebook.network.direction, codebook.network.described_edges(), grouping),
+    links: codebook.links(grouping),
+    bands: count_bands(codebook.network, grouping),
     group_count: grouping.group_count,
     merge_savings: merge_savings(codebook, grouping.group_count),
   }
@@ -66,8 +69,8 @@ pub fn Model.cost(self, codebook: Codebook, bundle: Bundle, group: Size) -> F64 
   bits - @link_savings(codebook, bundle, group)
 }
 
-// The part of `cost` that describes the edges, once the groups, the table and the degrees are
-// known.
+// The part of `cost` that describes the edges and their bands, once the groups, the table and the
+// degrees are known.
 pub fn Model.edge_cost(self, codebook: Codebook, bundle: Bundle, group: Size) -> F64 {
   totals = @shares[group].totals
   others = if group == bundle.home { totals.plus(bundle.totals, -1) } else { totals }
@@ -91,7 +94,17 @@ fn Model.link_savings(self, codebook: Codebook, bundle: Bundle, group: Size) -> 
   bundle.links.each_cell(group, (from, to, added) => {
     count = bundle.links.others_in_cell(@links, bundle.home, from, to)
     bits += codebook.cell_savings(count, added, from == to)
+      - codebook.band_choice_bits(count, added)
   })
+
+  for band, reach in bundle.bands {
+    reach.each_cell(group, (from, to, added) => {
+      bits += codebook.band_savings(
+        reach.others_in_cell(@bands[band], bundle.home, from, to),
+        added,
+      )
+    })
+  }
 
   bits
 }
@@ -120,4 +133,7 @@ fn Model.count_bundle(edit self, codebook: Codebook, bundle: Bundle, group: Size
   }
 
   bundle.links.each_cell(group, (from, to, count) => @links.add(from, to, times * count))
+  for band, reach in bundle.bands {
+    reach.each_cell(group, (from, to, count) => @bands[band].add(from, to, times * count))
+  }
 }

@@ -2,8 +2,8 @@ import random
 
 import ./link_table { max_dense_groups }
 import ./network { Direction, Network }
-import ./plain { plain_edge_bits, recount }
-import ./samples { Small, SmallNode, grouped, tangle }
+import ./plain { plain_bands, plain_edge_bits, recount, without_amounts }
+import ./samples { Small, SmallNode, grouped, tangle, with_drawn_amounts }
 
 // Moves a node, or its whole group, to the group of another node. Returns how far its two prices,
 // in all, were from what measuring afresh gives.
@@ -39,13 +39,15 @@ test "every move and merge costs what it was priced at, and keeps the table a re
   small: Small,
   steps: List<Step>,
 ) {
-  network = small.network()
+  network = each(small.network(), small.with_amounts())
   codebook = Codebook(network)
   group_count = small.grouping().group_count
-  var model = Model(codebook, small.grouping()), bundle = Bundle(group_count)
+  var model = Model(codebook, small.grouping()), bundle = Bundle(network, group_count)
   for step in steps {
     expect model.error_of_move(codebook, edit bundle, step.node, step.is_merge, step.beside) < 1e-9
-    ends = network.edges.map(((from, to)) => (model.group_of[from], model.group_of[to]))
+    expect_recounts(network, model)
+    ends =
+      without_amounts(network).edges.map(((from, to)) => (model.group_of[from], model.group_of[to]))
     for from in 0..group_count {
       for to in 0..group_count {
         expect model.links.between(from, to) == ends.count(
@@ -57,33 +59,43 @@ test "every move and merge costs what it was priced at, and keeps the table a re
   }
 }
 
-fn expect_recount(network: Network, model: Model) {
-  cells = recount(network, model.group_of)
-  for from in 0..model.links.group_count {
-    for to in 0..model.links.group_count {
+fn expect_recounts(network: Network, model: Model) {
+  expect_recount(without_amounts(network), model.group_of, model.links)
+  bands = plain_bands(network)
+  expect model.bands.size == bands.size
+  for at, (_, band) in bands { expect_recount(band, model.group_of, model.bands[at]) }
+}
+
+fn expect_recount(network: Network, group_of: [Size], links: LinkTable) {
+  cells = recount(network, group_of)
+  for from in 0..links.group_count {
+    for to in 0..links.group_count {
       pair = if network.direction is :directed {
         (from, to)
       } else {
         (min(from, to), max(from, to))
       }
 
-      expect model.links.between(from, to) == (cells.get(pair) else 0)
+      expect links.between(from, to) == (cells.get(pair) else 0)
     }
   }
 }
 
 test "the prices and the recount hold in the sparse table that a large search begins with" {
+  set_time_limit(120s)
   node_count = max_dense_groups + 1
-  network = tangle(each(Direction.all), node_count)
+  bare = tangle(each(Direction.all), node_count)
+  network = each(bare, with_drawn_amounts(bare))
   codebook = Codebook(network)
   var model = Model(codebook, grouped(List.filled_by(node_count, node => Size(node))))
-  var bundle = Bundle(node_count), rng = random.new(1)
-  for step in 1..=200 {
+  var bundle = Bundle(network, node_count), rng = random.new(1)
+  step_count = if network.ledger is none { 200 } else { 100 }
+  for step in 1..=step_count {
     // Moving along edges and among the hubs grows groups that link to themselves and each other.
     (source, target) = network.edges[rng.below(network.edges.size)]
     mover = if rng.chance(0.8) { source } else { rng.below(40) }
     beside = if rng.chance(0.5) { target } else { rng.below(40) }
     expect model.error_of_move(codebook, edit bundle, mover, rng.chance(0.3), beside) < 1e-6
-    if step % 50 == 0 { expect_recount(network, model) }
+    if step % 50 == 0 { expect_recounts(network, model) }
   }
 }

@@ -31,7 +31,7 @@ pub fn move_nodes(
   proved require pins.hold_in(start.group_of)
   claim pins.hold_in(result.group_of)
 
-  var model = Model(codebook, start), bundle = Bundle(start.group_count)
+  var model = Model(codebook, start), bundle = Bundle(codebook.network, start.group_count)
   var candidates = Candidates(codebook.network, start)
   for done in 0..schedule.sweeps + schedule.then_cold {
     sweep: Sweep = if done < schedule.sweeps { schedule.kind } else { :cold }
@@ -65,7 +65,7 @@ pub fn move_to_runners_up(
   proved require every membership in misplaced { pins.is_free(membership.node) }
   claim pins.hold_in(result.group_of)
 
-  var model = Model(codebook, start), bundle = Bundle(start.group_count)
+  var model = Model(codebook, start), bundle = Bundle(codebook.network, start.group_count)
   for membership in misplaced {
     (node, group) = (membership.node, membership.runner_up)
     home = model.group_of[node]

@@ -6,7 +6,7 @@ test "sweeps keep every group, and a cold one never lengthens the description" (
   small: Small,
   seed: u32,
 ) {
-  network = small.network()
+  network = each(small.network(), small.with_amounts())
   codebook = Codebook(network)
   var rng = random.new(seed)
   warmed = move_nodes(
@@ -25,7 +25,7 @@ test "moves to runners-up never lengthen the description, or leave too few group
   small: Small,
   spare: SmallNode,
 ) {
-  network = small.network()
+  network = each(small.network(), small.with_amounts())
   codebook = Codebook(network)
   (pins, start) = (Pins.empty(small_size), small.grouping())
   fewest = max(1, start.group_count - spare)

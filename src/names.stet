@@ -26,7 +26,7 @@ pub fn move_names(codebook: Codebook, pins: Pins, start: Grouping, edit rng: Rng
   var naming = Naming {
     codebook,
     model: Model(codebook, start),
-    bundle: Bundle(start.group_count),
+    bundle: Bundle(codebook.network, start.group_count),
     candidates: Candidates(codebook.network, start),
     pinned: start.members().map(nodes => nodes.filter(node => not pins.is_free(node))),
     labels: List.filled_by(start.group_count, group => Size(group)),

@@ -16,7 +16,7 @@ test "moving names keeps every group and its free nodes, and never lengthens the
   is_pinned: [Bool; small_size],
   seed: u32,
 ) {
-  network = small.network()
+  network = each(small.network(), small.with_amounts())
   codebook = Codebook(network)
   nodes = List.filled_by(small_size, node => Int(node))
   requested = nodes.map(node => Pin { node, group: "{small.labels[node]}" })

@@ -25,6 +25,8 @@ pub type Network {
   pub readonly edges: List<(Int, Int)>,
   // A network has a ledger only if its edges have amounts.
   internal readonly ledger: Ledger? = none,
+  // For each of the ledger's bands, a network of just that band's relations.
+  internal readonly bands: List<Network> = [],
   // Has every described edge at both of its ends. A node's outgoing edges come first.
   adjacency: Graph,
   out_degrees: List<Size>,
@@ -54,7 +56,8 @@ pub fn Network.with_amounts(direction: Direction, node_count: Int, edges: [Row])
   ends = ends_of(edges)
   check_edges(node_count, ends)
   ledger = Ledger(direction, edges)
-  Network { ..indexed(direction, node_count, ledger.relations), edges: ends, ledger }
+  bands = ledger.bands.map(band => indexed(direction, node_count, band.relations))
+  Network { ..indexed(direction, node_count, ledger.relations), edges: ends, ledger, bands }
 }
 
 // The graph library has to hold each edge twice.
@@ -71,7 +74,7 @@ fn check_edges(node_count: Int, edges: [(Int, Int)]) fails NetworkError {
   if edges.size > max_edges { fail :too_large }
 }
 
-fn indexed(direction: Direction, node_count: Size, edges: [(Int, Int)]) -> Network {
+fn indexed(direction: Direction, node_count: Size, take edges: List<(Int, Int)>) -> Network {
   both_ways = edges + edges.map(((from, to)) => (to, from))
   adjacency = Graph.from_edges(node_count, both_ways) else panic("the edges have been checked")
   var out_degrees = List.filled(node_count, Size(0))

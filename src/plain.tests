@@ -1,10 +1,15 @@
 // The description's length, written out plainly as a sum of its choices, with nothing cancelled or
 // tabulated. Of the package's formulas, it shares only the count of partitions.
 
-import ./network { Network }
+import ./ledger { Row }
+import ./network { Direction, Network }
 import ./partitions { log_partitions }
 
 pub fn plain_bits(network: Network, labels: [Size]) -> F64 {
+  unweighted_bits(without_amounts(network), labels) + band_bits(network, labels)
+}
+
+fn unweighted_bits(network: Network, labels: [Size]) -> F64 {
   (node_count, edge_count) = (network.node_count, network.edges.size)
   var outgoing = List.filled(node_count, 0), incoming = List.filled(node_count, 0)
   for (from, to) in network.edges {
@@ -34,16 +39,66 @@ pub fn plain_bits(network: Network, labels: [Size]) -> F64 {
   bits - pairing_bits(network, labels) + pairing_bits(network, nodes)
 }
 
-// What a hot sweep prices: the edges, given the table and each node's summed degree. It leaves out
-// the terms that are the same for every grouping.
+// What a hot sweep prices: the edges and their bands, given the table and each node's summed
+// degree. It leaves out the terms that are the same for every grouping.
 pub fn plain_edge_bits(network: Network, labels: [Size]) -> F64 {
+  unweighted = without_amounts(network)
   var ends = Map<Size, Int>()
-  for (from, to) in network.edges {
+  for (from, to) in unweighted.edges {
     ends.increment(labels[from])
     ends.increment(labels[to])
   }
 
-  ends.values().sum(count => log_factorial(count)) - pairing_bits(network, labels)
+  ends.values().sum(count => log_factorial(count))
+    - pairing_bits(unweighted, labels)
+    + band_bits(network, labels)
+}
+
+// Returns the network with one edge for each relation, or as it is if it has no amounts.
+pub fn without_amounts(network: Network) -> Network {
+  ledger = network.ledger else return network
+  Network(network.direction, network.node_count, relations(network.direction, ledger.rows).keys())
+}
+
+// Returns each relation's amount.
+fn relations(direction: Direction, rows: [Row]) -> Map<(Int, Int), Int> {
+  var amounts = Map<(Int, Int), Int>()
+  for (from, to, amount) in rows {
+    is_turned = direction is :undirected and amounts.has((to, from))
+    amounts.get_or_insert(if is_turned { (to, from) } else { (from, to) }, 0) += amount
+  }
+
+  amounts
+}
+
+// Returns the relations of each band that holds any, by the amount at which it begins.
+pub fn plain_bands(network: Network) -> List<(Int, Network)> {
+  ledger = network.ledger else return []
+  amounts = relations(network.direction, ledger.rows)
+  smallest = amounts.values().min() else return []
+  var bands = Map<Int, List<(Int, Int)>>()
+  for pair, amount in amounts {
+    var start = smallest
+    while 4 * start <= amount { start *= 4 }
+    bands.get_or_insert(start, []).push(pair)
+  }
+
+  bands.keys()
+    .sorted()
+    .map(start => (start, Network(network.direction, network.node_count, bands[start])))
+}
+
+// For each cell, how many of its relations are in each band, and which those are.
+fn band_bits(network: Network, labels: [Size]) -> F64 {
+  bands = plain_bands(network).map(((_, band)) => recount(band, labels))
+  if bands.is_empty() { return 0.0 }
+  var bits = 0.0
+  for cell, count in recount(without_amounts(network), labels) {
+    bits += order_bits([bands.size - 1, count])
+      + order_bits(bands.map(band => band.get(cell) else 0))
+  }
+
+  bits
 }
 
 // Counts the edges between each pair of labels. An undirected pair has its lower label first.

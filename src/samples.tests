@@ -5,6 +5,7 @@ import random
 import ./certainty { Membership }
 import ./description { Codebook }
 import ./grouping { Grouping }
+import ./ledger { Row }
 import ./network { Direction, Network }
 import ./pins { Pins }
 
@@ -12,15 +13,33 @@ pub const small_size = 7
 
 pub type SmallNode = Int where 0 <= it < small_size
 
+// Even a few rows have amounts in several bands, with gaps between some.
+pub data SmallAmount { digit: SmallNode, power: SmallNode }
+
+pub fn SmallAmount.value(self) -> Int { (@digit + 1) << (2 * @power) }
+
 // With so few nodes, generated edges often repeat or are loops.
 pub data Small {
   direction: Direction,
-  edges: List<(SmallNode, SmallNode)>,
+  edges: List<(SmallNode, SmallNode, SmallAmount)>,
   labels: [SmallNode; small_size],
 }
 
 pub fn Small.network(self) -> Network {
-  Network(@direction, small_size, @edges.map(((from, to)) => (Int(from), Int(to))))
+  Network(@direction, small_size, @edges.map(((from, to, _)) => (Int(from), Int(to))))
+}
+
+pub fn Small.rows(self) -> List<Row> {
+  @edges.map(((from, to, amount)) => (Int(from), Int(to), amount.value()))
+}
+
+pub fn Small.with_amounts(self) -> Network { Network.with_amounts(@direction, small_size, @rows()) }
+
+// Gives each edge an amount, which is drawn from six bands.
+pub fn with_drawn_amounts(network: Network) -> Network {
+  var rng = random.new(7)
+  rows = network.edges.map(((from, to)) => (from, to, Int(1) << rng.below(12)))
+  Network.with_amounts(network.direction, network.node_count, rows)
 }
 
 pub fn Small.grouping(self) -> Grouping { grouped(@labels.map(label => Size(label))) }
