@@ -295,3 +295,11 @@ test "a node joins the buyers whose amounts are like its own" {
   expect roles.names[roles.group_of[5]] == home and roles.names[doubt.runner_up] == runner_up
   expect doubt.certainty.to_fixed(4) == "0.7310" and doubt.extra_bits.to_fixed(4) == "1.5850"
 }
+
+test "a network can have every band that its total allows" {
+  edges = List.filled_by(30, at => (Int(at % 6), Int(at / 6), Int(1) << (2 * at)))
+  network = Network.with_amounts(:directed, 6, edges)
+  roles = found(network, Options { min_groups: 3 })
+  expect roles.bits.is_near(plain_bits(network, roles.group_of), 1e-9)
+  expect_fresh_memberships(network, roles.group_of, roles.least_certain)
+}

@@ -2,6 +2,7 @@
 // of one node, and a merge is a bundle of a whole group.
 
 import ./description { Totals, each_bin }
+import ./ledger { max_bands }
 import ./link_table { LinkTable }
 import ./network { Network }
 
@@ -36,68 +37,120 @@ pub fn Tally.key_at(self, position: Size) -> Size {
   panic("the position is below the total")
 }
 
-// The edges of a bundle's nodes, counted by the group at their other end.
-pub type Reach {
-  // These two count the edges that have one end outside the bundle.
+// The edges of a bundle's nodes, counted by the group at their other end, and by their band. The
+// room for bands is a constant, so that they cost nothing where there's just one.
+pub type Reach<room> {
+  // These two count the edges that have one end outside the bundle, by `group * room + band`.
   pub readonly targets: Tally,
   pub readonly sources: Tally,
-  inner_ends: Size = 0,
+  // For each band, the ends of the other edges.
+  inner_ends: [Size; room],
 }
 
-fn Reach.new(group_count: Size) -> Reach {
-  tally = Tally { counts: List.filled(group_count, Size(0)) }
-  Reach { targets: tally, sources: tally }
+fn Reach.new(group_count: Size) -> Reach<room> {
+  tally = Tally { counts: List.filled(group_count * room, Size(0)) }
+  Reach { targets: tally, sources: tally, inner_ends: [0; room] }
 }
 
-fn Reach.fill(edit self, network: Network, group_of: [Size], nodes: [Size]) {
+// `band_of` gives the band of a node's edge, by its position among the node's neighbors.
+inline fn Reach.fill(
+  edit self,
+  network: Network,
+  group_of: [Size],
+  nodes: [Size],
+  band_of: fn(Size, Size) -> Size,
+) {
   home = group_of[nodes[0]]
-  @inner_ends = 0
+  @inner_ends.fill(0)
   @targets.clear()
   @sources.clear()
   for node in nodes {
     out_degree = network.targets(node).size
     for at, neighbor in network.neighbors(node) {
-      group = group_of[neighbor]
+      (group, band) = (group_of[neighbor], band_of(node, at))
       if neighbor == node or (nodes.size > 1 and group == home) {
-        @inner_ends += 1
+        @inner_ends[band] += 1
       } else if at < out_degree {
-        @targets.add(group)
+        @targets.add(group * room + band)
       } else {
-        @sources.add(group)
+        @sources.add(group * room + band)
       }
     }
   }
 }
 
+// Adds up a price for each cell that the edges would lie in, if the bundle left home for this
+// group. `price` gets the cell's other edges, these edges, and whether it's inside the group.
+pub inline fn Reach.sum_cells(
+  self,
+  links: LinkTable,
+  home: Size,
+  group: Size,
+  price: fn(Size, Size, Bool) -> F64,
+) -> F64 {
+  var bits = 0.0
+  @each_cell(group, links.band_count, (from, to, band, added) => {
+    bits += price(@others_in_cell(links, home, from, to, band), added, from == to)
+  })
+
+  bits
+}
+
+// Counts the edges in a table as if the bundle were in this group, or takes them out if `times`
+// is -1.
+pub fn Reach.add_to(self, edit links: LinkTable, group: Size, times: Int) {
+  @each_cell(
+    group,
+    links.band_count,
+    (from, to, band, count) => links.add(from, to, times * count, band),
+  )
+}
+
 // Visits each cell of the table that the edges would lie in, if the bundle were in this group. It
-// gives the cell's two groups, and the number of edges.
-pub inline fn Reach.each_cell(self, group: Size, visit: fn(Size, Size, Size)) {
-  visit(group, group, @edges_inside(group))
-  for target in @targets.keys {
-    if target != group { visit(group, target, @targets.counts[target]) }
+// gives the cell's two groups, a band, and the number of edges.
+inline fn Reach.each_cell(self, group: Size, band_count: Size, visit: fn(Size, Size, Size, Size)) {
+  // Testing the constant takes this loop out of a search without amounts.
+  for band in 0..if room == 1 { 1 } else { band_count } {
+    count = @edges_inside(group, band)
+    if count > 0 { visit(group, group, band, count) }
   }
 
-  for source in @sources.keys {
-    if source != group { visit(source, group, @sources.counts[source]) }
+  for key in @targets.keys {
+    (target, band) = (key / room, key % room)
+    if target != group { visit(group, target, band, @targets.counts[key]) }
+  }
+
+  for key in @sources.keys {
+    (source, band) = (key / room, key % room)
+    if source != group { visit(source, group, band, @sources.counts[key]) }
   }
 }
 
-// The number of the edges that would lie inside this group, if the bundle were there.
-fn Reach.edges_inside(self, group: Size) -> Size {
-  @targets.counts[group] + @sources.counts[group] + @inner_ends / 2
+// The number of a band's edges that would lie inside this group, if the bundle were there.
+inline fn Reach.edges_inside(self, group: Size, band: Size) -> Size {
+  key = group * room + band
+  @targets.counts[key] + @sources.counts[key] + @inner_ends[band] / 2
 }
 
 // Returns what a cell of the table counts besides these edges, while the bundle is at home.
-pub fn Reach.others_in_cell(self, links: LinkTable, home: Size, from: Size, to: Size) -> Size {
+inline fn Reach.others_in_cell(
+  self,
+  links: LinkTable,
+  home: Size,
+  from: Size,
+  to: Size,
+  band: Size,
+) -> Size {
   own = if from == home {
-    if to == home { @edges_inside(home) } else { @targets.counts[to] }
+    if to == home { @edges_inside(home, band) } else { @targets.counts[to * room + band] }
   } else if to == home {
-    if links.direction is :directed { @sources.counts[from] } else { @targets.counts[from] }
+    key = from * room + band
+    if links.direction is :directed { @sources.counts[key] } else { @targets.counts[key] }
   } else {
     0
   }
 
-  links.between(from, to) - own
+  links.in_band(from, to, band) - own
 }
 
 // A bundle is as large as the number of groups, so make one and fill it many times.
@@ -106,13 +159,14 @@ pub type Bundle {
   pub readonly home: Size = 0,
   pub readonly totals: Totals = Totals {},
   pub readonly histogram: Tally = Tally {},
-  pub readonly links: Reach,
-  // The same for each band's relations, if the network has amounts.
-  pub readonly bands: List<Reach>,
+  pub readonly links: Reach<1>,
+  // The same edges by their bands. A network without amounts has none.
+  pub readonly bands: Reach<max_bands>?,
 }
 
 pub fn Bundle.new(network: Network, group_count: Size) -> Bundle {
-  Bundle { links: Reach(group_count), bands: network.bands.map(_ => Reach(group_count)) }
+  bands = network.ledger.map(_ => Reach<max_bands>(group_count))
+  Bundle { links: Reach<1>(group_count), bands }
 }
 
 // Takes either one node, or all the nodes of a group.
@@ -130,6 +184,8 @@ pub fn Bundle.fill(edit self, network: Network, group_of: [Size], nodes: [Size])
     })
   }
 
-  @links.fill(network, group_of, nodes)
-  for at, band in network.bands { @bands[at].fill(band, group_of, nodes) }
+  @links.fill(network, group_of, nodes, (_, _) => 0)
+  if edit @bands is some(bands) {
+    bands.fill(network, group_of, nodes, (node, at) => network.neighbor_bands(node)[at])
+  }
 }

@@ -44,7 +44,7 @@ pub fn Candidates.draw(edit self, bundle: Bundle, edit rng: Rng) {
 
 // Follows one of the bundle's links, and comes back along another. That finds a group that deals
 // with the same others, whether or not it deals with the bundle.
-fn similar_group(between_groups: Network, reach: Reach, edit rng: Rng) -> Size {
+fn similar_group(between_groups: Network, reach: Reach<1>, edit rng: Rng) -> Size {
   link_count = reach.targets.total + reach.sources.total
   if link_count == 0 { return rng.below(between_groups.node_count) }
 

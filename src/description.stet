@@ -15,6 +15,7 @@
 // relations are in each band, and which those are.
 
 import ./grouping { Grouping }
+import ./ledger { BandCount }
 import ./link_table { LinkTable, count_bands, count_links }
 import ./network { Network }
 import ./partitions { ln_2, log_partitions }
@@ -76,12 +77,18 @@ pub type Codebook {
   log_factorials: List<F64>,
   // The part of the length that's the same for every grouping.
   fixed_bits: F64 = 0.0,
+  band_count: BandCount,
 }
 
 pub fn Codebook.new(network: Network) -> Codebook {
   largest_count = network.node_count + 2 * network.described_edges().size
   log_factorials = List.filled_by(largest_count + 1, count => log_factorial(count))
-  var codebook = Codebook { network, log_factorials }
+  var codebook = Codebook {
+    network,
+    log_factorials,
+    band_count: network.ledger?.band_starts.size else 0,
+  }
+
   codebook.fixed_bits = codebook.measure_fixed_bits()
   codebook
 }
@@ -103,7 +110,7 @@ pub fn Codebook.bits(self, grouping: Grouping) -> F64 {
   }
 
   links = @links(grouping)
-  rounded(bits - @table_savings(links) + @band_bits(links, count_bands(@network, grouping)))
+  rounded(bits - @table_savings(links) + @band_bits(links, @bands(grouping)))
 }
 
 const steps_per_bit = F64(1 << 32)
@@ -176,8 +183,7 @@ pub fn Codebook.cell_savings(self, count: Size, added: Size, is_inside: Bool) ->
 
 // What a cell pays for the bands of the relations that are added to it, before `band_savings`.
 pub fn Codebook.band_choice_bits(self, count: Size, added: Size) -> F64 {
-  if @network.bands.is_empty() { return 0.0 }
-  @log_growth(count + @network.bands.size - 1, added)
+  @log_growth(count + @band_count - 1, added)
 }
 
 // The bits that are saved by adding relations to one band of a cell, whose order needn't be
@@ -188,20 +194,21 @@ pub fn Codebook.links(self, grouping: Grouping) -> LinkTable {
   count_links(@network.direction, @network.described_edges(), grouping)
 }
 
+pub fn Codebook.bands(self, grouping: Grouping) -> LinkTable? {
+  @network.ledger.map(ledger => count_bands(@network.direction, ledger, grouping))
+}
+
 fn Codebook.table_savings(self, links: LinkTable) -> F64 {
   var savings = 0.0
   links.each((from, to, count) => { savings += @cell_savings(0, count, from == to) })
   savings
 }
 
-fn Codebook.band_bits(self, links: LinkTable, bands: [LinkTable]) -> F64 {
-  if bands.is_empty() { return 0.0 }
+fn Codebook.band_bits(self, links: LinkTable, bands: LinkTable?) -> F64 {
+  table = bands else return 0.0
   var bits = 0.0
   links.each((_, _, count) => { bits += @band_choice_bits(0, count) })
-  for band in bands {
-    band.each((_, _, count) => { bits -= @band_savings(0, count) })
-  }
-
+  table.each((_, _, count) => { bits -= @band_savings(0, count) })
   bits
 }
 

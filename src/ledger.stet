@@ -24,21 +24,29 @@ const max_total = 1_000_000_000_000_000_000
 // Each band ends just before this many times its start.
 const band_ratio = 4
 
-pub data Band { start: Int, relations: List<(Int, Int)> }
+// 4^30 is over the largest total.
+pub const max_bands = 30
 
-// A relation is all the rows from one node to another. The lists of relations are sorted, so that
-// they keep no trace of the rows' order.
+pub type BandCount = Int where 0 <= it <= max_bands
+
+// A relation is all the rows from one node to another. The relations are sorted, so that they
+// keep no trace of the rows' order.
 pub type Ledger {
   pub readonly rows: List<Row>,
   pub readonly relations: List<(Int, Int)>,
-  // Has only the bands that hold a relation, in rising order.
-  pub readonly bands: List<Band>,
+  // The amounts at which the bands begin, in rising order. It has only those that hold a relation.
+  pub readonly band_starts: List<Int>,
+  // Each relation's band.
+  pub readonly band_of: List<Size>,
 }
 
 pub fn Ledger.new(direction: Direction, rows: [Row]) -> Ledger fails AmountError {
   check_amounts(rows)
   summed = sum_relations(direction, rows)
-  Ledger { rows, relations: ends_of(summed), bands: sort_into_bands(summed) }
+  amounts = summed.map(relation => relation.2)
+  band_starts = starts_of_bands(amounts)
+  band_of = amounts.map(amount => band_holding(band_starts, amount))
+  Ledger { rows, relations: ends_of(summed), band_starts, band_of }
 }
 
 fn check_amounts(rows: [Row]) fails AmountError {
@@ -60,18 +68,22 @@ fn sum_relations(direction: Direction, rows: [Row]) -> List<Row> {
   sums.map((pair, amount) => (pair.0, pair.1, amount)).sorted()
 }
 
-fn sort_into_bands(relations: [Row]) -> List<Band> {
-  var start = relations.map(relation => relation.2).min() else return []
-  var bands = List<Band>()
-  while relations.any(relation => relation.2 >= start) {
-    end = start * band_ratio
-    held = relations.filter(relation => start <= relation.2 < end)
-    if not held.is_empty() { bands.push(Band { start, relations: ends_of(held) }) }
-    start = end
+fn starts_of_bands(amounts: [Int]) -> List<Int> {
+  var start = amounts.min() else return []
+  var starts = List<Int>()
+  while amounts.any(amount => amount >= start) {
+    if amounts.any(amount => is_in_band(start, amount)) { starts.push(start) }
+    start *= band_ratio
   }
 
-  bands
+  starts
 }
+
+fn band_holding(starts: [Int], amount: Int) -> Size {
+  starts.find_where(start => is_in_band(start, amount)) else panic("every relation has a band")
+}
+
+fn is_in_band(start: Int, amount: Int) -> Bool { start <= amount < band_ratio * start }
 
 pub fn ends_of(rows: [Row]) -> List<(Int, Int)> { rows.map(row => (row.0, row.1)) }
 

@@ -1,18 +1,27 @@
 // How many edges lead from each group to each group.
 
 import ./grouping { Grouping }
-import ./network { Direction, Network }
+import ./ledger { BandCount, Ledger }
+import ./network { Direction }
 
 // Up to this many groups, a table has a cell for every pair, which is the fastest to read. A search
 // begins with a group for each node, so larger tables leave out their zeros.
 pub const max_dense_groups = 1024
 
-type Rows = dense(List<List<Size>>) | sparse(List<Map<Size, Size>>)
+// A row has a count for each band of the first group, then for each of the second, and so on.
+type Rows = dense(List<List<u32>>) | sparse(List<Map<Size, u32>>)
 
 // An undirected table is symmetric, and counts an edge inside a group once.
-pub type LinkTable { pub readonly direction: Direction, pub readonly group_count: Size, rows: Rows }
+pub type LinkTable {
+  pub readonly direction: Direction,
+  pub readonly group_count: Size,
+  // A table that ignores amounts has all its edges in one band.
+  internal readonly band_count: BandCount,
+  rows: Rows,
+}
   claim match @rows {
-    :dense(rows) => rows.size == @group_count and every row in rows { row.size == @group_count }
+    :dense(rows) => rows.size == @group_count
+      and every row in rows { row.size == @group_count * @band_count }
     :sparse(rows) => rows.size == @group_count
   }
 
@@ -20,20 +29,31 @@ pub type LinkTable { pub readonly direction: Direction, pub readonly group_count
 pub fn LinkTable.between(self, from: Int, to: Int) -> Size {
   require 0 <= from < @group_count, 0 <= to < @group_count
 
+  var count = 0
+  for band in 0..@band_count { count += @in_band(from, to, band) }
+  count
+}
+
+internal inline fn LinkTable.in_band(self, from: Size, to: Size, band: Size) -> Size {
+  column = to * @band_count + band
   match @rows {
-    :dense(rows) => rows[from][to]
-    :sparse(rows) => rows[from].get(to) else 0
+    :dense(rows) => rows[from][column]
+    :sparse(rows) => rows[from].get(column) else 0
   }
 }
 
-fn LinkTable.empty(direction: Direction, group_count: Size) -> LinkTable {
+fn LinkTable.empty(
+  direction: Direction,
+  group_count: Size,
+  band_count: BandCount = 1,
+) -> LinkTable {
   rows: Rows = if group_count <= max_dense_groups {
-    :dense(List.filled(group_count, List.filled(group_count, Size(0))))
+    :dense(List.filled(group_count, List.filled(group_count * band_count, u32(0))))
   } else {
-    :sparse(List.filled(group_count, Map<Size, Size>()))
+    :sparse(List.filled(group_count, Map<Size, u32>()))
   }
 
-  LinkTable { direction, group_count, rows }
+  LinkTable { direction, group_count, band_count, rows }
 }
 
 pub fn count_links(direction: Direction, edges: [(Int, Int)], grouping: Grouping) -> LinkTable {
@@ -50,13 +70,18 @@ pub fn count_links(direction: Direction, edges: [(Int, Int)], grouping: Grouping
   table
 }
 
-// Returns a table of each band's relations. A network without amounts has none.
-pub fn count_bands(network: Network, grouping: Grouping) -> List<LinkTable> {
-  network.bands.map(band => count_links(network.direction, band.edges, grouping))
+// Counts a ledger's relations, with each band apart.
+pub fn count_bands(direction: Direction, ledger: Ledger, grouping: Grouping) -> LinkTable {
+  var table = LinkTable.empty(direction, grouping.group_count, ledger.band_starts.size)
+  for at, (source, target) in ledger.relations {
+    table.add(grouping.group_of[source], grouping.group_of[target], 1, ledger.band_of[at])
+  }
+
+  table
 }
 
 // Counts more edges from one group to another, or fewer if the change is negative.
-internal fn LinkTable.add(edit self, source: Size, target: Size, change: Int) {
+internal fn LinkTable.add(edit self, source: Size, target: Size, change: Int, band: Size = 0) {
   require source < @group_count, target < @group_count
   claim @group_count == old @group_count and @direction == old @direction
   claim every from in 0..@group_count {
@@ -67,31 +92,32 @@ internal fn LinkTable.add(edit self, source: Size, target: Size, change: Int) {
     }
   }
 
-  @add_to_cell(source, target, change)
-  if @direction is :undirected and source != target { @add_to_cell(target, source, change) }
+  @add_to_cell(source, target, band, change)
+  if @direction is :undirected and source != target { @add_to_cell(target, source, band, change) }
 }
 
-fn LinkTable.add_to_cell(edit self, from: Size, to: Size, change: Int) {
+fn LinkTable.add_to_cell(edit self, from: Size, to: Size, band: Size, change: Int) {
+  column = to * @band_count + band
   match edit @rows {
-    :dense(rows) => rows[from][to] += change
+    :dense(rows) => rows[from][column] = u32(rows[from][column] + change)
     :sparse(rows) => {
-      edit count = rows[from].get_or_insert(to, 0)
-      count += change
-      if count == 0 { rows[from].swap_remove(to) }
+      edit count = rows[from].get_or_insert(column, 0)
+      count = u32(count + change)
+      if count == 0 { rows[from].swap_remove(column) }
     }
   }
 }
 
-// Visits each count that isn't 0, with its two groups. An undirected pair is visited once.
+// Visits each band's count that isn't 0, with its two groups. An undirected pair is visited once.
 internal fn LinkTable.each(self, visit: fn(Size, Size, Size)) {
   for from in 0..@group_count {
-    first = if @direction is :directed { 0 } else { from }
+    first = if @direction is :directed { 0 } else { from * @band_count }
     match @rows {
-      :dense(rows) => for to, count in rows[from] {
-        if to >= first and count > 0 { visit(from, to, count) }
+      :dense(rows) => for column, count in rows[from] {
+        if column >= first and count > 0 { visit(from, column / @band_count, count) }
       }
-      :sparse(rows) => for to, count in rows[from] {
-        if to >= first { visit(from, to, count) }
+      :sparse(rows) => for column, count in rows[from] {
+        if column >= first { visit(from, column / @band_count, count) }
       }
     }
   }

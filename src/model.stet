@@ -3,7 +3,7 @@
 import ./bundle { Bundle }
 import ./description { BinSavings, Codebook, Totals, group_histograms, group_totals }
 import ./grouping { Grouping }
-import ./link_table { LinkTable, count_bands }
+import ./link_table { LinkTable }
 
 // A group's share of the description, and what that's worked out from.
 data Share { totals: Totals, savings: BinSavings, bits: F64 }
@@ -18,8 +18,8 @@ pub type Model {
   shares: List<Share>,
   histograms: List<Map<Size, Size>>,
   links: LinkTable,
-  // A table for each band's relations, if the network has amounts.
-  bands: List<LinkTable>,
+  // The same links by their bands. A network without amounts has none.
+  bands: LinkTable?,
   // Counts only the groups that have nodes.
   pub readonly group_count: Size,
   // What having one group fewer would save, apart from where its nodes go.
@@ -41,7 +41,7 @@ pub fn Model.new(codebook: Codebook, grouping: Grouping) -> Model {
     shares,
     histograms,
     links: codebook.links(grouping),
-    bands: count_bands(codebook.network, grouping),
+    bands: codebook.bands(grouping),
     group_count: grouping.group_count,
     merge_savings: merge_savings(codebook, grouping.group_count),
   }
@@ -90,23 +90,28 @@ fn Model.share_with(self, codebook: Codebook, bundle: Bundle, group: Size, times
 }
 
 fn Model.link_savings(self, codebook: Codebook, bundle: Bundle, group: Size) -> F64 {
-  var bits = 0.0
-  bundle.links.each_cell(group, (from, to, added) => {
-    count = bundle.links.others_in_cell(@links, bundle.home, from, to)
-    bits += codebook.cell_savings(count, added, from == to)
-      - codebook.band_choice_bits(count, added)
-  })
-
-  for band, reach in bundle.bands {
-    reach.each_cell(group, (from, to, added) => {
-      bits += codebook.band_savings(
-        reach.others_in_cell(@bands[band], bundle.home, from, to),
-        added,
-      )
-    })
+  if bundle.bands is some(reach) and @bands is some(bands) {
+    cells = bundle.links.sum_cells(
+      @links,
+      bundle.home,
+      group,
+      (count, added, is_inside) => codebook.cell_savings(count, added, is_inside)
+        - codebook.band_choice_bits(count, added),
+    )
+    return cells + reach.sum_cells(
+      bands,
+      bundle.home,
+      group,
+      (count, added, _) => codebook.band_savings(count, added),
+    )
   }
 
-  bits
+  bundle.links.sum_cells(
+    @links,
+    bundle.home,
+    group,
+    (count, added, is_inside) => codebook.cell_savings(count, added, is_inside),
+  )
 }
 
 // Moves nodes to a group. The bundle must have been filled with them since the last move.
@@ -132,8 +137,8 @@ fn Model.count_bundle(edit self, codebook: Codebook, bundle: Bundle, group: Size
     @histograms[group].get_or_insert(bin, 0) += times * bundle.histogram.counts[bin]
   }
 
-  bundle.links.each_cell(group, (from, to, count) => @links.add(from, to, times * count))
-  for band, reach in bundle.bands {
-    reach.each_cell(group, (from, to, count) => @bands[band].add(from, to, times * count))
+  bundle.links.add_to(edit @links, group, times)
+  if bundle.bands is some(reach) and edit @bands is some(bands) {
+    reach.add_to(edit bands, group, times)
   }
 }

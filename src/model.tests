@@ -60,13 +60,15 @@ test "every move and merge costs what it was priced at, and keeps the table a re
 }
 
 fn expect_recounts(network: Network, model: Model) {
-  expect_recount(without_amounts(network), model.group_of, model.links)
+  expect_recount(without_amounts(network), model.group_of, model.links, 0)
+  expect (model.bands is none) == (network.ledger is none)
+  table = model.bands else return
   bands = plain_bands(network)
-  expect model.bands.size == bands.size
-  for at, (_, band) in bands { expect_recount(band, model.group_of, model.bands[at]) }
+  expect table.band_count == bands.size
+  for band, (_, relations) in bands { expect_recount(relations, model.group_of, table, band) }
 }
 
-fn expect_recount(network: Network, group_of: [Size], links: LinkTable) {
+fn expect_recount(network: Network, group_of: [Size], links: LinkTable, band: Size) {
   cells = recount(network, group_of)
   for from in 0..links.group_count {
     for to in 0..links.group_count {
@@ -76,7 +78,7 @@ fn expect_recount(network: Network, group_of: [Size], links: LinkTable) {
         (min(from, to), max(from, to))
       }
 
-      expect links.between(from, to) == (cells.get(pair) else 0)
+      expect links.in_band(from, to, band) == (cells.get(pair) else 0)
     }
   }
 }

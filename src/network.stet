@@ -25,11 +25,11 @@ pub type Network {
   pub readonly edges: List<(Int, Int)>,
   // A network has a ledger only if its edges have amounts.
   internal readonly ledger: Ledger? = none,
-  // For each of the ledger's bands, a network of just that band's relations.
-  internal readonly bands: List<Network> = [],
   // Has every described edge at both of its ends. A node's outgoing edges come first.
   adjacency: Graph,
   out_degrees: List<Size>,
+  // With amounts, the band of each of the adjacency's edges.
+  adjacent_bands: List<u8> = [],
 }
   claim every edge in @edges { 0 <= edge.0 < @node_count and 0 <= edge.1 < @node_count }
 
@@ -56,8 +56,24 @@ pub fn Network.with_amounts(direction: Direction, node_count: Int, edges: [Row])
   ends = ends_of(edges)
   check_edges(node_count, ends)
   ledger = Ledger(direction, edges)
-  bands = ledger.bands.map(band => indexed(direction, node_count, band.relations))
-  Network { ..indexed(direction, node_count, ledger.relations), edges: ends, ledger, bands }
+  network = indexed(direction, node_count, ledger.relations)
+  adjacent_bands = bands_in_order(network.adjacency, ledger)
+  Network { ..network, edges: ends, ledger, adjacent_bands }
+}
+
+// Lists the relations' bands as `indexed` lists the relations: at each node, the outgoing first.
+fn bands_in_order(adjacency: Graph, ledger: Ledger) -> List<u8> {
+  var bands = List.filled(adjacency.targets.size, u8(0))
+  var next = List.filled_by(adjacency.node_count, node => adjacency.first_edge(node))
+  for is_outgoing in [true, false] {
+    for at, (from, to) in ledger.relations {
+      node = if is_outgoing { from } else { to }
+      bands[next[node]] = u8(ledger.band_of[at])
+      next[node] += 1
+    }
+  }
+
+  bands
 }
 
 // The graph library has to hold each edge twice.
@@ -94,6 +110,11 @@ internal fn Network.described_edges(self) -> [(Int, Int)] {
 
 // Returns the other end of each of a node's described edges. A loop appears twice.
 internal fn Network.neighbors(self, node: Size) -> [u32] { @adjacency.successors(node) }
+
+// Returns the band of the relation with each of a node's neighbors. It's only for amounts.
+internal fn Network.neighbor_bands(self, node: Size) -> [u8] {
+  @adjacent_bands[@adjacency.first_edge(node)..@adjacency.first_edge(node + 1)]
+}
 
 // In an undirected network, every neighbor counts as a target, and none as a source.
 internal fn Network.targets(self, node: Size) -> [u32] { @neighbors(node)[..@out_degrees[node]] }

@@ -40,3 +40,9 @@ expect three_nodes([
 
 expect Network.with_amounts(:directed, -1, [(0, 0, 0)]) fails NetworkError.negative_node_count
 expect Network.with_amounts(:directed, huge, [(0, 0, 0)]) fails NetworkError.too_large
+
+test "each neighbor is listed with its relation's band" {
+  network = Network.with_amounts(:directed, 3, [(2, 0, 1), (0, 1, 16), (0, 0, 4), (1, 0, 64)])
+  expect network.neighbors(0) == [0, 1, 0, 1, 2] and network.neighbor_bands(0) == [1, 2, 1, 3, 0]
+  expect network.neighbor_bands(2) == [0]
+}
