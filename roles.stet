@@ -5,6 +5,7 @@ pub module
 
 import random { Rng }
 
+import ./src/amounts as summing { count_amounts }
 import ./src/certainty
 import ./src/description { Codebook }
 import ./src/grouping { Grouping }
@@ -16,6 +17,7 @@ import ./src/search { Search }
 import ./src/trials as fitting
 
 pub type AmountError = ledger.AmountError
+pub type Amounts = summing.Amounts
 pub type Bits = fitting.Bits
 pub type Direction = networks.Direction
 pub type LinkTable = link_table.LinkTable
@@ -50,6 +52,8 @@ pub data Roles {
   // The names of the first groups, which are those that the pins named.
   names: List<Text>,
   links: LinkTable,
+  // The amounts and bands between the groups, if the network has amounts.
+  amounts: Amounts? = none,
   // The length of the network's description with these groups.
   bits: F64,
   // Each number of groups that was tried, in rising order.
@@ -190,6 +194,7 @@ pub fn find(network: Network, edit rng: Rng, options: Options = Options {}) -> R
     group_count: best.grouping.group_count,
     names: pins.names,
     links: count_links(network.direction, network.edges, best.grouping),
+    amounts: count_amounts(network, best.grouping),
     bits: best.bits,
     tried: trials.summary(),
     least_certain,

@@ -1,7 +1,7 @@
 import random
 
 import ./src/link_table { max_dense_groups }
-import ./src/plain { plain_bits }
+import ./src/plain { plain_bands, plain_bits, recount, without_amounts }
 import ./src/samples {
   Small, SmallNode, bits_of, expect_fresh_memberships, faint_ring, grouped, planted, small_size,
   tangle, with_drawn_amounts,
@@ -28,6 +28,15 @@ fn expect_no_better_move(network: Network, options: Options, roles: Roles) {
       expect moved.group_count < options.min_groups or codebook.bits(moved) >= roles.bits - 1e-6
     }
   }
+}
+
+fn joins(direction: Direction, a: Int, b: Int, sources: [Int], targets: [Int]) -> Bool {
+  (sources.has(a) and targets.has(b))
+    or (direction is :undirected and sources.has(b) and targets.has(a))
+}
+
+fn edges_between(network: Network, sources: [Int], targets: [Int]) -> Int {
+  network.edges.count(((a, b)) => joins(network.direction, a, b, sources, targets))
 }
 
 type Name = farm | mill | shop
@@ -68,13 +77,17 @@ test "every answer keeps the rules" (
   expect groups.all(nodes => not nodes.is_empty())
   expect options.pins.all(pinned => roles.names[roles.group_of[pinned.node]] == pinned.group)
 
+  bands = plain_bands(network)
+  expect (roles.amounts is none) == (network.rows() is none)
   for from, sources in groups {
     for to, targets in groups {
-      recount = network.edges.count(
-        ((a, b)) => (sources.has(a) and targets.has(b))
-          or (small.direction is :undirected and sources.has(b) and targets.has(a))
-      )
-      expect roles.links.between(from, to) == recount
+      expect roles.links.between(from, to) == edges_between(network, sources, targets)
+      amounts = roles.amounts else continue
+      rows = small.rows().filter(((a, b, _)) => joins(small.direction, a, b, sources, targets))
+      expect amounts.between(from, to) == rows.sum(row => row.2)
+      expect amounts.band_starts == bands.map(((start, _)) => start)
+      expect amounts.bands_between(from, to)
+        == bands.map(((_, band)) => edges_between(band, sources, targets))
     }
   }
 
@@ -255,12 +268,19 @@ test "the number of groups can be fixed" {
 test "an answer can have too many groups for a dense table" {
   set_time_limit(120s)
   count = max_dense_groups + 1
-  network = tangle(each(Direction.all), count + 200)
+  bare = tangle(each(Direction.all), count + 200)
+  network = each(bare, with_drawn_amounts(bare))
   pins = [pin(1200, "a"), pin(0, "b"), pin(1, "a")]
   roles = found(network, Options { pins, min_groups: count, max_groups: count, patience: 0 })
   expect roles.group_count == count and roles.least_certain.size == network.node_count - 3
   expect roles.group_of[..2] == [1, 0] and roles.group_of[1200] == 0
   expect (roles.bits - plain_bits(network, roles.group_of)).abs() < 1e-6
+  amounts = roles.amounts else return
+  for band, (_, relations) in plain_bands(network) {
+    for (from, to), held in recount(relations, roles.group_of) {
+      expect amounts.bands_between(from, to)[band] == held
+    }
+  }
 }
 
 test "a network with no edges is one group, and one with no nodes has none" {
@@ -302,4 +322,77 @@ test "a network can have every band that its total allows" {
   roles = found(network, Options { min_groups: 3 })
   expect roles.bits.is_near(plain_bits(network, roles.group_of), 1e-9)
   expect_fresh_memberships(network, roles.group_of, roles.least_certain)
+}
+
+fn Roles.ledger(self) -> Amounts { @amounts else panic("the network has amounts") }
+
+// Returns the links, the amount and the bands' counts from one group to another.
+fn Roles.cell(self, from: Int, to: Int) -> (Int, Int, List<Int>) {
+  (@links.between(from, to), @ledger().between(from, to), @ledger().bands_between(from, to))
+}
+
+fn four_firms(direction: Direction) -> Network {
+  edges = [(0, 2, 100), (0, 2, 300), (2, 0, 100), (1, 2, 399), (1, 3, 6400), (3, 3, 1599)]
+  Network.with_amounts(direction, 4, edges)
+}
+
+fn two_pairs() -> Options {
+  Options { pins: [pin(0, "a"), pin(1, "a"), pin(2, "b"), pin(3, "b")] }
+}
+
+test "a directed ledger has its links, amounts and bands between groups" {
+  roles = found(four_firms(:directed), two_pairs())
+  expect roles.ledger().band_starts == [100, 400, 6400]
+  expect roles.cell(0, 1) == (4, 7199, [1, 1, 1]) and roles.cell(1, 0) == (1, 100, [1, 0, 0])
+  expect roles.cell(1, 1) == (1, 1599, [0, 1, 0]) and roles.cell(0, 0) == (0, 0, [0, 0, 0])
+  expect roles.bits.to_fixed(4) == "29.0756"
+
+  bare = found(without_amounts(four_firms(:directed)), two_pairs())
+  expect bare.bits.to_fixed(4) == "19.9988" and bare.amounts is none
+}
+
+test "an undirected ledger's tables are symmetric, and count what's inside a group once" {
+  roles = found(four_firms(:undirected), two_pairs())
+  expect roles.ledger().band_starts == [399, 1596, 6384]
+  expect roles.cell(0, 1) == (5, 7299, [2, 0, 1]) and roles.cell(1, 0) == roles.cell(0, 1)
+  expect roles.cell(1, 1) == (1, 1599, [0, 1, 0]) and roles.bits.to_fixed(4) == "23.4756"
+}
+
+test "amounts are placed and added up exactly, beyond what a float holds" {
+  power = Int(4).pow(29)
+  roles = found(Network.with_amounts(:directed, 4, [(0, 1, 1), (1, 2, power - 1), (2, 3, power)]))
+  expect roles.ledger().band_starts == [1, power / 4, power]
+  expect roles.group_count == 1 and roles.bits.to_fixed(4) == "18.0451"
+  expect roles.cell(0, 0) == (3, 576_460_752_303_423_488, [1, 1, 1])
+}
+
+test "a ledger with no edges has amounts, but no bands" {
+  roles = found(Network.with_amounts(:directed, 3, []))
+  expect roles.group_count == 1 and roles.bits.to_fixed(4) == "1.5850"
+  expect roles.ledger().band_starts.is_empty() and roles.cell(0, 0) == (0, 0, [])
+  expect found(Network.with_amounts(:directed, 0, [])).ledger().group_count == 0
+}
+
+test "the unit, the order of the rows and how they're split don't change an answer" {
+  var rng = random.new(each(1..=3))
+  network = with_drawn_amounts(tangle(each(Direction.all), 48))
+  factor = each(1, 3, 1_000_000_007)
+  var rows = List<(Int, Int, Int)>()
+  for (from, to, amount) in network.rows() else panic("it has amounts") {
+    first = rng.between(1, amount * factor)
+    for part in [first, amount * factor - first] {
+      is_turned = network.direction is :undirected and rng.chance(0.5)
+      if part > 0 {
+        rows.push(if is_turned { (to, from, part) } else { (from, to, part) })
+      }
+    }
+  }
+
+  rng.shuffle(edit rows)
+  options = each(Options {}, Options { pins: [pin(3, "a")], min_groups: 20, patience: 0 })
+  roles = found(network, options)
+  again = found(Network.with_amounts(network.direction, 48, rows), options)
+  expect again.group_of == roles.group_of and again.bits == roles.bits
+  expect again.tried == roles.tried and again.least_certain == roles.least_certain
+  expect again.ledger().band_starts == roles.ledger().band_starts.map(start => start * factor)
 }

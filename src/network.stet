@@ -102,6 +102,12 @@ fn indexed(direction: Direction, node_count: Size, take edges: List<(Int, Int)>)
   Network { direction, node_count, edges, adjacency, out_degrees }
 }
 
+// Returns the edges with their amounts, or none if they have none.
+pub fn Network.rows(self) -> [Row]? {
+  ledger = try @ledger
+  ledger.rows
+}
+
 // Returns the edges that a description gives, and a search sees. With amounts, that's one for each
 // relation.
 internal fn Network.described_edges(self) -> [(Int, Int)] {

@@ -56,8 +56,8 @@ pub fn plain_edge_bits(network: Network, labels: [Size]) -> F64 {
 
 // Returns the network with one edge for each relation, or as it is if it has no amounts.
 pub fn without_amounts(network: Network) -> Network {
-  ledger = network.ledger else return network
-  Network(network.direction, network.node_count, relations(network.direction, ledger.rows).keys())
+  rows = network.rows() else return network
+  Network(network.direction, network.node_count, relations(network.direction, rows).keys())
 }
 
 // Returns each relation's amount.
@@ -73,8 +73,8 @@ fn relations(direction: Direction, rows: [Row]) -> Map<(Int, Int), Int> {
 
 // Returns the relations of each band that holds any, by the amount at which it begins.
 pub fn plain_bands(network: Network) -> List<(Int, Network)> {
-  ledger = network.ledger else return []
-  amounts = relations(network.direction, ledger.rows)
+  rows = network.rows() else return []
+  amounts = relations(network.direction, rows)
   smallest = amounts.values().min() else return []
   var bands = Map<Int, List<(Int, Int)>>()
   for pair, amount in amounts {
