@@ -6,9 +6,9 @@ import roles { Direction, Network }
 // `strays` more join any two nodes.
 pub data Tiers { count: Int, size: Int, links: Int, is_ring: Bool = false, strays: Int = 0 }
 
-type Lehmer { state: Int }
+pub data Lehmer { state: Int }
 
-fn Lehmer.below(edit self, limit: Int) -> Int {
+pub fn Lehmer.below(edit self, limit: Int) -> Int {
   @state = @state * 48_271 % 2_147_483_647
   @state % limit
 }
