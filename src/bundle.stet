@@ -38,7 +38,7 @@ pub fn Tally.key_at(self, position: Size) -> Size {
 }
 
 // The edges of a bundle's nodes, counted by the group at their other end, and by their band. The
-// room for bands is a constant, so that they cost nothing where there's just one.
+// room for bands is a constant. A room of 1 ignores them, at no cost.
 pub type Reach<room> {
   // These two count the edges that have one end outside the bundle, by `group * room + band`.
   pub readonly targets: Tally,
@@ -52,22 +52,16 @@ fn Reach.new(group_count: Size) -> Reach<room> {
   Reach { targets: tally, sources: tally, inner_ends: [0; room] }
 }
 
-// `band_of` gives the band of a node's edge, by its position among the node's neighbors.
-inline fn Reach.fill(
-  edit self,
-  network: Network,
-  group_of: [Size],
-  nodes: [Size],
-  band_of: fn(Size, Size) -> Size,
-) {
+fn Reach.fill(edit self, network: Network, group_of: [Size], nodes: [Size]) {
   home = group_of[nodes[0]]
   @inner_ends.fill(0)
   @targets.clear()
   @sources.clear()
   for node in nodes {
     out_degree = network.targets(node).size
+    bands: [u8] = if room == 1 { [] } else { network.neighbor_bands(node) }
     for at, neighbor in network.neighbors(node) {
-      (group, band) = (group_of[neighbor], band_of(node, at))
+      (group, band) = (group_of[neighbor], if room == 1 { 0 } else { Int(bands[at]) })
       if neighbor == node or (nodes.size > 1 and group == home) {
         @inner_ends[band] += 1
       } else if at < out_degree {
@@ -184,8 +178,6 @@ pub fn Bundle.fill(edit self, network: Network, group_of: [Size], nodes: [Size])
     })
   }
 
-  @links.fill(network, group_of, nodes, (_, _) => 0)
-  if edit @bands is some(bands) {
-    bands.fill(network, group_of, nodes, (node, at) => network.neighbor_bands(node)[at])
-  }
+  @links.fill(network, group_of, nodes)
+  if edit @bands is some(bands) { bands.fill(network, group_of, nodes) }
 }

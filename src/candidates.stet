@@ -10,50 +10,65 @@ const max_exhaustive_groups = 16
 const draws = 8
 
 pub type Candidates {
-  // The network with each node replaced by its group. It's only a guide, so it ignores later moves.
-  between_groups: Network?,
+  // The network with each node replaced by its group, or with amounts, one such for each band. It's
+  // only a guide, so it ignores later moves. It's empty if there are few groups.
+  between_groups: List<Network>,
   pub readonly groups: List<Size>,
 }
 
 pub fn Candidates.new(network: Network, grouping: Grouping) -> Candidates {
   if grouping.group_count <= max_exhaustive_groups {
     groups = List.filled_by(grouping.group_count, group => Size(group))
-    return Candidates { between_groups: none, groups }
+    return Candidates { between_groups: [], groups }
   }
 
-  edges = network.described_edges()
-    .map(((from, to)) => (Int(grouping.group_of[from]), Int(grouping.group_of[to])))
-  between_groups = Network(network.direction, grouping.group_count, edges) catch _ {
-    panic("a valid network stays valid when its nodes are grouped")
+  var layers = List.filled(max(1, network.band_count()), List<(Int, Int)>())
+  for at, (from, to) in network.described_edges() {
+    band = if network.ledger is some(ledger) { ledger.band_of[at] } else { 0 }
+    layers[band].push((grouping.group_of[from], grouping.group_of[to]))
   }
+
+  between_groups = layers.map(
+    edges => Network(network.direction, grouping.group_count, edges) catch _ {
+      panic("a valid network stays valid when its nodes are grouped")
+    }
+  )
 
   Candidates { between_groups, groups: [] }
 }
 
 // Sets `groups` to the ones to try for this bundle. If it has anywhere to go, one isn't its home.
 pub fn Candidates.draw(edit self, bundle: Bundle, edit rng: Rng) {
-  network = @between_groups else return
+  network = @between_groups.first() else return
   @groups.clear()
 
   // One draw ignores the links, so that every other group can be reached.
   @groups.push((bundle.home + rng.between(1, network.node_count - 1)) % network.node_count)
   for _ in 1..draws {
-    @groups.push_unique(similar_group(network, bundle.links, edit rng))
+    similar = if bundle.bands is some(bands) {
+      similar_group(@between_groups, bands, edit rng)
+    } else {
+      similar_group(@between_groups, bundle.links, edit rng)
+    }
+
+    @groups.push_unique(similar else rng.below(network.node_count))
   }
 }
 
-// Follows one of the bundle's links, and comes back along another. That finds a group that deals
-// with the same others, whether or not it deals with the bundle.
-fn similar_group(between_groups: Network, reach: Reach<1>, edit rng: Rng) -> Size {
+// Follows one of the bundle's links, and comes back along another in the same band. That finds a
+// group that deals with the same others, whether or not it deals with the bundle.
+fn similar_group<room>(between_groups: [Network], reach: Reach<room>, edit rng: Rng) -> Size? {
   link_count = reach.targets.total + reach.sources.total
-  if link_count == 0 { return rng.below(between_groups.node_count) }
+  if link_count == 0 { return none }
 
   link = rng.below(link_count)
   peers = if link < reach.targets.total {
-    between_groups.predecessors(reach.targets.key_at(link))
+    key = reach.targets.key_at(link)
+    between_groups[key % room].predecessors(key / room)
   } else {
-    between_groups.targets(reach.sources.key_at(link - reach.targets.total))
+    key = reach.sources.key_at(link - reach.targets.total)
+    between_groups[key % room].targets(key / room)
   }
 
-  if rng.choice(peers) is some(peer) { peer } else { rng.below(between_groups.node_count) }
+  Size(try rng.choice(peers))
 }

@@ -20,3 +20,19 @@ test "a group's twin is drawn, though stray edges lead everywhere else" {
 
   expect hits >= 85
 }
+
+test "with amounts, a group's twin is drawn from among all that deal with the same other" {
+  var rows = List.filled_by(49, node => (Int(node), 49, if node < 2 { 1000 } else { 1 }))
+  if each(false, true) { rows = rows.map(((from, to, amount)) => (to, from, amount)) }
+  network = Network.with_amounts(each(:directed, :undirected), 50, rows)
+  grouping = grouped(List.filled_by(50, node => Size(node)))
+  var bundle = Bundle(network, 50), candidates = Candidates(network, grouping)
+  var rng = random.new(1), hits = 0
+  bundle.fill(network, grouping.group_of, [0])
+  for _ in 0..100 {
+    candidates.draw(bundle, edit rng)
+    if candidates.groups.has(1) { hits += 1 }
+  }
+
+  expect hits >= 95
+}

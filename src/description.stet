@@ -83,11 +83,7 @@ pub type Codebook {
 pub fn Codebook.new(network: Network) -> Codebook {
   largest_count = network.node_count + 2 * network.described_edges().size
   log_factorials = List.filled_by(largest_count + 1, count => log_factorial(count))
-  var codebook = Codebook {
-    network,
-    log_factorials,
-    band_count: network.ledger?.band_starts.size else 0,
-  }
+  var codebook = Codebook { network, log_factorials, band_count: network.band_count() }
 
   codebook.fixed_bits = codebook.measure_fixed_bits()
   codebook

@@ -2,7 +2,7 @@
 
 import graph { Graph }
 
-import ./ledger { AmountError, Ledger, Row, ends_of }
+import ./ledger { AmountError, BandCount, Ledger, Row, ends_of }
 
 pub type Direction = directed | undirected
 
@@ -113,6 +113,9 @@ pub fn Network.rows(self) -> [Row]? {
 internal fn Network.described_edges(self) -> [(Int, Int)] {
   if @ledger is some(ledger) { ledger.relations } else { @edges }
 }
+
+// A network without amounts has no bands.
+internal fn Network.band_count(self) -> BandCount { @ledger?.band_starts.size else 0 }
 
 // Returns the other end of each of a node's described edges. A loop appears twice.
 internal fn Network.neighbors(self, node: Size) -> [u32] { @adjacency.successors(node) }

@@ -1,5 +1,7 @@
 import ./network { Direction, Network }
-import ./samples { Small, SmallNode, bits_of, faint_ring, grouped, planted, planted_roles }
+import ./samples {
+  Small, SmallNode, bits_of, faint_ring, grouped, planted, planted_roles, with_drawn_amounts,
+}
 
 fn trials_of(network: Network, fewest: Size, most: Size, seed: Int) -> Trials {
   codebook = Codebook(network)
@@ -53,6 +55,40 @@ test "hubs alone make no role, whether they're busy in one direction or both" {
   }
 
   expect groups_of(Network(direction, 500, edges)) == planted_roles(1, 500)
+}
+
+// Gives the edges of a random network amounts, which are large where `is_large` says so.
+fn only_amounts(
+  direction: Direction,
+  node_count: Int,
+  edge_count: Int,
+  is_large: fn(Int, Int) -> Bool,
+) -> Network {
+  edges = planted(direction, 1, node_count, [(0, 0, edge_count)]).edges
+  rows = edges.map(((from, to)) => (from, to, if is_large(from, to) { 1600 } else { 100 }))
+  Network.with_amounts(direction, node_count, rows)
+}
+
+test "communities that differ only in their amounts are found" {
+  network = only_amounts(each(Direction.all), 120, 1200, (from, to) => from % 2 == to % 2)
+  expect groups_of(network) == planted_roles(2, 60)
+}
+
+test "a few nodes that send large amounts are told from many that link just as they do" {
+  network = only_amounts(:directed, 600, 3000, (from, _) => from < 6)
+  best = trials_of(network, 1, 600, each(1..=3)).best()
+  expect best.grouping.group_of == List.filled_by(600, node => Size(Int(node >= 6)))
+}
+
+test "amounts that mean nothing make up no role, and don't hide a core" {
+  tangled = with_drawn_amounts(planted(:directed, 1, 60, [(0, 0, 240)]))
+  expect groups_of(tangled) == planted_roles(1, 60)
+  core = with_drawn_amounts(planted(:undirected, 2, 300, [(0, 0, 3000), (0, 1, 1800)]))
+
+  // A few doubtful nodes are shorter on the other side.
+  groups = groups_of(core)
+  expect groups.max() == 1 and bits_of(core, groups) <= bits_of(core, planted_roles(2, 300))
+  expect List.filled_by(600, node => groups[node] == node % 2).count(agrees => agrees) >= 590
 }
 
 test "both limits are tried, and the numbers next to the best, and nothing beyond" (

@@ -20,3 +20,10 @@ test "a random cut halves many groups, and cuts few more finely" {
     expect nodes.all(node => start.group_of[node] == start.group_of[nodes[0]])
   }
 }
+
+test "a cut by degree takes out the nodes with large amounts too, apart from the hubs" {
+  network = Network.with_amounts(:undirected, 6, [(0, 1, 5), (0, 2, 5), (0, 3, 5), (4, 5, 20)])
+  var rng = random.new(1)
+  split = split_groups(network, Pins.empty(6), grouped([0; 6]), :by_degree, edit rng)
+  expect split.group_of == [0, 1, 1, 1, 2, 2]
+}
