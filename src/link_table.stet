@@ -28,9 +28,15 @@ pub type LinkTable {
 // Returns the number of edges from one group to another, or to itself.
 pub fn LinkTable.between(self, from: Int, to: Int) -> Size {
   require 0 <= from < @group_count, 0 <= to < @group_count
+  claim if @band_count == 1 { result == @in_band(from, to, 0) }
 
   var count = 0
-  for band in 0..@band_count { count += @in_band(from, to, band) }
+  for band in 0..@band_count {
+    invariant if @band_count == 1 { count == if band == 0 { 0 } else { @in_band(from, to, 0) } }
+
+    count += @in_band(from, to, band)
+  }
+
   count
 }
 
@@ -62,7 +68,7 @@ pub fn count_links(direction: Direction, edges: [(Int, Int)], grouping: Grouping
 
   var table = LinkTable.empty(direction, grouping.group_count)
   for at, (source, target) in edges {
-    invariant table.is_recount(edges[..at], grouping.group_of)
+    invariant table.band_count == 1 and table.is_recount(edges[..at], grouping.group_of)
 
     table.add(grouping.group_of[source], grouping.group_of[target], 1)
   }
@@ -82,13 +88,16 @@ pub fn count_bands(direction: Direction, ledger: Ledger, grouping: Grouping) -> 
 
 // Counts more edges from one group to another, or fewer if the change is negative.
 internal fn LinkTable.add(edit self, source: Size, target: Size, change: Int, band: Size = 0) {
-  require source < @group_count, target < @group_count
+  require source < @group_count, target < @group_count, band < @band_count
   claim @group_count == old @group_count and @direction == old @direction
+  claim @band_count == old @band_count
   claim every from in 0..@group_count {
     every to in 0..@group_count {
-      @between(from, to)
-        == (old self).between(from, to)
-          + if leads(@direction, source, target, from, to) { change } else { 0 }
+      every other in 0..@band_count {
+        @in_band(from, to, other)
+          == (old self).in_band(from, to, other)
+            + if other == band and leads(@direction, source, target, from, to) { change } else { 0 }
+      }
     }
   }
 
