@@ -96,6 +96,12 @@ pub fn find(network: Network, edit rng: Rng, options: Options = Options {}) -> R
       and result.links.is_recount(network.edges, result.group_of)
   }
 
+  // Just a network with amounts has them in its answer, and they're a recount too.
+  claim if succeeds { (result.amounts is none) == (network.rows() is none) }
+  claim if succeeds and result.amounts is some(amounts) {
+    amounts.group_count == result.group_count and amounts.is_recount(network, result.group_of)
+  }
+
   // Each pinned node is in the group that has its pin's name.
   claim if succeeds {
     every pin in options.pins {

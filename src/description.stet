@@ -191,7 +191,7 @@ pub fn Codebook.links(self, grouping: Grouping) -> LinkTable {
 }
 
 pub fn Codebook.bands(self, grouping: Grouping) -> LinkTable? {
-  @network.ledger.map(ledger => count_bands(@network.direction, ledger, grouping))
+  @network.ledger.map(ledger => count_bands(ledger, grouping))
 }
 
 fn Codebook.table_savings(self, links: LinkTable) -> F64 {

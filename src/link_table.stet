@@ -1,8 +1,8 @@
 // How many edges lead from each group to each group.
 
 import ./grouping { Grouping }
-import ./ledger { BandCount, Ledger }
-import ./network { Direction }
+import ./ledger { BandCount, Ledger, amount_of, is_within }
+import ./network { Direction, leads }
 
 // Up to this many groups, a table has a cell for every pair, which is the fastest to read. A search
 // begins with a group for each node, so larger tables leave out their zeros.
@@ -32,7 +32,9 @@ pub fn LinkTable.between(self, from: Int, to: Int) -> Size {
 
   var count = 0
   for band in 0..@band_count {
-    invariant if @band_count == 1 { count == if band == 0 { 0 } else { @in_band(from, to, 0) } }
+    invariant if @band_count == 1 {
+      count == if band == 0 { 0 } else { @in_band(from, to, 0) }
+    }
 
     count += @in_band(from, to, band)
   }
@@ -77,9 +79,14 @@ pub fn count_links(direction: Direction, edges: [(Int, Int)], grouping: Grouping
 }
 
 // Counts a ledger's relations, with each band apart.
-pub fn count_bands(direction: Direction, ledger: Ledger, grouping: Grouping) -> LinkTable {
-  var table = LinkTable.empty(direction, grouping.group_count, ledger.band_starts.size)
+pub fn count_bands(ledger: Ledger, grouping: Grouping) -> LinkTable {
+  claim result.group_count == grouping.group_count and result.direction == ledger.direction
+  claim result.is_recount_by_band(ledger, ledger.relations, grouping.group_of)
+
+  var table = LinkTable.empty(ledger.direction, grouping.group_count, ledger.band_starts.size)
   for at, (source, target) in ledger.relations {
+    invariant table.is_recount_by_band(ledger, ledger.relations[..at], grouping.group_of)
+
     table.add(grouping.group_of[source], grouping.group_of[target], 1, ledger.band_of[at])
   }
 
@@ -135,17 +142,41 @@ internal fn LinkTable.each(self, visit: fn(Size, Size, Size)) {
 pub spec fn LinkTable.is_recount(self, edges: [(Int, Int)], group_of: [Size]) -> Bool {
   every from in 0..@group_count {
     every to in 0..@group_count {
-      @between(from, to) == edges.count(
-        edge => group_of.get(edge.0) is some(source)
-          and group_of.get(edge.1) is some(target)
-          and leads(@direction, source, target, from, to)
-      )
+      @between(from, to)
+        == edges.count(edge => lies_between(@direction, group_of, edge.0, edge.1, from, to))
     }
   }
 }
 
-// Whether an edge whose ends are in the groups source and target leads from one group to the other.
-spec fn leads(direction: Direction, source: Int, target: Int, from: Int, to: Int) -> Bool {
-  (source == from and target == to)
-    or (direction is :undirected and source == to and target == from)
+// Whether each band's cells count just the relations whose amounts lie in that band.
+spec fn LinkTable.is_recount_by_band(
+  self,
+  ledger: Ledger,
+  relations: [(Int, Int)],
+  group_of: [Size],
+) -> Bool {
+  @band_count == ledger.band_starts.size and every from in 0..@group_count {
+    every to in 0..@group_count {
+      every band, start in ledger.band_starts {
+        @in_band(from, to, band) == relations.count(
+          pair => lies_between(@direction, group_of, pair.0, pair.1, from, to)
+            and is_within(start, amount_of(ledger.direction, ledger.rows, pair))
+        )
+      }
+    }
+  }
+}
+
+// Whether an edge from the node source to the node target leads from one group to the other.
+pub spec fn lies_between(
+  direction: Direction,
+  group_of: [Size],
+  source: Int,
+  target: Int,
+  from: Int,
+  to: Int,
+) -> Bool {
+  group_of.get(source) is some(a)
+    and group_of.get(target) is some(b)
+    and leads(direction, a, b, from, to)
 }

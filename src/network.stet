@@ -2,7 +2,7 @@
 
 import graph { Graph }
 
-import ./ledger { AmountError, BandCount, Ledger, Row, ends_of }
+import ./ledger { AmountError, BandCount, Ledger, Row, are_valid, ends_of, is_fault_of }
 
 pub type Direction = directed | undirected
 
@@ -32,6 +32,7 @@ pub type Network {
   adjacent_bands: List<u8> = [],
 }
   claim every edge in @edges { 0 <= edge.0 < @node_count and 0 <= edge.1 < @node_count }
+  claim if @ledger is some(ledger) { ledger.direction == @direction }
 
 // Each edge is a (from, to) pair. List an undirected edge once, either way around.
 pub fn Network.new(direction: Direction, node_count: Int, edges: [(Int, Int)]) -> Network
@@ -39,6 +40,8 @@ pub fn Network.new(direction: Direction, node_count: Int, edges: [(Int, Int)]) -
   claim if succeeds {
     result.direction == direction and result.node_count == node_count and result.edges == edges
   }
+
+  claim if succeeds { result.rows() is none }
 
   claim succeeds
     == (0 <= node_count <= 1 << 30
@@ -53,6 +56,22 @@ pub fn Network.new(direction: Direction, node_count: Int, edges: [(Int, Int)]) -
 // another make one relation, whose amount is their sum.
 pub fn Network.with_amounts(direction: Direction, node_count: Int, edges: [Row]) -> Network
     fails NetworkError | AmountError {
+  claim if succeeds {
+    result.direction == direction
+      and result.node_count == node_count
+      and result.edges == edges.map(row => (row.0, row.1))
+      and result.rows() is some(rows)
+      and rows == edges
+  }
+
+  // What's refused without amounts is refused first, and then the first amount under 1.
+  spec is_network = 0 <= node_count <= 1 << 30
+    and edges.size <= 1 << 29
+    and every row in edges { 0 <= row.0 < node_count and 0 <= row.1 < node_count }
+  claim (fails NetworkError) == not is_network
+  claim succeeds == (is_network and are_valid(edges))
+  claim if fails AmountError(error) { is_fault_of(edges, error) }
+
   ends = ends_of(edges)
   check_edges(node_count, ends)
   ledger = Ledger(direction, edges)
@@ -91,7 +110,13 @@ fn check_edges(node_count: Int, edges: [(Int, Int)]) fails NetworkError {
 }
 
 fn indexed(direction: Direction, node_count: Size, take edges: List<(Int, Int)>) -> Network {
+  proved require node_count <= 1 << 30 and edges.size <= max_edges
+  proved require every edge in edges { 0 <= edge.0 < node_count and 0 <= edge.1 < node_count }
+
   both_ways = edges + edges.map(((from, to)) => (to, from))
+
+  // So the graph library never refuses a network that has been accepted.
+  prove Graph.from_edges(node_count, both_ways) is not none
   adjacency = Graph.from_edges(node_count, both_ways) else panic("the edges have been checked")
   var out_degrees = List.filled(node_count, Size(0))
   for (from, to) in edges {
@@ -133,4 +158,10 @@ internal fn Network.sources(self, node: Size) -> [u32] { @neighbors(node)[@out_d
 // Returns the nodes that have this one as a target.
 internal fn Network.predecessors(self, node: Size) -> [u32] {
   if @direction is :directed { @sources(node) } else { @neighbors(node) }
+}
+
+// Whether an edge from source to target counts as one between `from` and `to`.
+pub spec fn leads(direction: Direction, source: Int, target: Int, from: Int, to: Int) -> Bool {
+  (source == from and target == to)
+    or (direction is :undirected and source == to and target == from)
 }
