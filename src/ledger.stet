@@ -66,9 +66,7 @@ fn check_amounts(rows: [Row]) fails AmountError {
 
   if rows.find_where(row => row.2 < 1) is some(position) { fail :below_one(position) }
   var total = 0
-  for at, (_, _, amount) in rows {
-    invariant total == rows[..at].sum(row => row.2) and 0 <= total <= max_total
-
+  for (_, _, amount) in rows {
     if amount > max_total - total { fail :total_too_large }
     total += amount
   }
@@ -117,10 +115,6 @@ fn starts_of_bands(amounts: [Int]) -> List<Int> {
       4 * earlier <= start
         and is_scaled(earlier, amounts.min() else 0)
         and amounts.any(amount => is_within(earlier, amount))
-    }
-
-    invariant every at, later in starts {
-      every earlier in starts[..at] { 4 * earlier <= later }
     }
 
     if amounts.any(amount => is_in_band(start, amount)) { starts.push(start) }

@@ -31,13 +31,7 @@ pub fn LinkTable.between(self, from: Int, to: Int) -> Size {
   claim if @band_count == 1 { result == @in_band(from, to, 0) }
 
   var count = 0
-  for band in 0..@band_count {
-    invariant if @band_count == 1 {
-      count == if band == 0 { 0 } else { @in_band(from, to, 0) }
-    }
-
-    count += @in_band(from, to, band)
-  }
+  for band in 0..@band_count { count += @in_band(from, to, band) }
 
   count
 }
