@@ -34,13 +34,16 @@ fn main() {
 [demo/main.stet](demo/main.stet) is a longer example, which prints every part of an answer.
 
 A network is `:directed` or `:undirected`, and its nodes are numbered from 0. List an undirected edge
-once. Edges may repeat, and may be loops.
+once. Edges may repeat, and may be loops. But without amounts, each repeat counts as fresh evidence,
+so repeats can shatter roles: five tiers with up to 16 edges for a pair came out as some 60 groups.
+To avoid that, give each edge an amount of 1, [as for a ledger](#a-ledger).
 
 | `find` returns | |
 |-|-|
 | `group_of[node]`, `group_count`, `members(group)` | The groups, numbered from 0. Named groups come first, and the rest are in the order of their first nodes. |
 | `names` | The names of the first groups, in the order that the pins first give them. |
 | `links.between(from, to)` | The number of edges from one group to another. An undirected table is symmetric, and counts an edge inside a group once. |
+| `amounts` | The amounts and bands between the groups, or `none` if the network has no amounts. See below. |
 | `least_certain` | The nodes that aren't pinned, least certain first. Each has its `certainty` from 0 to 1, its `runner_up` group, and the `extra_bits` that moving there would cost. With one group, it's empty. |
 | `bits`, `tried` | The length of the description, and the shortest that was found for each number of groups. |
 
@@ -53,6 +56,57 @@ once. Edges may repeat, and may be loops.
 `Network` fails on an edge to a node that isn't there. `find` fails on a pin to such a node, on a node
 that's pinned to two groups, and on limits that the nodes and pins can't meet.
 
+## A ledger
+
+If your edges have amounts, pass every row as it is, with `Network.with_amounts`.
+
+```stet
+import random
+import local/roles { Network }
+
+fn main() {
+  // Each row is (from, to, cents). Sellers 0 to 9 deal twice with each of the buyers 10 to 99.
+  var rows = List<(Int, Int, Int)>()
+  for seller in 0..10 {
+    for buyer in 10..100 {
+      cents = if buyer < 30 { 50_000 } else { 500 }
+      rows.extend([(seller, buyer, cents), (seller, buyer, cents + buyer)])
+    }
+  }
+
+  var rng = random.new(1)
+  found = roles.find(Network.with_amounts(:directed, 100, rows), edit rng)
+  amounts = found.amounts else panic("the network has amounts")
+
+  Console.print("{found.members(1).size} buy wholesale")  // 20
+  Console.print("{found.links.between(0, 1)} rows")  // 400
+  Console.print("{amounts.between(0, 1)} cents")  // 20003900
+  Console.print("bands begin at {amounts.band_starts}")  // [1030, 65920]
+  Console.print("wholesale: {amounts.bands_between(0, 1)}")  // [0, 200]
+  Console.print("retail: {amounts.bands_between(0, 2)}")  // [700, 0]
+}
+```
+
+All the edges from one node to another make one *relation*, whose amount is their sum. Without
+directions, either way around is the same relation. *Bands* begin at the smallest relation's amount, and
+at 4, 16, 64 and so on times that. Only those that hold a relation count. The description gives one edge
+for each relation, and says which band it's in, so roles can differ in their amounts alone.
+
+| `amounts` has | |
+|-|-|
+| `between(from, to)` | The exact total amount from one group to another. |
+| `band_starts` | The amounts at which the bands begin, in rising order. A band ends just before four times its start. |
+| `bands_between(from, to)` | The number of relations in each band, from one group to another. |
+
+Without directions these are symmetric, and count what's inside a group once. `links` still counts every
+edge that you gave, and `network.rows()` returns them with their amounts.
+
+The groups, lengths and ranking don't depend on your unit, on the order of your rows, on which way
+around an undirected one is, or on how a relation is split into rows.
+
+`with_amounts` first refuses what `Network` does. Then it fails with an `AmountError`, which is
+`:below_one(position)` for the first amount under 1, or else `:total_too_large` for a total over 10^18.
+
 ## What to expect
 
 - The search may miss the shortest description of all. Raise `patience`, or try other seeds and keep
@@ -61,13 +115,20 @@ that's pinned to two groups, and on limits that the nodes and pins can't meet.
   500 nodes was found with all of 1,000 seeds ([slow/miss_rate.stet](slow/miss_rate.stet)). Chains of
   four tiers of 100, with 500 edges between neighbors, were missed in 5 draws of 1,000, and cured
   likewise. A miss is another number of groups, with a longer description than the tiers have.
+- Roles that differ only in their amounts are found most surely where some nodes' amounts are larger
+  than others'. It's harder where all have the same mix, and differ only in whom the large amounts go
+  to. Such networks, with 2 to 10 roles and 500 to 6,000 nodes, were often missed if they were noisy or
+  had five roles or more. A patience of 10 cured some.
 - Roles with too little evidence share a group, so a tiny network often has only one. In a chain of
   three small tiers, the first and the last may share one, since both deal only with the middle.
 - A certainty assumes that every other node stays where it is. It doesn't say how sure the groups
   themselves are.
 - You can't shorten an answer by more than a millionth of a bit by moving one node to another of its
   groups, where your pins and limits allow that. This holds at any `patience`.
-- So `extra_bits` is negative beyond that rounding for just one kind of node: one that only
+- From about 100 million edges, or with amounts relations, a float can't hold a length to a millionth
+  of a bit. Rounding may then price a tie as a saving, and `find` panics rather than break that rule.
+  The size is an estimate, and hasn't been run.
+- `extra_bits` is below -0.000001 for just one kind of node: one that only
   `min_groups` keeps alone in its group. It tells you that you've forced a group too many.
 - The time depends on the network as well as its size, since the search goes on for as long as its
   retries gain. On one core, ten clear tiers with 50,000 edges took about 7 seconds, and with 500,000
@@ -82,11 +143,17 @@ that's pinned to two groups, and on limits that the nodes and pins can't meet.
 
 `Network` refuses just the networks that have a bad size or an edge to a node that isn't there. `find`
 fails with a `PinError` just when the pins are bad, and with a `GroupLimitError` only if you set a limit.
+`with_amounts` refuses the same networks, and of the rest, just those with an amount under 1 or a total
+over 10^18. Its error names the first such amount, if there is one.
 
 Whenever `find` returns an answer:
 
 - Every node has exactly one group, and no group is empty. `members` has just that group's nodes.
 - Every cell of the table equals a recount of your edges.
+- It has `amounts` just if your network does. Each total between groups is the sum of your edges'
+  amounts, and each band's count is the number of your relations there whose summed amount lies in it.
+- The bands rise, and each begins at the smallest relation's amount times a power of 4. Each holds a
+  relation, and every relation is in one.
 - Every pinned node is in the group that has its pin's name.
 - The number of groups is within `min_groups` and `max_groups`.
 - The number of groups and its length are in `tried`, and nothing in `tried` is shorter. A tie goes to
@@ -114,17 +181,22 @@ a saving but don't shorten the description.
 ## What's only tested
 
 - That `find` does return for valid input, and repeats for the same seed.
+- That the unit, the rows' order and direction, and how they're split don't change an answer.
 - That it allows every number of groups that your limits, nodes and pins do.
 - That both limits are tried, which is what makes sure of the numbers next to the answer, and that
   `patience` ends the retries.
 - The formula. The lengths of all tiny networks add up to a complete code, and those of networks of 7
   and 1,324 nodes match a plain version. Both use one count of histograms, which is compared with
   exact counts. Groupings of tiny networks that tie get the very same length.
-- That each move's price and the running table match a count from scratch, on 7 nodes and in the
+- The bands' part of the formula, in the same ways, apart from ties. The next three checks are made
+  both with and without amounts.
+- That each move's price and the running tables match a count from scratch, on 7 nodes and in the
   sparse table that's used for over 1,024 groups.
 - Each `certainty`, `runner_up` and `extra_bits` that `find` returns, with and without pins, by moving
   the node and measuring afresh, on up to 60 nodes.
 - That no allowed move shortens an answer, by making each one and measuring afresh, on up to 48 nodes.
 - That a name goes to the role that its pinned nodes play, on noisy networks of up to 20 roles.
 - That planted tiers, cores and communities are found, and that a random network gets one group.
+- That roles which differ only in their amounts are found, and tiers whose relations have many rows
+  ([test/ledgers.stet](test/ledgers.stet)).
 - That at most one undirected chain of five tiers in 100 is missed, and that retries unfold one.

@@ -396,3 +396,15 @@ test "the unit, the order of the rows and how they're split don't change an answ
   expect again.tried == roles.tried and again.least_certain == roles.least_certain
   expect again.ledger().band_starts == roles.ledger().band_starts.map(start => start * factor)
 }
+
+test "the README's wholesale buyers are told from its retail ones" {
+  rows = market(10, 100).edges.flat_map(((seller, buyer)) => {
+    cents = if buyer < 30 { 50_000 } else { 500 }
+    [(seller, buyer, cents), (seller, buyer, cents + buyer)]
+  })
+
+  roles = found(Network.with_amounts(:directed, 100, rows))
+  expect roles.members(1) == List.filled_by(20, at => at + 10)
+  expect roles.ledger().band_starts == [1030, 65_920]
+  expect roles.cell(0, 1) == (400, 20_003_900, [0, 200]) and roles.cell(0, 2).2 == [700, 0]
+}

@@ -29,7 +29,7 @@ fn draw_node(tier: Int, totals: [F64], edit rng: Rng) -> Int {
   tier + tier_count * totals.partition_point(total => total < point)
 }
 
-fn draw_ring(edit rng: Rng) -> Network {
+pub fn draw_ring(edit rng: Rng) -> Network {
   weights = List.filled_by(tier_count, _ => draw_weights(edit rng))
   var edges = List<(Int, Int)>()
   for _ in 0..ring_edges {

@@ -102,7 +102,12 @@ pub fn Reach.add_to(self, edit links: LinkTable, group: Size, times: Int) {
 
 // Visits each cell of the table that the edges would lie in, if the bundle were in this group. It
 // gives the cell's two groups, a band, and the number of edges.
-inline fn Reach.each_cell(self, group: Size, band_count: Size, visit: fn(Size, Size, Size, Size)) {
+pub inline fn Reach.each_cell(
+  self,
+  group: Size,
+  band_count: Size,
+  visit: fn(Size, Size, Size, Size),
+) {
   // Testing the constant takes this loop out of a search without amounts.
   for band in 0..if room == 1 { 1 } else { band_count } {
     count = @edges_inside(group, band)

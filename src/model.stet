@@ -66,16 +66,22 @@ pub fn Model.cost(self, codebook: Codebook, bundle: Bundle, group: Size) -> F64 
     @share_with(codebook, bundle, group, 1).bits - @shares[group].bits - merging
   }
 
-  bits - @link_savings(codebook, bundle, group)
+  bits - @link_savings(codebook, bundle, group, true)
 }
 
 // The part of `cost` that describes the edges and their bands, once the groups, the table and the
 // degrees are known.
-pub fn Model.edge_cost(self, codebook: Codebook, bundle: Bundle, group: Size) -> F64 {
+pub fn Model.edge_cost(
+  self,
+  codebook: Codebook,
+  bundle: Bundle,
+  group: Size,
+  with_bands: Bool = true,
+) -> F64 {
   totals = @shares[group].totals
   others = if group == bundle.home { totals.plus(bundle.totals, -1) } else { totals }
   ends = codebook.edge_end_bits(others.plus(bundle.totals)) - codebook.edge_end_bits(others)
-  ends - @link_savings(codebook, bundle, group)
+  ends - @link_savings(codebook, bundle, group, with_bands)
 }
 
 // Returns what a group's share would be with the bundle added, or taken out if `times` is -1.
@@ -89,16 +95,31 @@ fn Model.share_with(self, codebook: Codebook, bundle: Bundle, group: Size, times
   Share(codebook, @shares[group].totals.plus(bundle.totals, times), savings)
 }
 
-fn Model.link_savings(self, codebook: Codebook, bundle: Bundle, group: Size) -> F64 {
-  if bundle.bands is some(reach) and @bands is some(bands) {
-    cells = bundle.links.sum_cells(
-      @links,
-      bundle.home,
-      group,
-      (count, added, is_inside) => codebook.cell_savings(count, added, is_inside)
-        - codebook.band_choice_bits(count, added),
-    )
-    return cells + reach.sum_cells(
+fn Model.link_savings(
+  self,
+  codebook: Codebook,
+  bundle: Bundle,
+  group: Size,
+  with_bands: Bool,
+) -> F64 {
+  if with_bands and bundle.bands is some(reach) and @bands is some(bands) {
+    var others = 0
+    bits = bundle.links.sum_cells(@links, bundle.home, group, (count, added, is_inside) => {
+      others += count
+      codebook.cell_savings(count, added, is_inside) - codebook.band_choice_bits(count, added)
+    })
+
+    // Among many groups the cells are often all empty, and the larger table is slow to read.
+    if others == 0 {
+      var savings = 0.0
+      reach.each_cell(group, bands.band_count, (_, _, _, added) => {
+        savings += codebook.band_savings(0, added)
+      })
+
+      return bits + savings
+    }
+
+    return bits + reach.sum_cells(
       bands,
       bundle.home,
       group,

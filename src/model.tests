@@ -59,6 +59,21 @@ test "every move and merge costs what it was priced at, and keeps the table a re
   }
 }
 
+test "a hot price without the bands is the price for the bare relations" (
+  small: Small,
+  node: SmallNode,
+) {
+  prices = [small.with_amounts(), without_amounts(small.with_amounts())].map(network => {
+    codebook = Codebook(network)
+    model = Model(codebook, small.grouping())
+    var bundle = Bundle(network, model.group_count)
+    bundle.fill(network, model.group_of, [node])
+    List.filled_by(model.group_count, group => model.edge_cost(codebook, bundle, group, false))
+  })
+
+  for group, price in prices[0] { expect (price - prices[1][group]).abs() < 1e-9 }
+}
+
 fn expect_recounts(network: Network, model: Model) {
   expect_recount(without_amounts(network), model.group_of, model.links, 0)
   expect (model.bands is none) == (network.ledger is none)

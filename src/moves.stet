@@ -104,9 +104,13 @@ fn choose_group(
   chosen
 }
 
+// With more groups than this, hot sweeps ignore the bands. They'd fit each cell's chance mix of
+// amounts, and miss the roles in a large, sparse network.
+const max_groups_for_hot_bands = 64
+
 fn price(codebook: Codebook, model: Model, bundle: Bundle, group: Size, sweep: Sweep) -> F64 {
   if sweep is :hot {
-    model.edge_cost(codebook, bundle, group)
+    model.edge_cost(codebook, bundle, group, model.group_count <= max_groups_for_hot_bands)
   } else {
     model.cost(codebook, bundle, group)
   }

@@ -14,6 +14,18 @@ fn draw_node(tier: Int, node_count: Int, edit rng: random.Rng) -> Int {
   tier + tier_count * rank
 }
 
+pub fn draw_tiers(node_count: Int, edit rng: random.Rng) -> roles.Network {
+  var edges = List<(Int, Int)>()
+  for _ in 0..node_count * edges_per_node {
+    from = rng.below(tier_count)
+    to = if rng.chance(stray_share) { rng.below(tier_count) } else { (from + 1) % tier_count }
+    source = draw_node(from, node_count, edit rng)
+    edges.push((source, draw_node(to, node_count, edit rng)))
+  }
+
+  roles.Network(:directed, node_count, edges)
+}
+
 // Counts the nodes whose tier is the commonest in their group.
 pub fn nodes_in_their_tier(found: roles.Roles) -> Int {
   var agreeing = 0
@@ -33,15 +45,9 @@ fn main() -> u8 {
     10_000
   }
 
-  var rng = random.new(1), edges = List<(Int, Int)>()
-  for _ in 0..node_count * edges_per_node {
-    from = rng.below(tier_count)
-    to = if rng.chance(stray_share) { rng.below(tier_count) } else { (from + 1) % tier_count }
-    source = draw_node(from, node_count, edit rng)
-    edges.push((source, draw_node(to, node_count, edit rng)))
-  }
-
-  found = roles.find(roles.Network(:directed, node_count, edges), edit rng)
+  var rng = random.new(1)
+  network = draw_tiers(node_count, edit rng)
+  found = roles.find(network, edit rng)
   agreeing = nodes_in_their_tier(found)
   Console.print("{found.group_count} groups, with {agreeing} of {node_count} nodes in their tier")
   if found.group_count == tier_count and agreeing * 100 >= node_count * 97 { 0 } else { 1 }

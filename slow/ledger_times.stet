@@ -1,0 +1,41 @@
+// Times README.md's networks with amounts in six bands, beside their relations without amounts. The
+// amounts are random, which fills the most cells. It takes minutes for each of the larger ones:
+// `stet build slow/ledger_times.stet && tmp/ledger_times heavy_tails`.
+
+import random
+import roles { Network, Options }
+
+import /test/drawn { Tiers }
+import /test/large_network { draw_tiers }
+
+import ./heavy_tails { draw_ring }
+
+fn seconds_for(network: Network, options: Options) -> F64 {
+  var rng = random.new(1)
+  start = Clock.monotonic()
+  found = roles.find(network, edit rng, options)
+  seconds = (Clock.monotonic() - start).float_seconds()
+  Console.print("{found.group_count} groups in {seconds.to_fixed(1)} seconds")
+  seconds
+}
+
+fn main() -> u8 {
+  var rng = random.new(1), options = Options {}
+  drawn = match Env.args() {
+    [] => draw_tiers(10_000, edit rng)
+    ["large"] => draw_tiers(100_000, edit rng)
+    ["heavy_tails"] => draw_ring(edit rng)
+    ["many_groups"] => {
+      options = Options { min_groups: 1000, max_groups: 1000 }
+      Tiers { count: 1000, size: 16, links: 48, is_ring: true, strays: 16_000 }.draw(:directed)
+    }
+    else => panic("give large, heavy_tails, many_groups or nothing")
+  }
+
+  relations = Set.of(drawn.edges).keys().sorted()
+  rows = relations.map(((from, to)) => (from, to, Int(1) << rng.below(12)))
+  without = seconds_for(Network(:directed, drawn.node_count, relations), options)
+  with_amounts = seconds_for(Network.with_amounts(:directed, drawn.node_count, rows), options)
+  Console.print("amounts take {(with_amounts / without).to_fixed(1)} times as long")
+  if with_amounts <= 2.5 * without { 0 } else { 1 }
+}
