@@ -6,7 +6,7 @@ import random
 import roles { Network, Options }
 
 import /test/drawn { Tiers }
-import /test/large_network { draw_tiers }
+import /test/large_network { draw_tiers, tier_count }
 
 import ./heavy_tails { draw_ring }
 
@@ -16,6 +16,7 @@ fn seconds_for(network: Network, options: Options) -> F64 {
   found = roles.find(network, edit rng, options)
   seconds = (Clock.monotonic() - start).float_seconds()
   Console.print("{found.group_count} groups in {seconds.to_fixed(1)} seconds")
+  if found.group_count < tier_count { panic("some tiers share a group") }
   seconds
 }
 

@@ -159,12 +159,12 @@ pub type Bundle {
   pub readonly totals: Totals = Totals {},
   pub readonly histogram: Tally = Tally {},
   pub readonly links: Reach<1>,
-  // The same edges by their bands. A network without amounts has none.
+  // The same edges by their bands. It's none without amounts, or if they're ignored.
   pub readonly bands: Reach<max_bands>?,
 }
 
-pub fn Bundle.new(network: Network, group_count: Size) -> Bundle {
-  bands = network.ledger.map(_ => Reach<max_bands>(group_count))
+pub fn Bundle.new(network: Network, group_count: Size, with_bands: Bool = true) -> Bundle {
+  bands = if with_bands { network.ledger.map(_ => Reach<max_bands>(group_count)) } else { none }
   Bundle { links: Reach<1>(group_count), bands }
 }
 

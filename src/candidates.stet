@@ -16,15 +16,17 @@ pub type Candidates {
   pub readonly groups: List<Size>,
 }
 
-pub fn Candidates.new(network: Network, grouping: Grouping) -> Candidates {
+// The bundles that it draws for have to agree on `with_bands`.
+pub fn Candidates.new(network: Network, grouping: Grouping, with_bands: Bool = true) -> Candidates {
   if grouping.group_count <= max_exhaustive_groups {
     groups = List.filled_by(grouping.group_count, group => Size(group))
     return Candidates { between_groups: [], groups }
   }
 
-  var layers = List.filled(max(1, network.band_count()), List<(Int, Int)>())
+  layer_count = if with_bands { max(1, network.band_count()) } else { 1 }
+  var layers = List.filled(layer_count, List<(Int, Int)>())
   for at, (from, to) in network.described_edges() {
-    band = if network.ledger is some(ledger) { ledger.band_of[at] } else { 0 }
+    band = if with_bands and network.ledger is some(ledger) { ledger.band_of[at] } else { 0 }
     layers[band].push((grouping.group_of[from], grouping.group_of[to]))
   }
 

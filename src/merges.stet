@@ -13,6 +13,10 @@ import ./pins { Pins }
 // together. With fewer, that can join whole roles, which sweeps can't part again.
 const max_groups_to_pair = 16
 
+// With more groups than this, a round ignores the bands. A large network takes many rounds before
+// its first sweep, and chance likenesses of amounts would wear away what its links say.
+const max_groups_for_bands = 4096
+
 data Merge { group: Size, into: Size, bits: F64 }
 
 // Makes one round of merges, which takes away up to half of the groups, but stops when only
@@ -30,8 +34,10 @@ pub fn merge_groups(
 
   network = codebook.network
   members = start.members()
-  var model = Model(codebook, start), bundle = Bundle(network, start.group_count)
-  var candidates = Candidates(network, start), merges = List<Merge>()
+  with_bands = start.group_count <= max_groups_for_bands
+  var model = Model(codebook, start, with_bands)
+  var bundle = Bundle(network, start.group_count, with_bands)
+  var candidates = Candidates(network, start, with_bands), merges = List<Merge>()
   for group in 0..start.group_count {
     invariant every merge in merges { merge.group >= pins.names.size }
 

@@ -1,6 +1,6 @@
 import ./network { Network }
 import ./pins { Pin }
-import ./samples { Small, grouped, planted, planted_roles, small_size }
+import ./samples { Small, grouped, planted, planted_roles, small_size, tangle, with_drawn_amounts }
 
 test "a round makes at least one merge, and never too many" (small: Small, seed: u32) {
   network = small.network()
@@ -50,4 +50,16 @@ test "a pinned node that's alone finds its role, among too many groups to price 
   labels[0] = 0
   merged = merge_groups(Codebook(network), pins, Grouping(labels, pins), 20, edit rng)
   expect merged.group_of == planted_roles(20, 100)
+}
+
+test "a round ignores amounts only among very many groups" {
+  node_count = max_groups_for_bands + each(0, 1)
+  ledger = with_drawn_amounts(tangle(:directed, node_count))
+  pins = Pins.empty(node_count)
+  merged = [ledger, Network(:directed, node_count, ledger.described_edges())].map(network => {
+    var rng = random.new(1)
+    merge_groups(Codebook(network), pins, Grouping.finest(pins), 1, edit rng).group_of
+  })
+
+  expect (merged[0] == merged[1]) == (node_count > max_groups_for_bands)
 }

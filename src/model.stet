@@ -18,7 +18,7 @@ pub type Model {
   shares: List<Share>,
   histograms: List<Map<Size, Size>>,
   links: LinkTable,
-  // The same links by their bands. A network without amounts has none.
+  // The same links by their bands. It's none without amounts, or if they're ignored.
   bands: LinkTable?,
   // Counts only the groups that have nodes.
   pub readonly group_count: Size,
@@ -26,7 +26,8 @@ pub type Model {
   merge_savings: F64,
 }
 
-pub fn Model.new(codebook: Codebook, grouping: Grouping) -> Model {
+// A model and its bundles have to agree on `with_bands`.
+pub fn Model.new(codebook: Codebook, grouping: Grouping, with_bands: Bool = true) -> Model {
   claim result.group_of == grouping.group_of
 
   totals = group_totals(codebook.network, grouping)
@@ -41,7 +42,7 @@ pub fn Model.new(codebook: Codebook, grouping: Grouping) -> Model {
     shares,
     histograms,
     links: codebook.links(grouping),
-    bands: codebook.bands(grouping),
+    bands: if with_bands { codebook.bands(grouping) } else { none },
     group_count: grouping.group_count,
     merge_savings: merge_savings(codebook, grouping.group_count),
   }
