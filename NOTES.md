@@ -32,6 +32,8 @@ None.
 - A network with amounts is refused first for its size or nodes, then for its first amount under 1, and
   then for a total over 10^18. Pins and limits are judged later, by `find`.
 - With amounts in six bands, a search may take about twice as long as its relations take without them.
+- Every length that's compared or reported counts the bands. Only the search's rough early steps, among
+  very many groups, ignore them.
 - A pin names its group by text. Different names are different groups, which are never merged.
 - What's tried is each whole grouping that the search builds. Pricing a move isn't.
 - A node that only `min_groups` keeps alone is in `least_certain`, priced as if it could move.

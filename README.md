@@ -117,8 +117,8 @@ around an undirected one is, or on how a relation is split into rows.
   likewise. A miss is another number of groups, with a longer description than the tiers have.
 - Roles that differ only in their amounts are found most surely where some nodes' amounts are larger
   than others'. It's harder where all have the same mix, and differ only in whom the large amounts go
-  to. Such networks, with 2 to 10 roles and 500 to 6,000 nodes, were often missed if they were noisy or
-  had five roles or more. A patience of 10 cured some.
+  to. Some such networks, with 2 to 10 roles and 500 to 6,000 nodes, were missed in most runs, chiefly
+  noisy directed ones and those with five roles or more. A patience of 10 cured some.
 - Roles with too little evidence share a group, so a tiny network often has only one. In a chain of
   three small tiers, the first and the last may share one, since both deal only with the middle.
 - A certainty assumes that every other node stays where it is. It doesn't say how sure the groups
@@ -138,6 +138,11 @@ around an undirected one is, or on how a relation is split into rows.
   140 MB. These aren't upper limits. Lower `patience` to stop sooner.
 - Ranking the nodes prices each in every group, and is repeated until it finds no better move. So
   it's slow if limits or pins force many groups: 16,000 nodes in 1,000 groups took about a minute.
+- With random amounts in six bands, such networks took from 0.9 to 1.7 times as long as their relations
+  did without amounts, and the largest used about 170 MB
+  ([slow/ledger_times.stet](slow/ledger_times.stet)). For the hubs, that's the mean of four seeds. One
+  took three times as long, since it went on to 20 groups, and without amounts it stopped at 10.
+- Further rows in a relation are only added up: 20 million took about 3 seconds and 1.3 GB.
 
 ## What's proved
 
@@ -188,8 +193,8 @@ a saving but don't shorten the description.
 - The formula. The lengths of all tiny networks add up to a complete code, and those of networks of 7
   and 1,324 nodes match a plain version. Both use one count of histograms, which is compared with
   exact counts. Groupings of tiny networks that tie get the very same length.
-- The bands' part of the formula, in the same ways, apart from ties. The next three checks are made
-  both with and without amounts.
+- The bands' part of the formula, in the same ways. The next three checks are made with amounts too,
+  the second of them on 7 nodes.
 - That each move's price and the running tables match a count from scratch, on 7 nodes and in the
   sparse table that's used for over 1,024 groups.
 - Each `certainty`, `runner_up` and `extra_bits` that `find` returns, with and without pins, by moving

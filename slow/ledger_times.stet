@@ -1,5 +1,5 @@
 // Times README.md's networks with amounts in six bands, beside their relations without amounts. The
-// amounts are random, which fills the most cells. It takes minutes for each of the larger ones:
+// amounts are random, which fills the most cells. The larger ones take up to half an hour:
 // `stet build slow/ledger_times.stet && tmp/ledger_times heavy_tails`.
 
 import random
@@ -10,8 +10,8 @@ import /test/large_network { draw_tiers, tier_count }
 
 import ./heavy_tails { draw_ring }
 
-fn seconds_for(network: Network, options: Options) -> F64 {
-  var rng = random.new(1)
+fn seconds_for(network: Network, options: Options, seed: Int) -> F64 {
+  var rng = random.new(seed)
   start = Clock.monotonic()
   found = roles.find(network, edit rng, options)
   seconds = (Clock.monotonic() - start).float_seconds()
@@ -21,11 +21,15 @@ fn seconds_for(network: Network, options: Options) -> F64 {
 }
 
 fn main() -> u8 {
-  var rng = random.new(1), options = Options {}
+  var rng = random.new(1), options = Options {}, seeds: List<Int> = [1]
   drawn = match Env.args() {
     [] => draw_tiers(10_000, edit rng)
     ["large"] => draw_tiers(100_000, edit rng)
-    ["heavy_tails"] => draw_ring(edit rng)
+    ["heavy_tails"] => {
+      // The seed decides whether the search goes on to part the hubs, which doubles its time.
+      seeds = [1, 2, 3, 4]
+      draw_ring(edit rng)
+    }
     ["many_groups"] => {
       options = Options { min_groups: 1000, max_groups: 1000 }
       Tiers { count: 1000, size: 16, links: 48, is_ring: true, strays: 16_000 }.draw(:directed)
@@ -35,8 +39,10 @@ fn main() -> u8 {
 
   relations = Set.of(drawn.edges).keys().sorted()
   rows = relations.map(((from, to)) => (from, to, Int(1) << rng.below(12)))
-  without = seconds_for(Network(:directed, drawn.node_count, relations), options)
-  with_amounts = seconds_for(Network.with_amounts(:directed, drawn.node_count, rows), options)
+  bare = Network(:directed, drawn.node_count, relations)
+  ledger = Network.with_amounts(:directed, drawn.node_count, rows)
+  without = seeds.sum(seed => seconds_for(bare, options, seed))
+  with_amounts = seeds.sum(seed => seconds_for(ledger, options, seed))
   Console.print("amounts take {(with_amounts / without).to_fixed(1)} times as long")
   if with_amounts <= 2.5 * without { 0 } else { 1 }
 }
