@@ -73,6 +73,21 @@ test "the bands of a cell's relations make up a complete code" {
   expect total.is_near(1.0 / 6.0, 1e-9)
 }
 
+test "with amounts too, groupings that tie have the very same length" {
+  direction = each(Direction.all)
+  (node_count, edge_count) = each((2, 4), (3, 3), (4, 2))
+  labelings = all_labelings(node_count)
+  for bare in all_networks(direction, node_count, edge_count) {
+    rows =
+      List.filled_by(edge_count, at => (bare.edges[at].0, bare.edges[at].1, Int(1) << (2 * at)))
+    network = Network.with_amounts(direction, node_count, rows)
+    lengths = labelings.map(labels => bits_of(network, labels)).sorted()
+    for at in 1..lengths.size {
+      expect lengths[at] == lengths[at - 1] or lengths[at] - lengths[at - 1] > 1e-6
+    }
+  }
+}
+
 test "a path of three nodes has the lengths that counting by hand gives" {
   path = Network(:undirected, 3, [(0, 1), (1, 2)])
 
