@@ -13,6 +13,7 @@ import ./src/ledger
 import ./src/link_table { count_links }
 import ./src/network as networks
 import ./src/pins as pinning { Pins }
+import ./src/roster { Roster }
 import ./src/search { Search }
 import ./src/trials as fitting
 
@@ -34,6 +35,8 @@ pub data Options {
   max_groups: Size? = none,
   // The search ends after this many retries in a row have gained next to nothing.
   patience: Size = 2,
+  // Puts the nodes that have no edge and no pin in a last group, which the description leaves out.
+  set_idle_aside: Bool = false,
 }
 
 // The nodes and pins allow from `fewest` to `most` groups, and the options allow none of those.
@@ -60,6 +63,8 @@ pub data Roles {
   tried: List<Trial>,
   // Every node that could be in another group, with the least certain first.
   least_certain: List<Membership>,
+  // The last group, if `set_idle_aside` has put any nodes there.
+  idle_group: Size? = none,
 }
 
 // Returns the nodes of a group, in rising order.
@@ -114,7 +119,7 @@ pub fn find(network: Network, edit rng: Rng, options: Options = Options {}) -> R
   claim if succeeds and options.max_groups is some(most) { result.group_count <= most }
 
   // The length is the one that this network has with these groups.
-  claim if succeeds {
+  claim if succeeds and result.idle_group is none {
     any grouping: Grouping {
       grouping.group_of == result.group_of and Codebook(network).measures(grouping, result.bits)
     }
@@ -158,7 +163,8 @@ pub fn find(network: Network, edit rng: Rng, options: Options = Options {}) -> R
   claim if succeeds {
     every Codebook.bits(_, grouping) returned bits {
       any trial in result.tried {
-        trial.group_count == grouping.group_count and trial.bits <= bits
+        trial.group_count == grouping.group_count + Int(result.idle_group is not none)
+          and trial.bits <= bits
       }
     }
   }
@@ -166,8 +172,11 @@ pub fn find(network: Network, edit rng: Rng, options: Options = Options {}) -> R
   // Each node that could be in another group is ranked once, and the least certain come first.
   claim if succeeds {
     every node in 0..network.node_count {
-      result.least_certain.count(membership => membership.node == node)
-        == Int(result.group_count > 1 and options.pins.all(pin => pin.node != node))
+      result.least_certain.count(membership => membership.node == node) == Int(
+        result.group_count - Int(result.idle_group is not none) > 1
+          and options.pins.all(pin => pin.node != node)
+          and result.idle_group != result.group_of[node]
+      )
     }
   }
 
@@ -188,30 +197,48 @@ pub fn find(network: Network, edit rng: Rng, options: Options = Options {}) -> R
   }
 
   pins = Pins(network.node_count, options.pins)
-  (fewest, most) = group_limits(pins, options)
-  codebook = Codebook(network)
-  search = Search { codebook, pins, fewest, most }
+  roster = if options.set_idle_aside {
+    Roster.without_idle(network, pins)
+  } else {
+    Roster.of_all(network.node_count)
+  }
+
+  // The search sees only the roster's places, and doesn't count the idle group.
+  kept_pins = pins.among(roster.nodes)
+  idle_groups = roster.idle_group_count()
+  (fewest, most) = group_limits(kept_pins, idle_groups, options)
+  narrowed = roster.narrow(network)
+  codebook = Codebook(narrowed else network)
+  search = Search { codebook, pins: kept_pins, fewest, most }
   var trials = search.run(options.patience, edit rng)
-  least_certain = search.finish(edit trials, edit rng)
+  ranked = search.finish(edit trials, edit rng)
   best = trials.best()
-  proof pins.accompany_free_nodes(best.grouping.group_of)
+  proof kept_pins.accompany_free_nodes(best.grouping.group_of)
+
+  whole = best.grouping.widen(roster)
   Roles {
-    group_of: best.grouping.group_of,
-    group_count: best.grouping.group_count,
+    group_of: whole.group_of,
+    group_count: whole.group_count,
     names: pins.names,
-    links: count_links(network.direction, network.edges, best.grouping),
-    amounts: count_amounts(network, best.grouping),
+    links: count_links(network.direction, network.edges, whole),
+    amounts: count_amounts(network, whole),
     bits: best.bits,
-    tried: trials.summary(),
-    least_certain,
+    tried: trials.summary()
+      .map(trial => Trial { ..trial, group_count: trial.group_count + idle_groups }),
+    least_certain: ranked.map(membership => Membership {
+      ..membership,
+      node: roster.nodes[membership.node],
+    }),
+    idle_group: if roster.has_idle_group() { best.grouping.group_count } else { none },
   }
 }
 
-fn group_limits(pins: Pins, options: Options) -> (Size, Size) {
-  fewest = max(pins.names.size, min(1, pins.group_of.size))
-  most = pins.names.size + pins.group_of.count(group => group is none)
+// Returns the limits for the search. The caller's limits and the error also count the idle group.
+fn group_limits(pins: Pins, idle_groups: Size, options: Options) -> (Size, Size) {
+  fewest = max(pins.names.size, min(1, pins.group_of.size)) + idle_groups
+  most = pins.names.size + pins.group_of.count(group => group is none) + idle_groups
   low = max(fewest, options.min_groups)
   high = min(most, options.max_groups else most)
   if low > high { fail GroupLimitError { fewest, most } }
-  (low, high)
+  (low - idle_groups, high - idle_groups)
 }

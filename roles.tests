@@ -408,3 +408,100 @@ test "the README's wholesale buyers are told from its retail ones" {
   expect roles.ledger().band_starts == [1030, 65_920]
   expect roles.cell(0, 1) == (400, 20_003_900, [0, 200]) and roles.cell(0, 2).2 == [700, 0]
 }
+
+const idle_aside = Options { set_idle_aside: true }
+
+fn Roles.lengths(self) -> List<(Size, Text)> {
+  @tried.map(trial => (trial.group_count, trial.bits.to_fixed(4)))
+}
+
+fn nodes_in(first: Int, last: Int) -> List<Int> {
+  List.filled_by(last - first + 1, at => first + at)
+}
+
+// Ten of its 50 nodes are idle, and they lie before, between and after the two sides.
+fn quiet_market() -> Network {
+  edges = nodes_in(5, 12).flat_map(from => nodes_in(15, 46).map(to => (from, to)))
+  Network(:directed, 50, edges)
+}
+
+test "idle nodes have the last group, and aren't described or ranked" {
+  roles = found(quiet_market(), idle_aside)
+  expect roles.group_count == 3 and roles.bits.to_fixed(4) == "387.2085"
+  expect roles.members(0) == nodes_in(5, 12) and roles.members(1) == nodes_in(15, 46)
+  expect roles.idle_group == 2 and roles.members(2) == [0, 1, 2, 3, 4, 13, 14, 47, 48, 49]
+
+  table = List.filled_by(3, from => List.filled_by(3, to => roles.links.between(from, to)))
+  expect table == [[0, 256, 0], [0, 0, 0], [0, 0, 0]]
+  expect roles.lengths().first() == (2, "407.0556") and roles.lengths().last() == (41, "1233.2905")
+  expect roles.least_certain.map(membership => Int(membership.node)).sorted()
+    == nodes_in(5, 12) + nodes_in(15, 46)
+}
+
+test "idle nodes join a role unless they're set aside" {
+  roles = found(quiet_market())
+  expect roles.group_count == 2 and roles.bits.to_fixed(4) == "422.0998"
+  expect roles.members(0) == nodes_in(0, 4) + nodes_in(13, 49) and roles.idle_group is none
+}
+
+test "the idle group counts against the limits" {
+  roles = found(quiet_market(), Options { ..idle_aside, max_groups: 2 })
+  expect roles.members(0) == nodes_in(5, 12) + nodes_in(15, 46) and roles.idle_group == 1
+  expect roles.links.between(0, 0) == 256 and roles.bits.to_fixed(4) == "407.0556"
+  expect roles.least_certain.is_empty()
+
+  unmet = each(Options { ..idle_aside, max_groups: 1 }, Options { ..idle_aside, min_groups: 42 })
+  expect found(quiet_market(), unmet) fails GroupLimitError { fewest: 2, most: 41 }
+}
+
+test "a node with only a loop isn't idle" {
+  roles = found(Network(:undirected, 4, [(1, 1), (2, 3)]), idle_aside)
+  expect roles.group_of == [1, 0, 0, 0] and roles.idle_group == 1
+  expect roles.links.between(0, 0) == 2 and roles.least_certain.is_empty()
+  expect roles.lengths() == [(2, "6.7549"), (3, "7.7549"), (4, "8.5622")]
+}
+
+test "the idle group has no name and no amounts, and pins keep the caller's numbers" {
+  edges = [(0, 1, 1000), (0, 2, 1000), (0, 4, 10), (0, 5, 10), (0, 7, 1000)]
+  pins = [pin(0, "seller"), pin(1, "large"), pin(2, "large"), pin(4, "small"), pin(5, "small")]
+  roles = found(Network.with_amounts(:directed, 8, edges), Options { ..idle_aside, pins })
+  expect roles.group_count == 4 and roles.lengths() == [(4, "28.3135"), (5, "33.4890")]
+  expect roles.names == ["seller", "large", "small"]
+  expect roles.idle_group == 3 and roles.members(3) == [3, 6]
+  expect roles.ledger().band_starts == [10, 640]
+  expect roles.cell(0, 1) == (3, 3000, [0, 3]) and roles.cell(0, 3) == (0, 0, [0, 0])
+
+  [doubt] = roles.least_certain else panic("only one node has a choice")
+  expect doubt.node == 7 and roles.group_of[7] == 1 and doubt.runner_up == 2
+  expect doubt.certainty.to_fixed(4) == "0.7310"
+}
+
+test "with no edges, the idle group is the only one" {
+  network = each(Network(:directed, 3, []), Network.with_amounts(:undirected, 3, []))
+  roles = found(network, idle_aside)
+  expect roles.group_of == [0, 0, 0] and roles.idle_group == 0 and roles.bits == 0.0
+  expect roles.tried == [Trial { group_count: 1, bits: 0.0 }] and roles.least_certain.is_empty()
+
+  unmet = each(Options { ..idle_aside, min_groups: 2 }, Options { ..idle_aside, max_groups: 0 })
+  expect found(network, unmet) fails GroupLimitError { fewest: 1, most: 1 }
+}
+
+test "without idle nodes there's no idle group, and none counts against the limits" {
+  network = each(market(8, 40), Network(:directed, 0, []))
+  options = Options { max_groups: each(1, 2) }
+  expect found(network, Options { ..options, set_idle_aside: true }) == found(network, options)
+}
+
+test "an idle node that's pinned stays in its pin's group" {
+  pins = [pin(49, "dormant"), pin(5, "seller"), pin(0, "seller")]
+  roles = found(quiet_market(), Options { ..idle_aside, pins })
+  expect roles.names == ["dormant", "seller"] and roles.group_of[49] == 0 and roles.group_of[0] == 1
+  expect roles.idle_group is some(idle) and roles.members(idle) == [1, 2, 3, 4, 13, 14, 47, 48]
+}
+
+test "a bad pin is refused by the caller's number, though nodes are set aside" {
+  stray = Options { ..idle_aside, pins: [pin(50, "a")] }
+  torn = Options { ..idle_aside, pins: [pin(48, "a"), pin(48, "b")] }
+  expect found(quiet_market(), stray) fails PinError.unknown_node(50)
+  expect found(quiet_market(), torn) fails PinError.two_groups(48)
+}

@@ -1,6 +1,7 @@
 // A division of the nodes into groups that are numbered from 0.
 
 import ./pins { Pins }
+import ./roster { Roster }
 
 pub type Grouping { pub readonly group_of: List<Size>, pub readonly group_count: Size }
   claim every group in @group_of { group < @group_count }
@@ -38,6 +39,13 @@ pub fn Grouping.finest(pins: Pins) -> Grouping {
     node => pins.group_of[node] else Size(pins.names.size + node),
   )
   Grouping(labels, pins)
+}
+
+// Turns a grouping of a roster's places into one of all its nodes. The idle group is the last.
+pub fn Grouping.widen(self, roster: Roster) -> Grouping {
+  group_of =
+    roster.place_of.map(kept => if kept is some(place) { @group_of[place] } else { @group_count })
+  Grouping { group_of, group_count: @group_count + roster.idle_group_count() }
 }
 
 pub fn Grouping.sizes(self) -> List<Size> {

@@ -82,6 +82,11 @@ fn Pins.add(edit self, pin: Pin) fails PinError {
   @group_of[pin.node] = group
 }
 
+// Returns the pins for just these nodes, which are renumbered by their positions in the list.
+pub fn Pins.among(self, nodes: [Size]) -> Pins {
+  Pins { names: @names, group_of: nodes.map(node => @group_of[node]), numbers: @numbers }
+}
+
 pub fn Pins.is_free(self, node: Size) -> Bool { @group_of[node] is none }
 
 // Whether each pin names a node that's there, and no two put one node in different groups.

@@ -37,6 +37,8 @@ pub fn Roster.without_idle(network: Network, pins: Pins) -> Roster {
 // There's no idle group if it would be empty.
 pub fn Roster.has_idle_group(self) -> Bool { @nodes.size < @place_of.size }
 
+pub fn Roster.idle_group_count(self) -> Size { Int(@has_idle_group()) }
+
 // Returns the network with its places for nodes, or none if that's the same network.
 pub fn Roster.narrow(self, network: Network) -> Network? {
   if not @has_idle_group() { return none }
