@@ -505,3 +505,96 @@ test "a bad pin is refused by the caller's number, though nodes are set aside" {
   expect found(quiet_market(), stray) fails PinError.unknown_node(50)
   expect found(quiet_market(), torn) fails PinError.two_groups(48)
 }
+
+// Copies a network, and gives each of `old_nodes` the number that `new_nodes` has in its position.
+fn renumbered(network: Network, node_count: Int, old_nodes: [Int], new_nodes: [Int]) -> Network {
+  numbers = Map.of_pairs(List.filled_by(old_nodes.size, at => (old_nodes[at], new_nodes[at])))
+  rows = network.rows() else {
+    edges = network.edges.map(((from, to)) => (numbers[from], numbers[to]))
+    return Network(network.direction, node_count, edges)
+  }
+
+  moved = rows.map(((from, to, amount)) => (numbers[from], numbers[to], amount))
+  Network.with_amounts(network.direction, node_count, moved)
+}
+
+// `kept` has the first answer's number for each node of the second, which has no idle group.
+fn expect_same_but_for_idle(roles: Roles, plain: Roles, kept: [Int]) {
+  idle_groups = Int(kept.size < roles.group_of.size)
+  expect roles.group_count == plain.group_count + idle_groups and roles.names == plain.names
+  expect roles.idle_group == if idle_groups == 1 { some(plain.group_count) } else { none }
+  for node, group in roles.group_of {
+    expect group == if kept.find(node) is some(at) { plain.group_of[at] } else { plain.group_count }
+  }
+
+  expect roles.bits == plain.bits
+  expect roles.tried.map(trial => (trial.group_count - idle_groups, trial.bits))
+    == plain.tried.map(trial => (Int(trial.group_count), trial.bits))
+  expect roles.least_certain
+    == plain.least_certain.map(doubt => Membership { ..doubt, node: kept[doubt.node] })
+
+  for from in 0..roles.group_count {
+    for to in 0..roles.group_count {
+      is_idle = max(from, to) == plain.group_count
+      expect roles.links.between(from, to)
+        == if is_idle { 0 } else { plain.links.between(from, to) }
+      amounts = plain.amounts else continue
+      zeros = (0, 0, amounts.band_starts.map(_ => 0))
+      expect roles.cell(from, to) == if is_idle { zeros } else { plain.cell(from, to) }
+    }
+  }
+}
+
+test "setting idle nodes aside is like taking them out by hand" (
+  small: Small,
+  names: [Name?; small_size],
+  limits: (SmallNode, SmallNode)?,
+  seed: u32,
+) {
+  network = each(small.network(), small.with_amounts())
+  kept = nodes_in(0, small_size - 1).filter(
+    node => names[node] is not none or network.edges.any(((from, to)) => from == node or to == node)
+  )
+  by_hand = renumbered(network, kept.size, kept, nodes_in(0, kept.size - 1))
+
+  // Spreading the nodes out lists more idle ones, before, between and after them.
+  stride = each(1, 3)
+  spread = kept.map(node => stride * node + stride / 2)
+  listed = renumbered(network, stride * small_size, kept, spread)
+  idle_groups = Int(kept.size < listed.node_count)
+
+  var options = idle_aside, plain_options = Options {}
+  for at, node in kept {
+    name = names[node] else continue
+    options.pins.push(pin(spread[at], name.name))
+    plain_options.pins.push(pin(at, name.name))
+  }
+
+  if limits is some((least, more)) {
+    options = Options {
+      ..options,
+      min_groups: least + idle_groups,
+      max_groups: least + more + idle_groups,
+    }
+
+    plain_options = Options { ..plain_options, min_groups: least, max_groups: least + more }
+  }
+
+  plain = found(by_hand, plain_options, seed) catch GroupLimitError(range) {
+    (fewest, most) = (range.fewest + idle_groups, range.most + idle_groups)
+    expect found(listed, options, seed) fails GroupLimitError(error)
+      and error == GroupLimitError { fewest, most }
+    return
+  }
+
+  expect_same_but_for_idle(found(listed, options, seed), plain, spread)
+}
+
+test "listing idle nodes changes nothing for the others, in a network with roles" {
+  bare = planted(each(Direction.all), 3, 20, [(0, 1, 120), (1, 2, 130)])
+  network = each(bare, with_drawn_amounts(bare))
+  spread = nodes_in(0, 59).map(node => node * node)
+  listed = renumbered(network, each(3482, 5000), nodes_in(0, 59), spread)
+  seed = each(1..=3)
+  expect_same_but_for_idle(found(listed, idle_aside, seed), found(network, seed: seed), spread)
+}

@@ -1,0 +1,54 @@
+// Checks that five tiers are found in a register that lists many idle firms.
+
+import random
+import roles { Network, Options, Roles }
+
+import ./drawn { Tiers }
+
+const active_count = 500
+const idle_aside = Options { set_idle_aside: true }
+
+fn found(network: Network, options: Options, seed: Int) -> Roles {
+  var rng = random.new(seed)
+  roles.find(network, edit rng, options)
+}
+
+fn check(holds: Bool, what: Str) {
+  if not holds { panic("it isn't so that {what}") }
+}
+
+// The second answer is for the same edges, with every node's number doubled.
+fn check_doubled(first: Roles, second: Roles) {
+  check(second.group_count == 6 and second.idle_group == 5, "the idle group is the sixth")
+  check(second.members(5).size == 99_500, "the other nodes are idle")
+  for node in 0..active_count {
+    check(second.group_of[2 * node] == first.group_of[node], "the groups are the same")
+  }
+
+  ranked = first.least_certain.map(doubt => roles.Membership { ..doubt, node: 2 * doubt.node })
+  check(ranked.size == active_count and second.least_certain == ranked, "the ranking is the same")
+  check(second.bits == first.bits and second.tried == first.tried, "the lengths are the same")
+  for from in 0..6 {
+    for to in 0..6 {
+      check(second.links.between(from, to) == first.links.between(from, to), "the links stay")
+    }
+  }
+}
+
+fn main() {
+  edges = Tiers { count: 5, size: 100, links: 600 }.draw(:directed).edges
+  check(edges.first() == (71, 194) and edges.last() == (356, 435), "the draw is right")
+  register = Network(:directed, 1000, edges)
+  doubled = Network(:directed, 100_000, edges.map(((from, to)) => (2 * from, 2 * to)))
+  tiers = List.filled_by(1000, node => Size(min(node / 100, 5)))
+
+  for seed in 1..=10 {
+    answer = found(register, idle_aside, seed)
+    check(answer.group_of == tiers and answer.idle_group == 5, "the five tiers are found")
+    check((answer.bits - 14_926.1).abs() <= 1.0, "they take 14,926.1 bits")
+    check_doubled(answer, found(doubled, idle_aside, seed))
+    check(found(register, Options {}, seed).group_count == 4, "idle firms otherwise hide a tier")
+  }
+
+  Console.print("10 of 10 seeds find five tiers, among 500 idle firms and among 99,500")
+}
