@@ -13,7 +13,7 @@ import ./src/ledger
 import ./src/link_table { count_links }
 import ./src/network as networks
 import ./src/pins as pinning { Pins }
-import ./src/roster { Roster }
+import ./src/roster { Roster, is_idle }
 import ./src/search { Search }
 import ./src/trials as fitting
 
@@ -114,6 +114,26 @@ pub fn find(network: Network, edit rng: Rng, options: Options = Options {}) -> R
     }
   }
 
+  // Just the idle nodes without a pin are set aside, and only if the caller asks.
+  claim if succeeds {
+    every node, group in result.group_of {
+      (result.idle_group == group)
+        == (options.set_idle_aside
+          and is_idle(network.edges, node)
+          and options.pins.all(pin => pin.node != node))
+    }
+  }
+
+  // The idle group is the last, has no name and is never a runner-up. No edge begins or ends there.
+  claim if succeeds and result.idle_group is some(idle) {
+    idle == result.group_count - 1
+      and result.names.size <= idle
+      and result.least_certain.all(membership => membership.runner_up != idle)
+      and every edge in network.edges {
+        result.group_of[edge.0] != idle and result.group_of[edge.1] != idle
+      }
+  }
+
   // The number of groups is within the limits.
   claim if succeeds { options.min_groups <= result.group_count }
   claim if succeeds and options.max_groups is some(most) { result.group_count <= most }
@@ -122,6 +142,19 @@ pub fn find(network: Network, edit rng: Rng, options: Options = Options {}) -> R
   claim if succeeds and result.idle_group is none {
     any grouping: Grouping {
       grouping.group_of == result.group_of and Codebook(network).measures(grouping, result.bits)
+    }
+  }
+
+  // With an idle group, it's the one that the rest of the network has with the rest of the groups.
+  claim if succeeds and result.idle_group is some(idle) {
+    any roster: Roster {
+      any grouping: Grouping {
+        grouping.group_count == idle
+          and grouping.group_of.size == roster.nodes.size
+          and grouping.widen(roster).group_of == result.group_of
+          and roster.narrow(network) is some(rest)
+          and Codebook(rest).measures(grouping, result.bits)
+      }
     }
   }
 
@@ -213,9 +246,35 @@ pub fn find(network: Network, edit rng: Rng, options: Options = Options {}) -> R
   var trials = search.run(options.patience, edit rng)
   ranked = search.finish(edit trials, edit rng)
   best = trials.best()
-  proof kept_pins.accompany_free_nodes(best.grouping.group_of)
 
   whole = best.grouping.widen(roster)
+  tried = trials.summary(idle_groups)
+  least_certain = certainty.widen_ranking(ranked, roster)
+  prove every node, kept in roster.place_of {
+    least_certain.count(membership => membership.node == node) == Int(
+      best.grouping.group_count > 1
+        and options.pins.all(pin => pin.node != node)
+        and kept is not none
+    )
+  } by {
+    prove pins.is_free(node) == options.pins.all(pin => pin.node != node)
+    if kept is some(place) {
+      prove kept_pins.is_free(place) == pins.is_free(node)
+      prove ranked.count(membership => membership.node == place)
+        == Int(kept_pins.is_free(place) and best.grouping.group_count > 1)
+    }
+  }
+
+  proof search.only_limit_keeps_alone(best.grouping, ranked)
+  proof certainty.stays_alone(
+    best.grouping,
+    ranked,
+    whole,
+    least_certain,
+    whole.group_count == options.min_groups,
+  )
+  prove every Codebook.bits(_, grouping) returned bits { trials.covers(grouping.group_count, bits) }
+
   Roles {
     group_of: whole.group_of,
     group_count: whole.group_count,
@@ -223,18 +282,18 @@ pub fn find(network: Network, edit rng: Rng, options: Options = Options {}) -> R
     links: count_links(network.direction, network.edges, whole),
     amounts: count_amounts(network, whole),
     bits: best.bits,
-    tried: trials.summary()
-      .map(trial => Trial { ..trial, group_count: trial.group_count + idle_groups }),
-    least_certain: ranked.map(membership => Membership {
-      ..membership,
-      node: roster.nodes[membership.node],
-    }),
+    tried,
+    least_certain,
     idle_group: if roster.has_idle_group() { best.grouping.group_count } else { none },
   }
 }
 
 // Returns the limits for the search. The caller's limits and the error also count the idle group.
 fn group_limits(pins: Pins, idle_groups: Size, options: Options) -> (Size, Size) {
+  claim if succeeds {
+    result.0 + idle_groups == options.min_groups or result.0 <= max(pins.names.size, 1)
+  }
+
   fewest = max(pins.names.size, min(1, pins.group_of.size)) + idle_groups
   most = pins.names.size + pins.group_of.count(group => group is none) + idle_groups
   low = max(fewest, options.min_groups)

@@ -5,6 +5,7 @@ import ./description { Codebook }
 import ./grouping { Grouping }
 import ./model { Model }
 import ./pins { Pins }
+import ./roster { Roster }
 
 pub data Membership {
   node: Size,
@@ -39,6 +40,67 @@ pub fn rank_memberships(codebook: Codebook, pins: Pins, grouping: Grouping) -> L
   // Many certainties round to 1, and the bits still tell those apart.
   memberships.sort_by(membership => (membership.certainty, membership.extra_bits))
   memberships
+}
+
+// Turns a ranking of a roster's places into one of their nodes.
+pub fn widen_ranking(ranked: [Membership], roster: Roster) -> List<Membership> {
+  claim result.size == ranked.size
+  claim every at, membership in ranked {
+    identical(result[at], Membership { ..membership, node: roster.nodes[membership.node] })
+  }
+
+  claim every node, kept in roster.place_of {
+    result.count(membership => membership.node == node)
+      == if kept is some(place) { ranked.count(membership => membership.node == place) } else { 0 }
+  }
+
+  ranked.map(membership => Membership { ..membership, node: roster.nodes[membership.node] })
+}
+
+// A node that's alone in its group is still alone once the idle nodes are back.
+pub proof fn stays_alone(
+  grouping: Grouping,
+  ranked: [Membership],
+  whole: Grouping,
+  widened: [Membership],
+  is_forced: Bool,
+) {
+  require widened.size == ranked.size,
+    every at, membership in widened {
+      membership.extra_bits == ranked[at].extra_bits
+        and whole.group_of.get(membership.node) == grouping.group_of.get(ranked[at].node)
+    }
+
+  require every group in 0..grouping.group_count {
+    whole.group_of.count(other => other == group)
+      == grouping.group_of.count(other => other == group)
+  }
+
+  require only_forced_would_move(ranked, grouping.group_of, is_forced)
+  claim only_forced_would_move(widened, whole.group_of, is_forced)
+
+  prove every at, membership in widened {
+    if membership.extra_bits < -0.000001 {
+      is_forced
+        and whole.group_of.get(membership.node) is some(home)
+        and whole.group_of.count(group => group == home) == 1
+    }
+  } by {
+    prove ranked[at].extra_bits < -0.000001
+    spec home = grouping.group_of[ranked[at].node]
+    prove grouping.group_of.count(group => group == home) == 1
+    prove whole.group_of.count(group => group == home) == 1
+  }
+}
+
+// Whether no move would save over a millionth of a bit, except by emptying a group that's forced.
+spec fn only_forced_would_move(ranked: [Membership], group_of: [Size], is_forced: Bool) -> Bool {
+  every membership in ranked {
+    membership.extra_bits >= -0.000001
+      or (is_forced
+        and group_of.get(membership.node) is some(home)
+        and group_of.count(group => group == home) == 1)
+  }
 }
 
 fn weigh(node: Size, home: Size, costs: [F64]) -> Membership? {

@@ -1,7 +1,7 @@
 // A division of the nodes into groups that are numbered from 0.
 
 import ./pins { Pins }
-import ./roster { Roster }
+import ./roster { Roster, kept_among }
 
 pub type Grouping { pub readonly group_of: List<Size>, pub readonly group_count: Size }
   claim every group in @group_of { group < @group_count }
@@ -43,8 +43,27 @@ pub fn Grouping.finest(pins: Pins) -> Grouping {
 
 // Turns a grouping of a roster's places into one of all its nodes. The idle group is the last.
 pub fn Grouping.widen(self, roster: Roster) -> Grouping {
-  group_of =
-    roster.place_of.map(kept => if kept is some(place) { @group_of[place] } else { @group_count })
+  proved require @group_of.size == roster.nodes.size
+  claim result.group_count == @group_count + roster.idle_group_count()
+  claim result.group_of.size == roster.place_of.size
+  claim result.group_of.filter(group => group != @group_count) == @group_of
+  claim roster.has_idle_group() or result == self
+  claim every group in 0..@group_count {
+    result.group_of.count(other => other == group) == @group_of.count(other => other == group)
+  }
+
+  claim every node, kept in roster.place_of {
+    result.group_of[node] == if kept is some(place) { @group_of[place] } else { @group_count }
+  }
+
+  var group_of = List<Size>()
+  for node, kept in roster.place_of {
+    invariant group_of.filter(group => group != @group_count)
+      == @group_of[..kept_among(roster.place_of[..node])]
+
+    group_of.push(if kept is some(place) { @group_of[place] } else { @group_count })
+  }
+
   Grouping { group_of, group_count: @group_count + roster.idle_group_count() }
 }
 

@@ -33,6 +33,7 @@ pub type Network {
 }
   claim every edge in @edges { 0 <= edge.0 < @node_count and 0 <= edge.1 < @node_count }
   claim if @ledger is some(ledger) { ledger.direction == @direction }
+  claim if @ledger is some(ledger) { @edges == ledger.rows.map(row => (row.0, row.1)) }
 
 // Each edge is a (from, to) pair. List an undirected edge once, either way around.
 pub fn Network.new(direction: Direction, node_count: Int, edges: [(Int, Int)]) -> Network

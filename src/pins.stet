@@ -84,6 +84,9 @@ fn Pins.add(edit self, pin: Pin) fails PinError {
 
 // Returns the pins for just these nodes, which are renumbered by their positions in the list.
 pub fn Pins.among(self, nodes: [Size]) -> Pins {
+  proved require every node, pinned in @group_of { pinned is none or nodes.has(node) }
+  claim result.names == @names and result.group_of == nodes.map(node => @group_of[node])
+
   Pins { names: @names, group_of: nodes.map(node => @group_of[node]), numbers: @numbers }
 }
 

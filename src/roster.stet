@@ -10,8 +10,18 @@ pub type Roster {
   // Each node's place, or none if it's set aside.
   pub readonly place_of: List<Size?>,
 }
+  claim every place, node in @nodes { node < @place_of.size and @place_of[node] == some(place) }
+  claim every node, kept in @place_of {
+    if kept is some(place) {
+      place == kept_among(@place_of[..node]) and @nodes.get(place) == some(node)
+    }
+  }
+  claim @nodes.size == kept_among(@place_of)
 
 pub fn Roster.new(is_kept: [Bool]) -> Roster {
+  claim result.place_of.size == is_kept.size
+  claim every node, kept in is_kept { (result.place_of[node] is not none) == kept }
+
   var nodes = List<Size>(), place_of = List<Size?>()
   for node, kept in is_kept {
     place_of.push(if kept { nodes.size } else { none })
@@ -25,8 +35,18 @@ pub fn Roster.of_all(node_count: Size) -> Roster { Roster(List.filled(node_count
 
 // Sets aside the nodes that have no edge. One that's pinned is kept, to be in its pin's group.
 pub fn Roster.without_idle(network: Network, pins: Pins) -> Roster {
+  proved require pins.group_of.size == network.node_count
+  claim result.place_of.size == network.node_count
+  claim every node, kept in result.place_of {
+    (kept is none) == (pins.is_free(node) and is_idle(network.edges, node))
+  }
+
   var is_kept = pins.group_of.map(group => group is not none)
-  for (from, to) in network.edges {
+  for at, (from, to) in network.edges {
+    invariant every node, kept in is_kept {
+      kept == not (pins.is_free(node) and is_idle(network.edges[..at], node))
+    }
+
     is_kept[from] = true
     is_kept[to] = true
   }
@@ -35,12 +55,30 @@ pub fn Roster.without_idle(network: Network, pins: Pins) -> Roster {
 }
 
 // There's no idle group if it would be empty.
-pub fn Roster.has_idle_group(self) -> Bool { @nodes.size < @place_of.size }
+pub fn Roster.has_idle_group(self) -> Bool {
+  claim result == @place_of.any(kept => kept is none)
+
+  @nodes.size < @place_of.size
+}
 
 pub fn Roster.idle_group_count(self) -> Size { Int(@has_idle_group()) }
 
 // Returns the network with its places for nodes, or none if that's the same network.
 pub fn Roster.narrow(self, network: Network) -> Network? {
+  claim (result is not none) == @has_idle_group()
+  claim if result is some(rest) {
+    rest.direction == network.direction
+      and rest.node_count == @nodes.size
+      and rest.edges.size == network.edges.size
+      and every at, edge in rest.edges {
+        @nodes[edge.0] == network.edges[at].0 and @nodes[edge.1] == network.edges[at].1
+      }
+  }
+
+  claim if result is some(rest) {
+    rest.rows()?.map(row => row.2) == network.rows()?.map(row => row.2)
+  }
+
   if not @has_idle_group() { return none }
   if network.rows() is some(rows) {
     placed = rows.map(((from, to, amount)) => (@place(from), @place(to), amount))
@@ -55,4 +93,10 @@ pub fn Roster.narrow(self, network: Network) -> Network? {
 
 fn Roster.place(self, node: Int) -> Int {
   @place_of[node] else panic("a node with an edge is kept")
+}
+
+pub spec fn kept_among(place_of: [Size?]) -> Int { place_of.count(kept => kept is not none) }
+
+pub spec fn is_idle(edges: [(Int, Int)], node: Int) -> Bool {
+  every edge in edges { edge.0 != node and edge.1 != node }
 }

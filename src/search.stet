@@ -267,6 +267,20 @@ pub spec fn Search.may_stay(self, grouping: Grouping, membership: Membership) ->
       and grouping.group_of.count(group => group == grouping.group_of[membership.node]) == 1)
 }
 
+// A ranked node that's alone has a group with no name, so the pins would allow one group fewer.
+pub proof fn Search.only_limit_keeps_alone(self, best: Grouping, ranked: [Membership]) {
+  require @pins.hold_in(best.group_of), @fewest <= best.group_count, is_ranking(ranked, @pins, best)
+  require every membership in ranked { @may_stay(best, membership) }
+  claim every membership in ranked {
+    membership.extra_bits >= -negligible_bits
+      or (best.group_count == @fewest
+        and @fewest > max(@pins.names.size, 1)
+        and best.group_of.count(group => group == best.group_of[membership.node]) == 1)
+  }
+
+  @pins.accompany_free_nodes(best.group_of)
+}
+
 // Whether the trials still account for what they held, and for all that the call has built since.
 spec fn Search.loses_nothing(self, earlier: Trials, trials: Trials) -> Bool {
   trials.covers_all(earlier.fits) and covers_all_measured(trials) and @measures_all_built()
