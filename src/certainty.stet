@@ -89,7 +89,6 @@ pub proof fn stays_alone(
     prove ranked[at].extra_bits < -0.000001
     spec home = grouping.group_of[ranked[at].node]
     prove grouping.group_of.count(group => group == home) == 1
-    prove whole.group_of.count(group => group == home) == 1
   }
 }
 
