@@ -40,11 +40,12 @@ To avoid that, give each edge an amount of 1, [as for a ledger](#a-ledger).
 
 | `find` returns | |
 |-|-|
-| `group_of[node]`, `group_count`, `members(group)` | The groups, numbered from 0. Named groups come first, and the rest are in the order of their first nodes. |
+| `group_of[node]`, `group_count`, `members(group)` | The groups, numbered from 0. Named groups come first, and the rest are in the order of their first nodes, except that an idle group is last. |
+| `idle_group` | The group of the nodes that were [set aside](#idle-nodes), or `none` if there are none. |
 | `names` | The names of the first groups, in the order that the pins first give them. |
 | `links.between(from, to)` | The number of edges from one group to another. An undirected table is symmetric, and counts an edge inside a group once. |
 | `amounts` | The amounts and bands between the groups, or `none` if the network has no amounts. See below. |
-| `least_certain` | The nodes that aren't pinned, least certain first. Each has its `certainty` from 0 to 1, its `runner_up` group, and the `extra_bits` that moving there would cost. With one group, it's empty. |
+| `least_certain` | The nodes that aren't pinned or set aside, least certain first. Each has its `certainty` from 0 to 1, its `runner_up` group, and the `extra_bits` that moving there would cost. With one group besides any idle group, it's empty. |
 | `bits`, `tried` | The length of the description, and the shortest that was found for each number of groups. |
 
 | Option | Default | |
@@ -52,6 +53,7 @@ To avoid that, give each edge an amount of 1, [as for a ledger](#a-ledger).
 | `pins` | `[]` | Keeps nodes in named groups, which other nodes may join. Different names are different groups. |
 | `min_groups`, `max_groups` | No limit | Limits the number of groups. Make them equal to fix it. |
 | `patience` | 2 | The search ends after this many retries in a row have gained next to nothing. The retries are what find cores. |
+| `set_idle_aside` | `false` | Gives the nodes that have no edges [a group of their own](#idle-nodes). |
 
 `Network` fails on an edge to a node that isn't there. `find` fails on a pin to such a node, on a node
 that's pinned to two groups, and on limits that the nodes and pins can't meet.
@@ -107,6 +109,44 @@ around an undirected one is, or on how a relation is split into rows.
 `with_amounts` first refuses what `Network` does. Then it fails with an `AmountError`, which is
 `:below_one(position)` for the first amount under 1, or else `:total_too_large` for a total over 10^18.
 
+## Idle nodes
+
+A node is *idle* if it has no edges, and a loop is an edge. Turn on `set_idle_aside` when your nodes come
+from a list that's longer than those who took part, such as a register of firms with one month's
+dealings. Otherwise idle nodes are described like any others. They may join a real role, where they're
+called nearly certain, and many of them can make two roles merge. Leave it off if having no edges is
+evidence of a node's role, as on a fringe whose members seldom deal.
+
+```stet
+import random
+import local/roles { Network, Options }
+
+fn main() {
+  // Of 50 firms, 5 to 12 each supply 15 to 46.
+  var edges = List<(Int, Int)>()
+  for supplier in 5..=12 {
+    for buyer in 15..=46 { edges.push((supplier, buyer)) }
+  }
+
+  var rng = random.new(1)
+  found = roles.find(Network(:directed, 50, edges), edit rng, Options { set_idle_aside: true })
+  if found.idle_group is some(idle) {
+    Console.print("{idle}: {found.members(idle)}")  // 2: [0, 1, 2, 3, 4, 13, 14, 47, 48, 49]
+  }
+}
+```
+
+- The idle group is the last. It has no name, and has zeros in the tables of links, amounts and bands.
+  Nothing moves into or out of it, its nodes aren't ranked, and it's never a runner-up.
+- The other nodes get the groups, lengths and ranking that they would, with the same random numbers, if
+  you took the idle group's nodes out and renumbered the rest in order. The answer uses your own numbers.
+  Since the description leaves nodes out, don't compare `bits` with a run that has the option off.
+- It counts as one group in `group_count`, in `tried`, against `min_groups` and `max_groups`, and in a
+  `GroupLimitError`. So a limit of six leaves five for the others.
+- **A pinned node is never set aside.** An idle one stays in its pin's group, and is described like any
+  other, so it can affect the rest. Leave out its pin to have it set aside.
+- If no node is set aside, there's no idle group, and the answer is the same as with the option off.
+
 ## What to expect
 
 - The search may miss the shortest description of all. Raise `patience`, or try other seeds and keep
@@ -124,7 +164,8 @@ around an undirected one is, or on how a relation is split into rows.
 - A certainty assumes that every other node stays where it is. It doesn't say how sure the groups
   themselves are.
 - You can't shorten an answer by more than a millionth of a bit by moving one node to another of its
-  groups, where your pins and limits allow that. This holds at any `patience`.
+  groups, where your pins and limits allow that, and neither group is the idle one. This holds at any
+  `patience`.
 - From about 100 million edges, or with amounts relations, a float can't hold a length to a millionth
   of a bit. Rounding may then price a tie as a saving, and `find` panics rather than break that rule.
   The size is an estimate, and hasn't been run.
@@ -143,6 +184,8 @@ around an undirected one is, or on how a relation is split into rows.
   ([slow/ledger_times.stet](slow/ledger_times.stet)). For the hubs, that's the mean of four seeds. One
   took three times as long, since it went on to 20 groups, and without amounts it stopped at 10.
 - Further rows in a relation are only added up: 20 million took about 3 seconds and 1.3 GB.
+- Nodes that are set aside aren't searched: 100 million added about 2 seconds and 3 GB. The rest of the
+  network is copied, so 20 million rows then took about 2 GB.
 
 ## What's proved
 
@@ -160,17 +203,21 @@ Whenever `find` returns an answer:
 - The bands rise, and each begins at the smallest relation's amount times a power of 4. Each holds a
   relation, and every relation is in one.
 - Every pinned node is in the group that has its pin's name.
+- The idle group has just the nodes with no edge and no pin, and only if you set `set_idle_aside`. So a
+  node with an edge is never set aside. That group is the last, has no name and is never a `runner_up`.
 - The number of groups is within `min_groups` and `max_groups`.
 - The number of groups and its length are in `tried`, and nothing in `tried` is shorter. A tie goes to
   fewer groups, and `tried` has each number once, in rising order.
 - If `tried` has fewer groups than the answer, it has exactly one fewer too, and likewise for more.
 - The search measures every grouping that it builds within the limits, which is one after each split,
   round of merges or of last moves, and run of sweeps. Its length is in `tried`, or else one at least
-  as short for the same number of groups. The states partway through a round or a run aren't measured.
-- `bits` is what the package's formula gives for your network and the groups returned.
-- `least_certain` has each node that isn't pinned exactly once, or is empty if there's one group. It's
-  in order of `certainty`, and equal certainties are in order of `extra_bits`. A `runner_up` is never
-  the node's own group.
+  as short for the same number of groups, counting any idle group. The states partway through a round
+  or a run aren't measured.
+- `bits` is what the package's formula gives for your network and the groups returned. With an idle
+  group, that's for the other groups, and your network without its nodes, renumbered in order.
+- `least_certain` has just the nodes that aren't pinned or set aside, once each, or is empty if there's
+  one group besides any idle group. It's in order of `certainty`, and equal certainties are in order of
+  `extra_bits`. A `runner_up` is never the node's own group.
 - No `extra_bits` is below -0.000001, unless its node is alone and there are just `min_groups` groups.
 
 The proofs stop at the numbers. They don't say that the formula, a certainty or an `extra_bits` is
@@ -187,6 +234,9 @@ a saving but don't shorten the description.
 
 - That `find` does return for valid input, and repeats for the same seed.
 - That the unit, the rows' order and direction, and how they're split don't change an answer.
+- That setting idle nodes aside gives the answer, or the range in a refusal, that taking them out by hand
+  would, and so that listing more of them changes nothing for the others. That five tiers are found among
+  99,500 idle firms ([test/idle_firms.stet](test/idle_firms.stet)).
 - That it allows every number of groups that your limits, nodes and pins do.
 - That both limits are tried, which is what makes sure of the numbers next to the answer, and that
   `patience` ends the retries.
