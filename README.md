@@ -189,40 +189,45 @@ fn main() {
 
 ## What's proved
 
-`Network` refuses just the networks that have a bad size or an edge to a node that isn't there. `find`
-fails with a `PinError` just when the pins are bad, and with a `GroupLimitError` only if you set a limit.
-`with_amounts` refuses the same networks, and of the rest, just those with an amount under 1 or a total
-over 10^18. Its error names the first such amount, if there is one.
+Of refusals:
+
+- `Network` refuses just the networks that have a bad size or an edge to a node that isn't there.
+- `with_amounts` refuses those too. Of the rest, it refuses just those with an amount under 1 or a total
+  over 10^18. Its error names the first amount under 1, if there is one.
+- `find` fails with a `PinError` just when the pins are bad, and with a `GroupLimitError` only if you set
+  a limit.
 
 Whenever `find` returns an answer:
 
 - Every node has exactly one group, and no group is empty. `members` has just that group's nodes.
-- Every cell of the table equals a recount of your edges.
-- It has `amounts` just if your network does. Each total between groups is the sum of your edges'
-  amounts, and each band's count is the number of your relations there whose summed amount lies in it.
+- Every cell of `links` equals a recount of your edges.
+- The answer has `amounts` just if your network does. Each total between groups is the sum of your edges'
+  amounts, and each band's count is the number of relations between those groups that lie in the band.
 - The bands rise, and each begins at the smallest relation's amount times a power of 4. Each holds a
   relation, and every relation is in one.
 - Every pinned node is in the group that has its pin's name.
-- The idle group has just the nodes with no edge and no pin, and only if you set `set_idle_aside`. So a
-  node with an edge is never set aside. That group is the last, has no name and is never a `runner_up`.
+- With `set_idle_aside`, just the nodes with no edge and no pin are set aside. Without it, none are. The
+  idle group is the last, has no name and is never a `runner_up`.
 - The number of groups is within `min_groups` and `max_groups`.
 - The number of groups and its length are in `tried`, and nothing in `tried` is shorter. A tie goes to
   fewer groups, and `tried` has each number once, in rising order.
-- If `tried` has fewer groups than the answer, it has exactly one fewer too, and likewise for more.
-- The search measures every grouping that it builds within the limits, which is one after each split,
-  round of merges or of last moves, and run of sweeps. Its length is in `tried`, or else one at least
-  as short for the same number of groups, counting any idle group. The states partway through a round
-  or a run aren't measured.
-- `bits` is what the package's formula gives for your network and the groups returned. With an idle
-  group, that's for the other groups, and your network without its nodes, renumbered in order.
-- `least_certain` has just the nodes that aren't pinned or set aside, once each, or is empty if there's
-  one group besides any idle group. It's in order of `certainty`, and equal certainties are in order of
-  `extra_bits`. A `runner_up` is never the node's own group.
+- If any smaller number of groups was tried, so was the number just below the answer's. If any larger
+  one was, so was the number just above.
+- No grouping that the search built, with a number of groups that it allows, is shorter than what
+  `tried` gives for that number. It builds one at the end of each step, such as a round of merges. The
+  states partway through a step don't count.
+- `bits` is what the package's formula gives for your network and the groups returned. Any nodes that
+  were set aside are first taken out of both, and the rest are renumbered in order.
+- `least_certain` has just the nodes that aren't pinned or set aside, once each. It's empty if there's
+  only one group, not counting an idle one. It's in order of `certainty`, and equal certainties are in
+  order of `extra_bits`. A `runner_up` is never the node's own group.
 - No `extra_bits` is below -0.000001, unless its node is alone and there are just `min_groups` groups.
+  This rule is checked on every call: `find` moves nodes until it holds, and panics if that doesn't help.
 
-The proofs stop at the numbers. They don't say that the formula, a certainty or an `extra_bits` is
-right, or that the search finds good groups. They assume the claims of the graph, random and standard
-libraries.
+It's only tested that the formula, a `certainty`, a `runner_up` or an `extra_bits` is right, and so that
+no move would really shorten your answer. It's also only tested that the search finds good groups, and
+that it allows every number of groups that your limits do. The proofs assume the claims of the graph,
+random and standard libraries.
 
 ## What's checked as it runs
 
