@@ -1,7 +1,7 @@
 // Draws networks whose roles have any sizes, and counts the seeds that miss those roles.
 
-import random
-import roles { Direction, Network, Options, Pin, Roles }
+import random { Rng }
+import roles { Direction, Network, NetworkError, Options, Pin, Roles }
 
 import ./drawn { Lehmer }
 
@@ -70,4 +70,36 @@ pub fn Planted.misses(
     "{@role_of.size} nodes, {options.pins.size} pins: of {seeds.size} seeds, {missed} miss"
   )
   missed.size
+}
+
+// Numbers the nodes at random, so that their order is no help.
+fn Planted.shuffled(self, edit rng: Rng) -> Planted {
+  var numbers = List.filled_by(@role_of.size, node => Int(node)), role_of = copy @role_of
+  rng.shuffle(edit numbers)
+  for node, role in @role_of { role_of[numbers[node]] = role }
+  edges = @network.edges.map(((from, to)) => (numbers[from], numbers[to]))
+  Planted { network: Network(@network.direction, numbers.size, edges), role_of }
+}
+
+pub fn one_of(edit rng: Rng, choices: [Int]) -> Int { choices[rng.below(choices.size)] }
+
+// Draws networks of one kind. At most one answer in 100 may be over a bit longer than the planted
+// roles. It may be shorter with other groups, since a drawn role may not pay for itself.
+pub fn are_misses_rare(
+  kind: Str,
+  count: Int,
+  draw: fn(edit Rng) -> Planted fails NetworkError,
+) -> Bool {
+  var misses = 0
+  for seed in 1..=count {
+    var rng = random.new(seed)
+    planted = draw(edit rng).shuffled(edit rng)
+    excess = planted.found(Options {}, seed).bits - planted.bits()
+    if excess <= 1.0 { continue }
+    Console.print("draw {seed} is {excess.to_fixed(1)} bits too long")
+    misses += 1
+  }
+
+  Console.print("{misses} of {count} drawn {kind} are missed")
+  misses * 100 <= count
 }

@@ -1,10 +1,11 @@
-// Checks that three chains of five unequal tiers aren't folded into two groups.
-// slow/uneven_roles.stet gives each 100 seeds.
+// Checks that chains of five unequal tiers aren't folded into two groups.
+// slow/uneven_roles.stet runs more seeds and draws.
 
+import random { Rng }
 import roles { Options }
 
 import ./five_tiers { first_seeds }
-import ./planted { chain }
+import ./planted { Planted, are_misses_rare, chain, one_of }
 
 pub fn are_chains_found(seed_count: Size) -> Bool {
   chains = [
@@ -19,6 +20,16 @@ pub fn are_chains_found(seed_count: Size) -> Bool {
   misses.all(count => count * 100 <= seed_count)
 }
 
+// Of two neighboring tiers, the larger has 3 to 5 links to the other for each of its nodes.
+pub fn draw_chain(edit rng: Rng) -> Planted {
+  var sizes = List.filled_by(5, _ => one_of(edit rng, [10, 20, 30, 50, 100, 300, 1000, 1500]))
+  if rng.chance(0.5) { sizes.sort() }
+  density = one_of(edit rng, [3, 3, 4, 5])
+  links = List.filled_by(4, tier => density * max(sizes[tier], sizes[tier + 1]))
+  chain(sizes, links, start: rng.between(1, 1_000_000))
+}
+
 fn main() -> u8 {
-  if are_chains_found(4) { 0 } else { 1 }
+  results = [are_chains_found(4), are_misses_rare("chains", 20, draw_chain)]
+  if results.has(false) { 1 } else { 0 }
 }
