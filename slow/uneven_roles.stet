@@ -2,12 +2,14 @@
 // `stet build slow/uneven_roles.stet && tmp/uneven_roles tiers`.
 
 import /test/planted { are_misses_rare }
+import /test/small_cores { are_cores_found }
 import /test/unequal_tiers { are_chains_found, draw_chain }
 
 fn main() -> u8 {
-  results = match Env.args() {
+  results: List<Bool> = match Env.args() {
     ["tiers"] => [are_chains_found(100), are_misses_rare("chains", 500, draw_chain)]
-    else => panic("give tiers")
+    ["cores"] => [are_cores_found(20)]
+    else => panic("give tiers or cores")
   }
 
   if results.has(false) { 1 } else { 0 }

@@ -23,6 +23,14 @@ pub fn Sketch.link(edit self, from: Int, to: Int, count: Int) {
   }
 }
 
+// Adds an edge from each node of a role to each later one.
+pub fn Sketch.link_all(edit self, role: Int) {
+  end = @first_node(role + 1)
+  for from in @first_node(role)..end {
+    for to in from + 1..end { @edges.push((from, to)) }
+  }
+}
+
 fn Sketch.role_of(self) -> List<Int> {
   List.filled_by(@sizes.size, role => List.filled(@sizes[role], Int(role))).flat_map(run => run)
 }
@@ -43,6 +51,14 @@ pub fn chain(sizes: [Int], links: [Int], start: Int = 1) -> Planted {
 pub fn Planted.found(self, options: Options, seed: Int) -> Roles {
   var rng = random.new(seed)
   roles.find(@network, edit rng, options)
+}
+
+pub fn Planted.members(self, role: Int) -> List<Int> {
+  List.filled_by(@role_of.size, node => Int(node)).filter(node => @role_of[node] == role)
+}
+
+pub fn Planted.pinning(self, role: Int, name: Str) -> Options {
+  Options { pins: @members(role).map(node => Pin { node, group: name }) }
 }
 
 // The length of the description with the planted roles.

@@ -1,0 +1,39 @@
+// Checks that a few hubs that all link to each other are told from a large fringe.
+// slow/uneven_roles.stet runs more seeds.
+
+import roles { Options }
+
+import ./five_tiers { first_seeds }
+import ./planted { Planted, Sketch }
+
+fn core_and_fringe(core_size: Int, fringe_size: Int) -> Planted {
+  var sketch = Sketch([core_size, fringe_size])
+  sketch.link(1, 1, 5 * fringe_size)
+  sketch.link(0, 1, 20 * core_size)
+  sketch.link_all(0)
+  sketch.planted(:undirected)
+}
+
+fn is_found(core: Planted, bits: F64, options: Options, seed_count: Size) -> Bool {
+  misses = core.misses(bits, first_seeds(seed_count), options, answer => {
+    group = answer.members(answer.group_of[0])
+    2 * group.size < answer.group_of.size and core.members(0).all(node => group.has(node))
+  })
+
+  misses == 0
+}
+
+pub fn are_cores_found(seed_count: Size) -> Bool {
+  small = core_and_fringe(20, 2000)
+  results = [
+    is_found(small, 95_078.6, Options {}, seed_count),
+    is_found(small, 95_078.6, small.pinning(0, "core"), seed_count),
+    is_found(core_and_fringe(40, 20_000), 1_253_210.8, Options {}, seed_count.ceil_div(5)),
+  ]
+
+  not results.has(false)
+}
+
+fn main() -> u8 {
+  if are_cores_found(3) { 0 } else { 1 }
+}
