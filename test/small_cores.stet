@@ -1,10 +1,11 @@
 // Checks that a few hubs that all link to each other are told from a large fringe.
-// slow/uneven_roles.stet runs more seeds.
+// slow/uneven_roles.stet runs more seeds and draws.
 
+import random { Rng }
 import roles { Options }
 
 import ./five_tiers { first_seeds }
-import ./planted { Planted, Sketch }
+import ./planted { Planted, Sketch, are_misses_rare, one_of }
 
 fn core_and_fringe(core_size: Int, fringe_size: Int) -> Planted {
   var sketch = Sketch([core_size, fringe_size])
@@ -34,6 +35,18 @@ pub fn are_cores_found(seed_count: Size) -> Bool {
   not results.has(false)
 }
 
+pub fn draw_core(edit rng: Rng) -> Planted {
+  core_size = rng.between(12, 40)
+  fringe_size = one_of(edit rng, [500, 1000, 2000, 4000])
+  var sketch = Sketch([core_size, fringe_size], start: rng.between(1, 1_000_000))
+  sketch.link(1, 1, rng.between(2, 8) * fringe_size)
+  sketch.link(0, 1, rng.between(5, 20) * core_size)
+  sketch.link(1, 0, rng.between(5, 20) * core_size)
+  sketch.link_all(0)
+  sketch.planted(if rng.chance(0.5) { :directed } else { :undirected })
+}
+
 fn main() -> u8 {
-  if are_cores_found(3) { 0 } else { 1 }
+  results = [are_cores_found(3), are_misses_rare("cores", 12, draw_core)]
+  if results.has(false) { 1 } else { 0 }
 }
