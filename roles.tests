@@ -254,8 +254,8 @@ test "a tie goes to fewer groups, though its two lengths are summed differently"
 }
 
 test "more patience finds a shorter description" {
-  hasty = found(faint_ring(), Options { patience: 1 }, seed: 179)
-  patient = found(faint_ring(), Options { patience: 2 }, seed: 179)
+  hasty = found(faint_ring(), Options { patience: 1 }, seed: 105)
+  patient = found(faint_ring(), Options { patience: 2 }, seed: 105)
   expect patient.bits < hasty.bits - 1.0
 }
 

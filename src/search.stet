@@ -9,6 +9,7 @@ import ./merges { merge_groups }
 import ./moves { Schedule, Sweep, move_nodes, move_to_runners_up }
 import ./names { move_names }
 import ./pins { Pins }
+import ./sieves { Sieve, sift_groups }
 import ./splits { Cut, split_groups }
 import ./trials { Fit, Trials }
 
@@ -16,6 +17,10 @@ import ./trials { Fit, Trials }
 const exploring_sweeps = 10
 const cold_sweeps = 2
 const final_sweeps = 30
+
+// A sifting's pieces are merged until they're this many more than the groups that they came from.
+// Warm sweeps among more are slow, and can melt a small network's roles.
+const max_sifted_pieces = 12
 
 // The retries take turns to look for these.
 table Goal    | cut: Cut   | kind: Sweep {
@@ -32,8 +37,9 @@ pub data Search {
 }
 
 // Merges down from a group for each node. It then splits the best groups and merges down again,
-// until `patience` such retries in a row have gained next to nothing. Both limits are always tried,
-// and so are the numbers next to the best.
+// until `patience` such retries in a row have gained next to nothing. Then it sifts them for small
+// roles, with the same patience. Both limits are always tried, and so are the numbers next to the
+// best.
 pub fn Search.run(self, patience: Size, edit rng: Rng) -> Trials {
   claim @is_sound(result)
   claim covers_all_measured(result)
@@ -53,7 +59,28 @@ pub fn Search.run(self, patience: Size, edit rng: Rng) -> Trials {
 
   @fill_gaps(edit trials, :warm, edit rng)
   @polish(edit trials, edit rng)
+  @seek_small_roles(edit trials, patience, edit rng)
   trials
+}
+
+// This comes last, since it's against the large roles that a small one stands out.
+fn Search.seek_small_roles(self, edit trials: Trials, patience: Size, edit rng: Rng) {
+  proved require @is_sound(trials)
+  claim @is_sound(trials) and @loses_nothing(old trials, trials)
+
+  var misses = 0
+  while misses < patience {
+    invariant @is_sound(trials) and @loses_nothing(old trials, trials)
+
+    before = trials.best().bits
+    @sift(edit trials, edit rng)
+    if trials.best().bits < before {
+      @fill_gaps(edit trials, :warm, edit rng)
+      @polish(edit trials, edit rng)
+    }
+
+    misses = if is_progress(before, trials.best().bits) { 0 } else { misses + 1 }
+  }
 }
 
 // Sweeps skip a node that's alone, and may price only a sample of the groups. So this ranks the
@@ -133,8 +160,47 @@ fn Search.retry(self, edit trials: Trials, goal: Goal, edit rng: Rng) {
   best = trials.best().grouping
   split = split_groups(@codebook.network, @pins, best, goal.cut, edit rng)
   @consider(edit trials, split)
-  start = @settle(edit trials, split, goal.kind, edit rng)
-  found = @descend(start, max(@fewest, best.group_count - 1), goal.kind, edit rng)
+  @rejoin(edit trials, split, best.group_count, goal.kind, edit rng)
+}
+
+// Uses every sieve at once, since a chain's small tiers may only pay if several come out together.
+fn Search.sift(self, edit trials: Trials, edit rng: Rng) {
+  proved require @is_sound(trials)
+  claim @is_sound(trials) and @loses_nothing(old trials, trials)
+
+  var split = copy trials.best().grouping
+  group_count = split.group_count
+  for sieve in Sieve.all {
+    invariant @is_sound(trials) and @loses_nothing(old trials, trials)
+
+    split = sift_groups(@codebook, @pins, split, sieve, edit rng)
+    @consider(edit trials, split)
+  }
+
+  while split.group_count > group_count + max_sifted_pieces {
+    invariant @is_sound(trials) and @loses_nothing(old trials, trials)
+
+    split = merge_groups(@codebook, @pins, split, group_count + max_sifted_pieces, edit rng)
+    @consider(edit trials, split)
+  }
+
+  @rejoin(edit trials, split, group_count, :warm, edit rng)
+}
+
+// Settles the pieces that so many groups were split into, and merges them down to one group fewer.
+fn Search.rejoin(
+  self,
+  edit trials: Trials,
+  split: Grouping,
+  group_count: Size,
+  kind: Sweep,
+  edit rng: Rng,
+) {
+  proved require @is_sound(trials) and @pins.hold_in(split.group_of)
+  claim @is_sound(trials) and @loses_nothing(old trials, trials)
+
+  start = @settle(edit trials, split, kind, edit rng)
+  found = @descend(start, max(@fewest, group_count - 1), kind, edit rng)
   spec earlier = trials
   for at, fit in found.fits {
     invariant trials.covers_all(found.fits[..at]) and trials.covers_all(earlier.fits)

@@ -182,5 +182,33 @@ test "the retries end after `patience` misses in a row, and a gain starts the co
 
   search.fill_gaps(edit stepped, :warm, edit stepped_rng)
   search.polish(edit stepped, edit stepped_rng)
+  search.seek_small_roles(edit stepped, patience, edit stepped_rng)
   expect search.run(patience, edit rng) == stepped and rng.next() == stepped_rng.next()
+}
+
+test "the siftings end after `patience` misses in a row, and a gain starts the count again" {
+  core = planted(:undirected, 1, 12, [(0, 0, 120)])
+  network =
+    Network(:undirected, 400, core.edges + planted(:undirected, 1, 400, [(0, 0, 800)]).edges)
+  codebook = Codebook(network)
+  pins = Pins.empty(400)
+  search = Search { codebook, pins, fewest: 1, most: 400 }
+  var trials = Trials(), rng = random.new(1)
+  search.consider(edit trials, grouped([0; 400]))
+
+  // Only the first sifting gains anything.
+  patience = each(1, 2)
+  var stepped = copy trials, stepped_rng = copy rng
+  for done in 0..=patience {
+    before = stepped.best().bits
+    search.sift(edit stepped, edit stepped_rng)
+    expect is_progress(before, stepped.best().bits) == (done == 0)
+    if stepped.best().bits == before { continue }
+    search.fill_gaps(edit stepped, :warm, edit stepped_rng)
+    search.polish(edit stepped, edit stepped_rng)
+  }
+
+  search.seek_small_roles(edit trials, patience, edit rng)
+  expect trials == stepped and rng.next() == stepped_rng.next()
+  expect trials.best().grouping.group_of == List.filled_by(400, node => Size(Int(node >= 12)))
 }
