@@ -2,7 +2,7 @@
 // `stet build slow/uneven_roles.stet && tmp/uneven_roles tiers`.
 
 import /test/planted { are_misses_rare }
-import /test/small_circles { is_circle_found }
+import /test/small_circles { draw_circles, is_circle_found }
 import /test/small_cores { are_cores_found, draw_core }
 import /test/unequal_tiers { are_chains_found, draw_chain }
 
@@ -10,7 +10,7 @@ fn main() -> u8 {
   results: List<Bool> = match Env.args() {
     ["tiers"] => [are_chains_found(100), are_misses_rare("chains", 500, draw_chain)]
     ["cores"] => [are_cores_found(20), are_misses_rare("cores", 200, draw_core)]
-    ["circles"] => [is_circle_found(20)]
+    ["circles"] => [is_circle_found(20), are_misses_rare("circles", 200, draw_circles)]
     else => panic("give tiers, cores or circles")
   }
 

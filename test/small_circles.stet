@@ -1,10 +1,11 @@
 // Checks that a few nodes that link only to each other get a group of their own.
-// slow/uneven_roles.stet runs more seeds.
+// slow/uneven_roles.stet runs more seeds and draws.
 
+import random { Rng }
 import roles { Options }
 
 import ./five_tiers { first_seeds }
-import ./planted { Sketch }
+import ./planted { Planted, Sketch, are_misses_rare, one_of }
 
 pub fn is_circle_found(seed_count: Size) -> Bool {
   var sketch = Sketch([2500, 2500, 10])
@@ -25,6 +26,32 @@ pub fn is_circle_found(seed_count: Size) -> Bool {
   misses.sum() == 0
 }
 
+// Up to three circles lie beside communities or tiers. A circle may have a few links to the first.
+pub fn draw_circles(edit rng: Rng) -> Planted {
+  large_count = rng.between(1, 2)
+  size = one_of(edit rng, [500, 1000, 2000])
+  circles = List.filled_by(rng.between(1, 3), _ => one_of(edit rng, [6, 7, 8, 10, 12]))
+  var sketch = Sketch(List.filled(large_count, size) + circles, start: rng.between(1, 1_000_000))
+
+  // The first circle's degrees don't give it away.
+  links = circles[0] * size / 2
+  are_tiers = large_count > 1 and rng.chance(0.3)
+  for role in 0..large_count {
+    if not are_tiers { sketch.link(role, role, links) }
+    if role > 0 {
+      sketch.link(role - 1, role, if are_tiers { links } else { links / 20 })
+    }
+  }
+
+  for role in large_count..large_count + circles.size {
+    sketch.link_all(role)
+    sketch.link(role, 0, one_of(edit rng, [0, 0, 3]))
+  }
+
+  sketch.planted(if rng.chance(0.5) { :directed } else { :undirected })
+}
+
 fn main() -> u8 {
-  if is_circle_found(2) { 0 } else { 1 }
+  results = [is_circle_found(2), are_misses_rare("circles", 15, draw_circles)]
+  if results.has(false) { 1 } else { 0 }
 }
