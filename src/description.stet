@@ -186,12 +186,12 @@ pub fn Codebook.band_choice_bits(self, count: Size, added: Size) -> F64 {
 // described.
 pub fn Codebook.band_savings(self, count: Size, added: Size) -> F64 { @log_growth(count, added) }
 
-pub fn Codebook.links(self, grouping: Grouping) -> LinkTable {
-  count_links(@network.direction, @network.described_edges(), grouping)
+pub fn Codebook.links(self, grouping: Grouping, spares: Size = 0) -> LinkTable {
+  count_links(@network.direction, @network.described_edges(), grouping, spares)
 }
 
-pub fn Codebook.bands(self, grouping: Grouping) -> LinkTable? {
-  @network.ledger.map(ledger => count_bands(ledger, grouping))
+pub fn Codebook.bands(self, grouping: Grouping, spares: Size = 0) -> LinkTable? {
+  @network.ledger.map(ledger => count_bands(ledger, grouping, spares))
 }
 
 fn Codebook.table_savings(self, links: LinkTable) -> F64 {

@@ -58,11 +58,17 @@ fn LinkTable.empty(
   LinkTable { direction, group_count, band_count, rows }
 }
 
-pub fn count_links(direction: Direction, edges: [(Int, Int)], grouping: Grouping) -> LinkTable {
-  claim result.group_count == grouping.group_count and result.direction == direction
+// The spares are empty groups, which follow the others.
+pub fn count_links(
+  direction: Direction,
+  edges: [(Int, Int)],
+  grouping: Grouping,
+  spares: Size = 0,
+) -> LinkTable {
+  claim result.group_count == grouping.group_count + spares and result.direction == direction
   claim result.is_recount(edges, grouping.group_of)
 
-  var table = LinkTable.empty(direction, grouping.group_count)
+  var table = LinkTable.empty(direction, grouping.group_count + spares)
   for at, (source, target) in edges {
     invariant table.band_count == 1 and table.is_recount(edges[..at], grouping.group_of)
 
@@ -73,11 +79,12 @@ pub fn count_links(direction: Direction, edges: [(Int, Int)], grouping: Grouping
 }
 
 // Counts a ledger's relations, with each band apart.
-pub fn count_bands(ledger: Ledger, grouping: Grouping) -> LinkTable {
-  claim result.group_count == grouping.group_count and result.direction == ledger.direction
+pub fn count_bands(ledger: Ledger, grouping: Grouping, spares: Size = 0) -> LinkTable {
+  claim result.group_count == grouping.group_count + spares and result.direction == ledger.direction
   claim result.is_recount_by_band(ledger, ledger.relations, grouping.group_of)
 
-  var table = LinkTable.empty(ledger.direction, grouping.group_count, ledger.band_starts.size)
+  var table =
+    LinkTable.empty(ledger.direction, grouping.group_count + spares, ledger.band_starts.size)
   for at, (source, target) in ledger.relations {
     invariant table.is_recount_by_band(ledger, ledger.relations[..at], grouping.group_of)
 

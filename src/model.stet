@@ -26,14 +26,20 @@ pub type Model {
   merge_savings: F64,
 }
 
-// A model and its bundles have to agree on `with_bands`.
-pub fn Model.new(codebook: Codebook, grouping: Grouping, with_bands: Bool = true) -> Model {
+// A model and its bundles have to agree on `with_bands`. The spares are empty groups, which follow
+// the others.
+pub fn Model.new(
+  codebook: Codebook,
+  grouping: Grouping,
+  with_bands: Bool = true,
+  spares: Size = 0,
+) -> Model {
   claim result.group_of == grouping.group_of
 
-  totals = group_totals(codebook.network, grouping)
-  histograms = group_histograms(codebook.network, grouping)
+  totals = group_totals(codebook.network, grouping) + List.filled(spares, Totals {})
+  histograms = group_histograms(codebook.network, grouping) + List.filled(spares, Map<Size, Size>())
   shares = List.filled_by(
-    grouping.group_count,
+    totals.size,
     group => Share(codebook, totals[group], codebook.histogram_savings(histograms[group])),
   )
 
@@ -41,8 +47,8 @@ pub fn Model.new(codebook: Codebook, grouping: Grouping, with_bands: Bool = true
     group_of: copy grouping.group_of,
     shares,
     histograms,
-    links: codebook.links(grouping),
-    bands: if with_bands { codebook.bands(grouping) } else { none },
+    links: codebook.links(grouping, spares),
+    bands: if with_bands { codebook.bands(grouping, spares) } else { none },
     group_count: grouping.group_count,
     merge_savings: merge_savings(codebook, grouping.group_count),
   }
@@ -60,14 +66,22 @@ pub fn Model.size_of(self, group: Size) -> Size { @shares[group].totals.nodes }
 pub fn Model.cost(self, codebook: Codebook, bundle: Bundle, group: Size) -> F64 {
   require @size_of(group) > 0
 
-  bits = if group == bundle.home {
+  is_merge = group != bundle.home and bundle.totals.nodes == @size_of(bundle.home)
+  merging = if is_merge { @merge_savings } else { 0.0 }
+  @share_cost(codebook, bundle, group) - merging - @link_savings(codebook, bundle, group, true)
+}
+
+// The part of `cost` that doesn't depend on the number of groups. This group may be empty.
+pub fn Model.fit_cost(self, codebook: Codebook, bundle: Bundle, group: Size) -> F64 {
+  @share_cost(codebook, bundle, group) - @link_savings(codebook, bundle, group, true)
+}
+
+fn Model.share_cost(self, codebook: Codebook, bundle: Bundle, group: Size) -> F64 {
+  if group == bundle.home {
     @shares[group].bits - @share_with(codebook, bundle, group, -1).bits
   } else {
-    merging = if bundle.totals.nodes == @size_of(bundle.home) { @merge_savings } else { 0.0 }
-    @share_with(codebook, bundle, group, 1).bits - @shares[group].bits - merging
+    @share_with(codebook, bundle, group, 1).bits - @shares[group].bits
   }
-
-  bits - @link_savings(codebook, bundle, group, true)
 }
 
 // The part of `cost` that describes the edges and their bands, once the groups, the table and the
@@ -138,17 +152,18 @@ fn Model.link_savings(
 
 // Moves nodes to a group. The bundle must have been filled with them since the last move.
 pub fn Model.move(edit self, codebook: Codebook, nodes: [Size], bundle: Bundle, group: Size) {
-  require @size_of(group) > 0
   claim @group_of.size == old @group_of.size
   claim every node in 0..@group_of.size {
     @group_of[node] == if nodes.has(node) { group } else { (old @group_of)[node] }
   }
 
+  opened = Int(@size_of(group) == 0)
   @count_bundle(codebook, bundle, bundle.home, -1)
   @count_bundle(codebook, bundle, group, 1)
   for node in nodes { @group_of[node] = group }
-  if @size_of(bundle.home) == 0 {
-    @group_count -= 1
+  closed = Int(@size_of(bundle.home) == 0)
+  if opened != closed {
+    @group_count += opened - closed
     @merge_savings = merge_savings(codebook, @group_count)
   }
 }

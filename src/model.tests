@@ -116,3 +116,25 @@ test "the prices and the recount hold in the sparse table that a large search be
     if step % 50 == 0 { expect_recounts(network, model) }
   }
 }
+
+test "a move to any group, even a spare, costs its price and what the number of groups adds" (
+  small: Small,
+  moves: List<(SmallNode, SmallNode)>,
+) {
+  network = each(small.network(), small.with_amounts())
+  codebook = Codebook(network)
+  var model = Model(codebook, small.grouping(), spares: 7 - small.grouping().group_count)
+  var bundle = Bundle(network, 7)
+  for (node, group) in moves {
+    before = grouped(model.group_of)
+    bundle.fill(network, model.group_of, [node])
+    price = model.fit_cost(codebook, bundle, group) - model.fit_cost(codebook, bundle, bundle.home)
+    model.move(codebook, [node], bundle, group)
+
+    after = grouped(model.group_of)
+    added =
+      codebook.group_count_bits(after.group_count) - codebook.group_count_bits(before.group_count)
+    expect (codebook.bits(after) - codebook.bits(before) - price - added).abs() < 1e-9
+    expect model.group_count == after.group_count
+  }
+}
