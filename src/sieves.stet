@@ -5,10 +5,14 @@ import random { Rng }
 
 import ./description { Codebook, group_totals }
 import ./grouping { Grouping }
+import ./knots { number_knots }
 import ./network { Network }
 import ./pins { Pins }
 
+// A search uses these in order. Knots are told best while the groups are still whole.
 pub type Sieve =
+  // Takes out the nodes that link among themselves, such as a closed circle.
+  | knots
   // Takes out the nodes whose degree is far from their group's mean, such as a core or a small
   // tier.
   | degrees
@@ -23,6 +27,7 @@ pub fn sift_groups(
   claim pins.hold_in(result.group_of)
 
   piece_of = match sieve {
+    :knots => number_knots(codebook, start, edit rng)
     :degrees => degree_classes(codebook.network, start, edit rng)
   }
 

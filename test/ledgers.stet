@@ -94,7 +94,7 @@ fn check_tiers() {
 
   Console.print("{hits} of 10 seeds find five tiers, and {hits_with_ones} with amounts of 1")
   check(hits >= 9 and hits_with_ones >= 9, "the tiers are found")
-  check(shards.min() == 61 and shards.max() == 76, "bare rows give 61 to 76 groups")
+  check(shards.min() == 53 and shards.max() == 76, "bare rows give 53 to 76 groups")
 }
 
 // The second answer is for twice the rows, in another order, and in a hundredth of the unit.
