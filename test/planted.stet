@@ -31,7 +31,7 @@ pub fn Sketch.link_all(edit self, role: Int) {
   }
 }
 
-fn Sketch.role_of(self) -> List<Int> {
+pub fn Sketch.role_of(self) -> List<Int> {
   List.filled_by(@sizes.size, role => List.filled(@sizes[role], Int(role))).flat_map(run => run)
 }
 
