@@ -1,7 +1,7 @@
 // Measures how often uneven roles are missed, for README.md. Each kind takes minutes:
 // `stet build slow/uneven_roles.stet && tmp/uneven_roles tiers`.
 
-import /test/clubs { are_clubs_found }
+import /test/clubs { are_clubs_found, draw_clubs }
 import /test/planted { are_misses_rare }
 import /test/small_circles { draw_circles, is_circle_found }
 import /test/small_cores { are_cores_found, draw_core }
@@ -12,7 +12,7 @@ fn main() -> u8 {
     ["tiers"] => [are_chains_found(100), are_misses_rare("chains", 500, draw_chain)]
     ["cores"] => [are_cores_found(20), are_misses_rare("cores", 200, draw_core)]
     ["circles"] => [is_circle_found(20), are_misses_rare("circles", 200, draw_circles)]
-    ["clubs"] => [are_clubs_found(20)]
+    ["clubs"] => [are_clubs_found(20), are_misses_rare("ledgers of clubs", 200, draw_clubs)]
     else => panic("give tiers, cores, circles or clubs")
   }
 

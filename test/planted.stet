@@ -1,7 +1,7 @@
 // Draws networks whose roles have any sizes, and counts the seeds that miss those roles.
 
 import random { Rng }
-import roles { Direction, Network, NetworkError, Options, Pin, Roles }
+import roles { AmountError, Direction, Network, NetworkError, Options, Pin, Roles }
 
 import ./drawn { Lehmer }
 
@@ -93,8 +93,15 @@ fn Planted.shuffled(self, edit rng: Rng) -> Planted {
   var numbers = List.filled_by(@role_of.size, node => Int(node)), role_of = copy @role_of
   rng.shuffle(edit numbers)
   for node, role in @role_of { role_of[numbers[node]] = role }
-  edges = @network.edges.map(((from, to)) => (numbers[from], numbers[to]))
-  Planted { network: Network(@network.direction, numbers.size, edges), role_of }
+  network = if @network.rows() is some(rows) {
+    moved = rows.map(((from, to, amount)) => (numbers[from], numbers[to], amount))
+    Network.with_amounts(@network.direction, numbers.size, moved)
+  } else {
+    moved = @network.edges.map(((from, to)) => (numbers[from], numbers[to]))
+    Network(@network.direction, numbers.size, moved)
+  }
+
+  Planted { network, role_of }
 }
 
 pub fn one_of(edit rng: Rng, choices: [Int]) -> Int { choices[rng.below(choices.size)] }
@@ -104,7 +111,7 @@ pub fn one_of(edit rng: Rng, choices: [Int]) -> Int { choices[rng.below(choices.
 pub fn are_misses_rare(
   kind: Str,
   count: Int,
-  draw: fn(edit Rng) -> Planted fails NetworkError,
+  draw: fn(edit Rng) -> Planted fails NetworkError | AmountError,
 ) -> Bool {
   var misses = 0
   for seed in 1..=count {
