@@ -7,14 +7,16 @@ import ./network { Network }
 
 const passes = 4
 
+// Whether links count alike, or by where their bands begin. Without amounts, that's the same.
+pub type Weighting = alike | by_amount
+
 // All the links from one part to another, or to itself. A part is a cluster of the level below.
 data Tie { other: Size, weight: F64 }
 
 // Visits each level's clusters, from the finest. Unlinked nodes never share one.
-pub fn each_level(network: Network, edit rng: Rng, visit: fn([List<Size>])) {
+pub fn each_level(network: Network, weighting: Weighting, edit rng: Rng, visit: fn([List<Size>])) {
   var clusters = List.filled_by(network.node_count, node => List.filled(1, Size(node)))
-  var ties = List.filled_by(network.node_count, node => network.neighbors(node)
-    .map(other => Tie { other, weight: 1.0 }))
+  var ties = List.filled_by(network.node_count, node => ties_of(network, node, weighting))
 
   // At a steady resolution the levels would end with a sparse community still in several clusters.
   var resolution = 1.0
@@ -25,6 +27,20 @@ pub fn each_level(network: Network, edit rng: Rng, visit: fn([List<Size>])) {
     ties = ties_between(gathered, ties)
     visit(clusters)
     resolution /= 2.0
+  }
+}
+
+fn ties_of(network: Network, node: Size, weighting: Weighting) -> List<Tie> {
+  neighbors = network.neighbors(node)
+  if weighting is :by_amount and network.ledger is some(ledger) {
+    // These ratios are powers of 4, whatever the caller's unit.
+    (starts, bands) = (ledger.band_starts[..], network.neighbor_bands(node))
+    List.filled_by(neighbors.size, at => Tie {
+      other: neighbors[at],
+      weight: F64(starts[bands[at]] / starts[0]),
+    })
+  } else {
+    neighbors.map(other => Tie { other, weight: 1.0 })
   }
 }
 

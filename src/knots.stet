@@ -4,7 +4,7 @@
 import random { Rng }
 
 import ./bundle { Bundle }
-import ./clusters { each_level }
+import ./clusters { Weighting, each_level }
 import ./description { Codebook }
 import ./grouping { Grouping }
 import ./model { Model }
@@ -18,11 +18,16 @@ data Knot { nodes: List<Size>, bits: F64 }
 
 // Numbers the likeliest knots from 1, and returns each node's, or 0 if it's in none. It takes a
 // level's best even if they save nothing, since sweeps can make a role of a rough guess.
-pub fn number_knots(codebook: Codebook, grouping: Grouping, edit rng: Rng) -> List<Size> {
+pub fn number_knots(
+  codebook: Codebook,
+  grouping: Grouping,
+  weighting: Weighting,
+  edit rng: Rng,
+) -> List<Size> {
   per_level = max(min_knots_per_level, grouping.group_count / groups_per_knot)
   var scales = Scales(codebook, grouping)
   var knot_of = List.filled(grouping.group_of.size, Size(0)), knot_count = 0
-  each_level(codebook.network, edit rng, clusters => {
+  each_level(codebook.network, weighting, edit rng, clusters => {
     var knots = clusters.filter_map(cluster => scales.weigh(cluster))
     knots.retain(knot => knot.nodes.any(node => knot_of[node] == 0))
     knots.sort_by(knot => knot.bits)

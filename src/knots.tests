@@ -43,6 +43,6 @@ test "strangers are trimmed from a knot" {
 test "a closed circle is the first knot" {
   network = with_circle(each(Direction.all))
   var rng = random.new(each(1..=3))
-  knot_of = number_knots(Codebook(network), grouped([0; 308]), edit rng)
+  knot_of = number_knots(Codebook(network), grouped([0; 308]), :alike, edit rng)
   for node, knot in knot_of { expect (knot == 1) == (node >= 300) }
 }

@@ -11,6 +11,8 @@ import ./pins { Pins }
 
 // A search uses these in order. Knots are told best while the groups are still whole.
 pub type Sieve =
+  // Takes out the nodes that deal among themselves in large amounts, however they link.
+  | clubs
   // Takes out the nodes that link among themselves, such as a closed circle.
   | knots
   // Takes out the nodes whose degree is far from their group's mean, such as a core or a small
@@ -24,10 +26,13 @@ pub fn sift_groups(
   sieve: Sieve,
   edit rng: Rng,
 ) -> Grouping {
+  proved require pins.hold_in(start.group_of)
   claim pins.hold_in(result.group_of)
 
   piece_of = match sieve {
-    :knots => number_knots(codebook, start, edit rng)
+    :clubs if codebook.network.band_count() < 2 => return start
+    :clubs => number_knots(codebook, start, :by_amount, edit rng)
+    :knots => number_knots(codebook, start, :alike, edit rng)
     :degrees => degree_classes(codebook.network, start, edit rng)
   }
 
