@@ -499,6 +499,32 @@ test "an idle node that's pinned stays in its pin's group" {
   expect roles.idle_group is some(idle) and roles.members(idle) == [1, 2, 3, 4, 13, 14, 47, 48]
 }
 
+test "a name that only idle nodes are pinned to has just those, and counts as a group" {
+  pins = [pin(0, "dormant"), pin(1, "supplier"), pin(5, "supplier")]
+  options = Options { ..idle_aside, pins }
+  roles = found(quiet_market(), options)
+  expect roles.group_count == 4 and roles.bits.to_fixed(4) == "387.2085"
+  expect roles.names == ["dormant", "supplier"] and roles.members(0) == [0]
+  expect roles.members(1) == [1] + nodes_in(5, 12) and roles.members(2) == nodes_in(15, 46)
+  expect roles.idle_group == 3 and roles.members(3) == [2, 3, 4, 13, 14, 47, 48, 49]
+
+  table = List.filled_by(4, from => List.filled_by(4, to => roles.links.between(from, to)))
+  expect table == [[0, 0, 0, 0], [0, 0, 256, 0], [0, 0, 0, 0], [0, 0, 0, 0]]
+  expect roles.lengths().first() == (3, "407.0556") and roles.lengths().last() == (42, "1233.2905")
+  expect roles.least_certain.map(membership => Int(membership.node)).sorted()
+    == nodes_in(6, 12) + nodes_in(15, 46)
+  expect roles.least_certain.all(membership => membership.runner_up is 1 | 2)
+
+  expect found(quiet_market(), Options { ..options, max_groups: 2 }) fails GroupLimitError {
+    fewest: 3,
+    most: 42,
+  }
+
+  lumped = found(quiet_market(), Options { ..options, max_groups: 3 })
+  expect lumped.members(1) == [1] + nodes_in(5, 12) + nodes_in(15, 46)
+  expect lumped.least_certain.is_empty()
+}
+
 test "a bad pin is refused by the caller's number, though nodes are set aside" {
   stray = Options { ..idle_aside, pins: [pin(50, "a")] }
   torn = Options { ..idle_aside, pins: [pin(48, "a"), pin(48, "b")] }

@@ -1,7 +1,7 @@
-// Checks that five tiers are found in a register that lists many idle firms.
+// Checks that five tiers are found in a register that lists many idle firms, pinned or not.
 
 import random
-import roles { Network, Options, Roles }
+import roles { Network, Options, Pin, Roles }
 
 import ./drawn { Tiers }
 
@@ -35,6 +35,30 @@ fn check_doubled(first: Roles, second: Roles) {
   }
 }
 
+fn pinning(nodes: [Int], name: Str) -> Options {
+  Options { ..idle_aside, pins: nodes.map(node => Pin { node, group: name }) }
+}
+
+fn check_pins(register: Network, seed: Int) {
+  idle = List.filled_by(500, at => active_count + at)
+  dormant = found(register, pinning(idle, "dormant"), seed)
+  groups = List.filled_by(1000, node => Size(if node < active_count { 1 + node / 100 } else { 0 }))
+  check(dormant.group_of == groups and dormant.idle_group is none, "just idle firms are dormant")
+  check((dormant.bits - 14_926.1).abs() <= 1.0, "dormant firms aren't described")
+
+  partly = found(register, pinning(idle[..50], "dormant"), seed)
+  check(partly.group_of == groups[..550] + List.filled(450, Size(6)), "the rest are set aside")
+  check(partly.idle_group == 6 and partly.bits == dormant.bits, "they're the idle group")
+
+  farm = found(register, pinning([0] + idle, "farm"), seed)
+  tiers = List.filled_by(1000, node => Size(if node < active_count { node / 100 } else { 0 }))
+  check(farm.group_of == tiers and farm.idle_group is none, "the farms are one tier, and the idle")
+  check((farm.bits - 14_926.1).abs() <= 1.0, "idle farms aren't described")
+
+  plain = found(Network(:directed, active_count, register.edges), pinning([0], "farm"), seed)
+  check(farm.tried == plain.tried and farm.least_certain == plain.least_certain, "they change nothing")
+}
+
 fn main() {
   edges = Tiers { count: 5, size: 100, links: 600 }.draw(:directed).edges
   check(edges.first() == (71, 194) and edges.last() == (356, 435), "the draw is right")
@@ -47,6 +71,7 @@ fn main() {
     check(answer.group_of == tiers and answer.idle_group == 5, "the five tiers are found")
     check((answer.bits - 14_926.1).abs() <= 1.0, "they take 14,926.1 bits")
     check_doubled(answer, found(doubled, idle_aside, seed))
+    check_pins(register, seed)
     check(found(register, Options {}, seed).group_count == 4, "idle firms otherwise hide a tier")
   }
 
