@@ -134,6 +134,17 @@ pub fn find(network: Network, edit rng: Rng, options: Options = Options {}) -> R
       }
   }
 
+  // A node that deals never gets a name that only nodes that are set aside were pinned to.
+  claim if succeeds {
+    every node, group in result.group_of {
+      if group < result.names.size and is_described(network, options, node) {
+        any pin in options.pins {
+          is_described(network, options, pin.node) and result.group_of[pin.node] == group
+        }
+      }
+    }
+  }
+
   // The number of groups is within the limits.
   claim if succeeds { options.min_groups <= result.group_count }
   claim if succeeds and options.max_groups is some(most) { result.group_count <= most }
@@ -286,6 +297,11 @@ pub fn find(network: Network, edit rng: Rng, options: Options = Options {}) -> R
     least_certain,
     idle_group: if roster.has_idle_group() { best.grouping.group_count } else { none },
   }
+}
+
+// Whether the description has this node, because it has an edge or nothing is set aside.
+spec fn is_described(network: Network, options: Options, node: Int) -> Bool {
+  not (options.set_idle_aside and is_idle(network.edges, node))
 }
 
 // Returns the limits for the search. The caller's limits and the error also count the idle group.

@@ -544,57 +544,82 @@ fn renumbered(network: Network, node_count: Int, old_nodes: [Int], new_nodes: [I
   Network.with_amounts(network.direction, node_count, moved)
 }
 
-// `kept` has the first answer's number for each node of the second, which has no idle group.
-fn expect_same_but_for_idle(roles: Roles, plain: Roles, kept: [Int]) {
-  idle_groups = Int(kept.size < roles.group_of.size)
-  expect roles.group_count == plain.group_count + idle_groups and roles.names == plain.names
-  expect roles.idle_group == if idle_groups == 1 { some(plain.group_count) } else { none }
-  for node, group in roles.group_of {
-    expect group == if kept.find(node) is some(at) { plain.group_of[at] } else { plain.group_count }
+// The names in the order that the pins first give them.
+fn names_of(pins: [Pin]) -> List<Text> { Set.of(pins.map(pinned => pinned.group)).keys() }
+
+// The first answer had these pins, and set idle nodes aside. `kept` has its number for each node of
+// the second, which had no idle nodes.
+fn expect_same_but_for_idle(roles: Roles, pins: [Pin], plain: Roles, kept: [Int]) {
+  names = names_of(pins)
+  idle_names = names.size - plain.names.size
+  numbers = List.filled_by(plain.group_count, group => {
+    name = plain.names.get(group) else return Size(group + idle_names)
+    names.find(name) else panic("no name is made up")
+  })
+
+  var groups = List.filled(roles.group_of.size, Size(plain.group_count + idle_names))
+  for pinned in pins {
+    groups[pinned.node] = names.find(pinned.group) else panic("it's a name")
   }
+
+  for at, node in kept { groups[node] = numbers[plain.group_of[at]] }
+  expect roles.group_of == groups and roles.names == names
+
+  has_idle_group = groups.has(plain.group_count + idle_names)
+  idle_groups = idle_names + Int(has_idle_group)
+  expect roles.group_count == plain.group_count + idle_groups
+  expect roles.idle_group == if has_idle_group { Size.of(roles.group_count - 1) } else { none }
 
   expect roles.bits == plain.bits
   expect roles.tried.map(trial => (trial.group_count - idle_groups, trial.bits))
     == plain.tried.map(trial => (Int(trial.group_count), trial.bits))
-  expect roles.least_certain
-    == plain.least_certain.map(doubt => Membership { ..doubt, node: kept[doubt.node] })
+  expect roles.least_certain == plain.least_certain.map(doubt => Membership {
+    ..doubt,
+    node: kept[doubt.node],
+    runner_up: numbers[doubt.runner_up],
+  })
 
   for from in 0..roles.group_count {
     for to in 0..roles.group_count {
-      is_idle = max(from, to) == plain.group_count
-      expect roles.links.between(from, to)
-        == if is_idle { 0 } else { plain.links.between(from, to) }
-      amounts = plain.amounts else continue
-      zeros = (0, 0, amounts.band_starts.map(_ => 0))
-      expect roles.cell(from, to) == if is_idle { zeros } else { plain.cell(from, to) }
+      if numbers.find(from) is some(source) and numbers.find(to) is some(target) {
+        expect roles.links.between(from, to) == plain.links.between(source, target)
+        expect plain.amounts is none or roles.cell(from, to) == plain.cell(source, target)
+      } else {
+        expect roles.links.between(from, to) == 0
+        amounts = plain.amounts else continue
+        expect roles.cell(from, to) == (0, 0, amounts.band_starts.map(_ => 0))
+      }
     }
   }
 }
 
-test "setting idle nodes aside is like taking them out by hand" (
+test "setting idle nodes aside is like taking them and their pins out by hand" (
   small: Small,
   names: [Name?; small_size],
   limits: (SmallNode, SmallNode)?,
   seed: u32,
 ) {
   network = each(small.network(), small.with_amounts())
-  kept = nodes_in(0, small_size - 1).filter(
-    node => names[node] is not none or network.edges.any(((from, to)) => from == node or to == node)
-  )
+  kept = nodes_in(0, small_size - 1)
+    .filter(node => network.edges.any(((from, to)) => from == node or to == node))
   by_hand = renumbered(network, kept.size, kept, nodes_in(0, kept.size - 1))
 
   // Spreading the nodes out lists more idle ones, before, between and after them.
   stride = each(1, 3)
   spread = kept.map(node => stride * node + stride / 2)
   listed = renumbered(network, stride * small_size, kept, spread)
-  idle_groups = Int(kept.size < listed.node_count)
 
   var options = idle_aside, plain_options = Options {}
-  for at, node in kept {
-    name = names[node] else continue
-    options.pins.push(pin(spread[at], name.name))
-    plain_options.pins.push(pin(at, name.name))
+  for node, pinned in names {
+    name = pinned else continue
+    options.pins.push(pin(stride * node + stride / 2, name.name))
+    if kept.find(node) is some(at) { plain_options.pins.push(pin(at, name.name)) }
   }
+
+  idle_pins = options.pins.size - plain_options.pins.size
+  idle_groups = names_of(options.pins).size
+    - names_of(plain_options.pins).size
+    + Int(kept.size + idle_pins < listed.node_count)
 
   if limits is some((least, more)) {
     options = Options {
@@ -613,14 +638,19 @@ test "setting idle nodes aside is like taking them out by hand" (
     return
   }
 
-  expect_same_but_for_idle(found(listed, options, seed), plain, spread)
+  expect_same_but_for_idle(found(listed, options, seed), options.pins, plain, spread)
 }
 
-test "listing idle nodes changes nothing for the others, in a network with roles" {
+test "listing or pinning idle nodes changes nothing for the others, in a network with roles" {
   bare = planted(each(Direction.all), 3, 20, [(0, 1, 120), (1, 2, 130)])
   network = each(bare, with_drawn_amounts(bare))
   spread = nodes_in(0, 59).map(node => node * node)
   listed = renumbered(network, each(3482, 5000), nodes_in(0, 59), spread)
   seed = each(1..=3)
-  expect_same_but_for_idle(found(listed, idle_aside, seed), found(network, seed: seed), spread)
+  expect_same_but_for_idle(found(listed, idle_aside, seed), [], found(network, seed: seed), spread)
+
+  // The pins on idle nodes add a name, and give the others in another order.
+  plain = found(network, Options { pins: [pin(0, "farm"), pin(2, "shop")] }, seed)
+  pins = [pin(2, "shop"), pin(3, "dormant"), pin(0, "farm"), pin(4, "shop"), pin(5, "farm")]
+  expect_same_but_for_idle(found(listed, Options { ..idle_aside, pins }, seed), pins, plain, spread)
 }
