@@ -1,9 +1,7 @@
 # Notes
 
 ## Open questions
-- What should `set_idle_aside` do with an idle node that I pinned? It can't be both in the idle group
-  and in the group that I named. For now rule 3 wins: the node isn't set aside, and is described like
-  any other. So pinning an idle node can change the others' groups, lengths and ranking.
+None.
 
 ## Rules that must always hold
 1. Every node has exactly one group, and no group is empty.
@@ -13,20 +11,22 @@
 4. I get the number of groups whose description was the shortest among those tried, and the smaller
    number if two tie. No grouping that the search built, within my limits, was shorter. The numbers
    next to mine were tried, where my limits allow them.
-5. The length that I'm told is the length for the groups that I got. It leaves out the idle group.
+5. The length that I'm told is the length for the groups that I got. It leaves out the nodes that
+   are set aside, pinned or not.
 6. The nodes that are called least certain are the least certain. Of equals, the cheapest to move is
-   first. The idle group's nodes aren't ranked, and it's never a runner-up.
+   first. Nodes that are set aside aren't ranked, and a group of only those is never a runner-up.
 7. The same network, options and random numbers give me the same answer.
 8. I can't shorten my answer by more than a millionth of a bit by moving one node to another of its
    groups, where my pins and limits allow that move. That includes a node that's alone in its group,
    and a network with amounts. The millionth doesn't grow with the network. Nothing moves into or out
-   of the idle group.
+   of a group that has only nodes that are set aside.
 9. With amounts, my groups, lengths and ranking don't depend on my unit, on the order of my edges, on
    which way around an undirected one is, or on how a relation is split into edges.
 10. A node with an edge is never set aside, and a loop is an edge.
-11. With `set_idle_aside` and no limits, listing more idle nodes, without pins, never changes the groups,
-    lengths or ranking of the others. They get what they would, with the same random numbers, if I took
-    the idle group's nodes out and renumbered the rest in order.
+11. With `set_idle_aside` and no limits, listing or pinning more idle nodes never changes which of the
+    others share a group, or their lengths or ranking. They get what they would, with the same random
+    numbers, if I took out every idle node and its pins, and renumbered the rest in order. Only the
+    groups' numbers may differ.
 
 ## Other rules
 - The description is the degree-corrected microcanonical block model (Peixoto, 2017), with a histogram
@@ -49,9 +49,7 @@
 - The fewest and the most groups that are allowed are always tried.
 - A network with no nodes has no groups, and a description of 0 bits.
 - A pin may be repeated. Pinned nodes are described like any others, so `bits` can be compared between
-  runs with and without pins, unless a pin keeps an idle node from being set aside.
-- If no node is set aside, there's no idle group, since it would be empty, and none counts against my
-  limits.
+  runs with and without pins.
 - A length is exact up to rounding, except that each count of histograms is estimated, to a tenth of a
   bit, once a group's degrees add up to more than 256.
 - Lengths are rounded to steps of 2^-32 bits, and two tie if they're then equal.

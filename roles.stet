@@ -9,6 +9,7 @@ import ./src/amounts as summing { count_amounts }
 import ./src/certainty
 import ./src/description { Codebook }
 import ./src/grouping { Grouping }
+import ./src/layout { Layout }
 import ./src/ledger
 import ./src/link_table { count_links }
 import ./src/network as networks
@@ -35,7 +36,7 @@ pub data Options {
   max_groups: Size? = none,
   // The search ends after this many retries in a row have gained next to nothing.
   patience: Size = 2,
-  // Puts the nodes that have no edge and no pin in a last group, which the description leaves out.
+  // Leaves the nodes that have no edge out of the description. Those with no pin get a last group.
   set_idle_aside: Bool = false,
 }
 
@@ -114,7 +115,7 @@ pub fn find(network: Network, edit rng: Rng, options: Options = Options {}) -> R
     }
   }
 
-  // Just the idle nodes without a pin are set aside, and only if the caller asks.
+  // Just the idle nodes without a pin are in the idle group, and only if the caller asks.
   claim if succeeds {
     every node, group in result.group_of {
       (result.idle_group == group)
@@ -145,25 +146,37 @@ pub fn find(network: Network, edit rng: Rng, options: Options = Options {}) -> R
     }
   }
 
+  // Nor is such a name ever a runner-up.
+  claim if succeeds {
+    every membership in result.least_certain {
+      any node, group in result.group_of {
+        group == membership.runner_up and is_described(network, options, node)
+      }
+    }
+  }
+
   // The number of groups is within the limits.
   claim if succeeds { options.min_groups <= result.group_count }
   claim if succeeds and options.max_groups is some(most) { result.group_count <= most }
 
   // The length is the one that this network has with these groups.
-  claim if succeeds and result.idle_group is none {
+  spec describes_all = every node in 0..network.node_count { is_described(network, options, node) }
+  claim if succeeds and describes_all {
     any grouping: Grouping {
       grouping.group_of == result.group_of and Codebook(network).measures(grouping, result.bits)
     }
   }
 
-  // With an idle group, it's the one that the rest of the network has with the rest of the groups.
-  claim if succeeds and result.idle_group is some(idle) {
-    any roster: Roster {
+  // With nodes set aside, it's the one that the rest of the network has with the rest of the
+  // groups.
+  claim if succeeds and not describes_all {
+    any layout: Layout {
       any grouping: Grouping {
-        grouping.group_count == idle
-          and grouping.group_of.size == roster.nodes.size
-          and grouping.widen(roster).group_of == result.group_of
-          and roster.narrow(network) is some(rest)
+        is_layout_for(network, options, layout)
+          and layout.kept_pins.hold_in(grouping.group_of)
+          and layout.numbers.size <= grouping.group_count
+          and grouping.widen(layout).group_of == result.group_of
+          and layout.roster.narrow(network) is some(rest)
           and Codebook(rest).measures(grouping, result.bits)
       }
     }
@@ -205,11 +218,14 @@ pub fn find(network: Network, edit rng: Rng, options: Options = Options {}) -> R
 
   // Every length that the search measured is in `tried`, or else one as short for as many groups.
   claim if succeeds {
-    every Codebook.bits(_, grouping) returned bits {
-      any trial in result.tried {
-        trial.group_count == grouping.group_count + Int(result.idle_group is not none)
-          and trial.bits <= bits
-      }
+    any layout: Layout {
+      is_layout_for(network, options, layout)
+        and every Codebook.bits(_, grouping) returned bits {
+          any trial in result.tried {
+            trial.group_count == grouping.group_count + layout.idle_group_count()
+              and trial.bits <= bits
+          }
+        }
     }
   }
 
@@ -217,9 +233,9 @@ pub fn find(network: Network, edit rng: Rng, options: Options = Options {}) -> R
   claim if succeeds {
     every node in 0..network.node_count {
       result.least_certain.count(membership => membership.node == node) == Int(
-        result.group_count - Int(result.idle_group is not none) > 1
+        describes_two_groups(network, options, result.group_of)
           and options.pins.all(pin => pin.node != node)
-          and result.idle_group != result.group_of[node]
+          and is_described(network, options, node)
       )
     }
   }
@@ -242,37 +258,39 @@ pub fn find(network: Network, edit rng: Rng, options: Options = Options {}) -> R
 
   pins = Pins(network.node_count, options.pins)
   roster = if options.set_idle_aside {
-    Roster.without_idle(network, pins)
+    Roster.without_idle(network)
   } else {
     Roster.of_all(network.node_count)
   }
 
-  // The search sees only the roster's places, and doesn't count the idle group.
-  kept_pins = pins.among(roster.nodes)
-  idle_groups = roster.idle_group_count()
-  (fewest, most) = group_limits(kept_pins, idle_groups, options)
-  narrowed = roster.narrow(network)
+  // The search sees only the roster's places, and doesn't count the groups of idle nodes.
+  layout = Layout(roster, pins, options.pins)
+  prove is_layout_for(network, options, layout)
+  idle_groups = layout.idle_group_count()
+  (fewest, most) = group_limits(layout.kept_pins, idle_groups, options)
+  narrowed = layout.roster.narrow(network)
   codebook = Codebook(narrowed else network)
-  search = Search { codebook, pins: kept_pins, fewest, most }
+  search = Search { codebook, pins: layout.kept_pins, fewest, most }
   var trials = search.run(options.patience, edit rng)
   ranked = search.finish(edit trials, edit rng)
   best = trials.best()
 
-  whole = best.grouping.widen(roster)
+  whole = best.grouping.widen(layout)
   tried = trials.summary(idle_groups)
-  least_certain = certainty.widen_ranking(ranked, roster)
-  prove every node, kept in roster.place_of {
+  least_certain = certainty.widen_ranking(ranked, layout)
+  prove describes_two_groups(network, options, whole.group_of) == (best.grouping.group_count > 1)
+  prove every node, kept in layout.roster.place_of {
     least_certain.count(membership => membership.node == node) == Int(
       best.grouping.group_count > 1
         and options.pins.all(pin => pin.node != node)
         and kept is not none
     )
   } by {
-    prove pins.is_free(node) == options.pins.all(pin => pin.node != node)
+    prove layout.pins.is_free(node) == options.pins.all(pin => pin.node != node)
     if kept is some(place) {
-      prove kept_pins.is_free(place) == pins.is_free(node)
+      prove layout.kept_pins.is_free(place) == layout.pins.is_free(node)
       prove ranked.count(membership => membership.node == place)
-        == Int(kept_pins.is_free(place) and best.grouping.group_count > 1)
+        == Int(layout.kept_pins.is_free(place) and best.grouping.group_count > 1)
     }
   }
 
@@ -289,13 +307,13 @@ pub fn find(network: Network, edit rng: Rng, options: Options = Options {}) -> R
   Roles {
     group_of: whole.group_of,
     group_count: whole.group_count,
-    names: pins.names,
+    names: layout.pins.names,
     links: count_links(network.direction, network.edges, whole),
     amounts: count_amounts(network, whole),
     bits: best.bits,
     tried,
     least_certain,
-    idle_group: if roster.has_idle_group() { best.grouping.group_count } else { none },
+    idle_group: if layout.has_idle_group { Size(whole.group_count - 1) } else { none },
   }
 }
 
@@ -304,7 +322,26 @@ spec fn is_described(network: Network, options: Options, node: Int) -> Bool {
   not (options.set_idle_aside and is_idle(network.edges, node))
 }
 
-// Returns the limits for the search. The caller's limits and the error also count the idle group.
+spec fn describes_two_groups(network: Network, options: Options, group_of: [Size]) -> Bool {
+  any node, group in group_of {
+    any other, other_group in group_of {
+      group != other_group
+        and is_described(network, options, node)
+        and is_described(network, options, other)
+    }
+  }
+}
+
+// Whether the layout has just the caller's pins, and a place for just the nodes that are described.
+spec fn is_layout_for(network: Network, options: Options, layout: Layout) -> Bool {
+  layout.roster.place_of.size == network.node_count
+    and layout.pins.are_just(options.pins)
+    and every node, kept in layout.roster.place_of {
+      (kept is not none) == is_described(network, options, node)
+    }
+}
+
+// Returns the limits for the search. The caller's limits and the error also count `idle_groups`.
 fn group_limits(pins: Pins, idle_groups: Size, options: Options) -> (Size, Size) {
   claim if succeeds {
     result.0 + idle_groups == options.min_groups or result.0 <= max(pins.names.size, 1)

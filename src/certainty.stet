@@ -3,9 +3,9 @@
 import ./bundle { Bundle }
 import ./description { Codebook }
 import ./grouping { Grouping }
+import ./layout { Layout }
 import ./model { Model }
 import ./pins { Pins }
-import ./roster { Roster }
 
 pub data Membership {
   node: Size,
@@ -42,19 +42,21 @@ pub fn rank_memberships(codebook: Codebook, pins: Pins, grouping: Grouping) -> L
   memberships
 }
 
-// Turns a ranking of a roster's places into one of their nodes.
-pub fn widen_ranking(ranked: [Membership], roster: Roster) -> List<Membership> {
+// Turns a search's ranking into the answer's, which has other numbers for its nodes and groups.
+pub fn widen_ranking(ranked: [Membership], layout: Layout) -> List<Membership> {
   claim result.size == ranked.size
-  claim every at, membership in ranked {
-    identical(result[at], Membership { ..membership, node: roster.nodes[membership.node] })
-  }
+  claim every at, membership in ranked { identical(result[at], membership.widen(layout)) }
 
-  claim every node, kept in roster.place_of {
+  claim every node, kept in layout.roster.place_of {
     result.count(membership => membership.node == node)
       == if kept is some(place) { ranked.count(membership => membership.node == place) } else { 0 }
   }
 
-  ranked.map(membership => Membership { ..membership, node: roster.nodes[membership.node] })
+  ranked.map(membership => membership.widen(layout))
+}
+
+fn Membership.widen(self, layout: Layout) -> Membership {
+  Membership { ..self, node: layout.roster.nodes[@node], runner_up: layout.number(@runner_up) }
 }
 
 // A node that's alone in its group is still alone once the idle nodes are back.
@@ -68,13 +70,12 @@ pub proof fn stays_alone(
   require widened.size == ranked.size,
     every at, membership in widened {
       membership.extra_bits == ranked[at].extra_bits
-        and whole.group_of.get(membership.node) == grouping.group_of.get(ranked[at].node)
+        and (membership.extra_bits >= -0.000001
+          or (grouping.group_of.get(ranked[at].node) is some(home)
+            and whole.group_of.get(membership.node) is some(new_home)
+            and whole.group_of.count(group => group == new_home)
+              == grouping.group_of.count(group => group == home)))
     }
-
-  require every group in 0..grouping.group_count {
-    whole.group_of.count(other => other == group)
-      == grouping.group_of.count(other => other == group)
-  }
 
   require only_forced_would_move(ranked, grouping.group_of, is_forced)
   claim only_forced_would_move(widened, whole.group_of, is_forced)

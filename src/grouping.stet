@@ -1,7 +1,8 @@
 // A division of the nodes into groups that are numbered from 0.
 
+import ./layout { Layout }
 import ./pins { Pins }
-import ./roster { Roster, kept_among }
+import ./roster { kept_among }
 
 pub type Grouping { pub readonly group_of: List<Size>, pub readonly group_count: Size }
   claim every group in @group_of { group < @group_count }
@@ -41,30 +42,38 @@ pub fn Grouping.finest(pins: Pins) -> Grouping {
   Grouping(labels, pins)
 }
 
-// Turns a grouping of a roster's places into one of all its nodes. The idle group is the last.
-pub fn Grouping.widen(self, roster: Roster) -> Grouping {
-  proved require @group_of.size == roster.nodes.size
-  claim result.group_count == @group_count + roster.idle_group_count()
-  claim result.group_of.size == roster.place_of.size
-  claim result.group_of.filter(group => group != @group_count) == @group_of
-  claim roster.has_idle_group() or result == self
-  claim every group in 0..@group_count {
-    result.group_of.count(other => other == group) == @group_of.count(other => other == group)
+// Turns a search's grouping into the answer's. A node that was set aside goes where it's pinned, or
+// else to the idle group, which is the last.
+pub fn Grouping.widen(self, layout: Layout) -> Grouping {
+  proved require layout.kept_pins.hold_in(@group_of) and layout.numbers.size <= @group_count
+  claim result.group_count == @group_count + layout.idle_group_count()
+  claim layout.pins.hold_in(result.group_of)
+  claim layout.roster.leaves_any_out() or result.group_of == @group_of
+  claim every group in layout.numbers.size..@group_count {
+    result.group_of.count(other => other == group + layout.idle_names)
+      == @group_of.count(other => other == group)
   }
 
-  claim every node, kept in roster.place_of {
-    result.group_of[node] == if kept is some(place) { @group_of[place] } else { @group_count }
-  }
+  claim every node in 0..result.group_of.size { result.group_of[node] == @widened(layout, node) }
 
   var group_of = List<Size>()
-  for node, kept in roster.place_of {
-    invariant group_of.filter(group => group != @group_count)
-      == @group_of[..kept_among(roster.place_of[..node])]
+  for node in 0..layout.roster.place_of.size {
+    invariant group_of.size == node
+    invariant every earlier, group in group_of { group == @widened(layout, earlier) }
+    invariant every group in layout.numbers.size..@group_count {
+      group_of.count(other => other == group + layout.idle_names)
+        == @group_of[..kept_among(layout.roster.place_of[..node])].count(other => other == group)
+    }
 
-    group_of.push(if kept is some(place) { @group_of[place] } else { @group_count })
+    group_of.push(@widened(layout, node))
   }
 
-  Grouping { group_of, group_count: @group_count + roster.idle_group_count() }
+  Grouping { group_of, group_count: @group_count + layout.idle_group_count() }
+}
+
+fn Grouping.widened(self, layout: Layout, node: Size) -> Size {
+  if layout.roster.place_of[node] is some(place) { return layout.number(@group_of[place]) }
+  layout.pins.group_of[node] else Size(@group_count + layout.idle_names)
 }
 
 pub fn Grouping.sizes(self) -> List<Size> {

@@ -21,6 +21,7 @@ pub type Pins {
   numbers: Map<Text, Size>,
 }
   claim every name: Text { @numbers.get(name) == @names.find(name) }
+  claim every group, name in @names { @names.find(name) == some(group) }
   claim every pinned in @group_of {
     if pinned is some(group) { group < @names.size }
   }
@@ -35,15 +36,7 @@ pub fn Pins.empty(node_count: Size) -> Pins {
 pub fn Pins.new(node_count: Size, requested: [Pin]) -> Pins fails PinError {
   claim succeeds == are_valid(node_count, requested)
   claim if succeeds { result.group_of.size == node_count }
-  claim if succeeds {
-    every pin in requested { result.has(pin) }
-  }
-
-  claim if succeeds {
-    every node in 0..node_count {
-      result.is_free(node) == requested.all(pin => pin.node != node)
-    }
-  }
+  claim if succeeds { result.are_just(requested) }
 
   var pins = Pins.empty(node_count)
   for at, pin in requested {
@@ -82,13 +75,7 @@ fn Pins.add(edit self, pin: Pin) fails PinError {
   @group_of[pin.node] = group
 }
 
-// Returns the pins for just these nodes, which are renumbered by their positions in the list.
-pub fn Pins.among(self, nodes: [Size]) -> Pins {
-  proved require every node, pinned in @group_of { pinned is none or nodes.has(node) }
-  claim result.names == @names and result.group_of == nodes.map(node => @group_of[node])
-
-  Pins { names: @names, group_of: nodes.map(node => @group_of[node]), numbers: @numbers }
-}
+pub fn Pins.number_of(self, name: Str) -> Size? { @numbers.get(name) }
 
 pub fn Pins.is_free(self, node: Size) -> Bool { @group_of[node] is none }
 
@@ -98,6 +85,13 @@ pub spec fn are_valid(node_count: Int, requested: [Pin]) -> Bool {
     0 <= pin.node < node_count
       and every other in requested { other.node != pin.node or other.group == pin.group }
   }
+}
+
+// Whether it has each of these pins, and no other node is pinned.
+pub spec fn Pins.are_just(self, requested: [Pin]) -> Bool {
+  has_all = every pin in requested { @has(pin) }
+  has_all
+    and every node in 0..@group_of.size { @is_free(node) == requested.all(pin => pin.node != node) }
 }
 
 pub spec fn Pins.has(self, pin: Pin) -> Bool {

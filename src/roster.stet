@@ -1,7 +1,6 @@
 // The nodes that a search sees, once any idle ones have been set aside.
 
 import ./network { Network }
-import ./pins { Pins }
 
 // A node that's kept has a place. The places are numbered from 0, in the order of the nodes.
 pub type Roster {
@@ -33,19 +32,13 @@ pub fn Roster.new(is_kept: [Bool]) -> Roster {
 
 pub fn Roster.of_all(node_count: Size) -> Roster { Roster(List.filled(node_count, true)) }
 
-// Sets aside the nodes that have no edge. One that's pinned is kept, to be in its pin's group.
-pub fn Roster.without_idle(network: Network, pins: Pins) -> Roster {
-  proved require pins.group_of.size == network.node_count
+pub fn Roster.without_idle(network: Network) -> Roster {
   claim result.place_of.size == network.node_count
-  claim every node, kept in result.place_of {
-    (kept is none) == (pins.is_free(node) and is_idle(network.edges, node))
-  }
+  claim every node, kept in result.place_of { (kept is none) == is_idle(network.edges, node) }
 
-  var is_kept = pins.group_of.map(group => group is not none)
+  var is_kept = List.filled(network.node_count, false)
   for at, (from, to) in network.edges {
-    invariant every node, kept in is_kept {
-      kept == not (pins.is_free(node) and is_idle(network.edges[..at], node))
-    }
+    invariant every node, kept in is_kept { kept == not is_idle(network.edges[..at], node) }
 
     is_kept[from] = true
     is_kept[to] = true
@@ -54,18 +47,20 @@ pub fn Roster.without_idle(network: Network, pins: Pins) -> Roster {
   Roster(is_kept)
 }
 
-// There's no idle group if it would be empty.
-pub fn Roster.has_idle_group(self) -> Bool {
+pub fn Roster.leaves_any_out(self) -> Bool {
   claim result == @place_of.any(kept => kept is none)
 
   @nodes.size < @place_of.size
 }
 
-pub fn Roster.idle_group_count(self) -> Size { Int(@has_idle_group()) }
+pub proof fn Roster.keeps_numbers(self) {
+  require not @leaves_any_out()
+  claim @nodes.size == @place_of.size and every place, node in @nodes { node == place }
+}
 
 // Returns the network with its places for nodes, or none if that's the same network.
 pub fn Roster.narrow(self, network: Network) -> Network? {
-  claim (result is not none) == @has_idle_group()
+  claim (result is not none) == @leaves_any_out()
   claim if result is some(rest) {
     rest.direction == network.direction
       and rest.node_count == @nodes.size
@@ -79,7 +74,7 @@ pub fn Roster.narrow(self, network: Network) -> Network? {
     rest.rows()?.map(row => row.2) == network.rows()?.map(row => row.2)
   }
 
-  if not @has_idle_group() { return none }
+  if not @leaves_any_out() { return none }
   if network.rows() is some(rows) {
     placed = rows.map(((from, to, amount)) => (@place(from), @place(to), amount))
     return Network.with_amounts(network.direction, @nodes.size, placed) catch _ {

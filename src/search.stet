@@ -341,6 +341,7 @@ pub proof fn Search.only_limit_keeps_alone(self, best: Grouping, ranked: [Member
     membership.extra_bits >= -negligible_bits
       or (best.group_count == @fewest
         and @fewest > max(@pins.names.size, 1)
+        and best.group_of[membership.node] >= @pins.names.size
         and best.group_of.count(group => group == best.group_of[membership.node]) == 1)
   }
 

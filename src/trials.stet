@@ -82,7 +82,7 @@ pub spec fn Trials.has_no_gap_beside(self, group_count: Int) -> Bool {
 
 fn Trials.group_counts(self) -> List<Size> { @fits.map(fit => fit.grouping.group_count) }
 
-// Lists the trials from the fewest groups to the most. Each also counts the idle group, if any.
+// Lists the trials from the fewest groups to the most. Each also counts the groups of idle nodes.
 pub fn Trials.summary(self, idle_groups: Size = 0) -> List<Trial> {
   claim every fit in @fits {
     any trial in result { reports(trial, fit, idle_groups) }

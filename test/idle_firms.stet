@@ -56,7 +56,10 @@ fn check_pins(register: Network, seed: Int) {
   check((farm.bits - 14_926.1).abs() <= 1.0, "idle farms aren't described")
 
   plain = found(Network(:directed, active_count, register.edges), pinning([0], "farm"), seed)
-  check(farm.tried == plain.tried and farm.least_certain == plain.least_certain, "they change nothing")
+  check(
+    farm.tried == plain.tried and farm.least_certain == plain.least_certain,
+    "they change nothing",
+  )
 }
 
 fn main() {
