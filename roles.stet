@@ -7,6 +7,7 @@ import random { Rng }
 
 import ./src/amounts as summing { count_amounts }
 import ./src/certainty
+import ./src/described { describes_two_groups, is_described, is_layout_for }
 import ./src/description { Codebook }
 import ./src/grouping { Grouping }
 import ./src/layout { Layout }
@@ -278,7 +279,11 @@ pub fn find(network: Network, edit rng: Rng, options: Options = Options {}) -> R
   whole = best.grouping.widen(layout)
   tried = trials.summary(idle_groups)
   least_certain = certainty.widen_ranking(ranked, layout)
-  prove describes_two_groups(network, options, whole.group_of) == (best.grouping.group_count > 1)
+  proof described.counts_described_groups(network, options, layout, best.grouping, whole)
+  proof described.names_have_described_pins(network, options, layout, best.grouping, whole)
+  proof described.runners_up_are_described(
+    network, options, layout, best.grouping, ranked, whole, least_certain,
+  )
   prove every node, kept in layout.roster.place_of {
     least_certain.count(membership => membership.node == node) == Int(
       best.grouping.group_count > 1
@@ -296,6 +301,7 @@ pub fn find(network: Network, edit rng: Rng, options: Options = Options {}) -> R
 
   proof search.only_limit_keeps_alone(best.grouping, ranked)
   proof certainty.stays_alone(
+    layout,
     best.grouping,
     ranked,
     whole,
@@ -315,30 +321,6 @@ pub fn find(network: Network, edit rng: Rng, options: Options = Options {}) -> R
     least_certain,
     idle_group: if layout.has_idle_group { Size(whole.group_count - 1) } else { none },
   }
-}
-
-// Whether the description has this node, because it has an edge or nothing is set aside.
-spec fn is_described(network: Network, options: Options, node: Int) -> Bool {
-  not (options.set_idle_aside and is_idle(network.edges, node))
-}
-
-spec fn describes_two_groups(network: Network, options: Options, group_of: [Size]) -> Bool {
-  any node, group in group_of {
-    any other, other_group in group_of {
-      group != other_group
-        and is_described(network, options, node)
-        and is_described(network, options, other)
-    }
-  }
-}
-
-// Whether the layout has just the caller's pins, and a place for just the nodes that are described.
-spec fn is_layout_for(network: Network, options: Options, layout: Layout) -> Bool {
-  layout.roster.place_of.size == network.node_count
-    and layout.pins.are_just(options.pins)
-    and every node, kept in layout.roster.place_of {
-      (kept is not none) == is_described(network, options, node)
-    }
 }
 
 // Returns the limits for the search. The caller's limits and the error also count `idle_groups`.

@@ -44,9 +44,7 @@ pub fn rank_memberships(codebook: Codebook, pins: Pins, grouping: Grouping) -> L
 
 // Turns a search's ranking into the answer's, which has other numbers for its nodes and groups.
 pub fn widen_ranking(ranked: [Membership], layout: Layout) -> List<Membership> {
-  claim result.size == ranked.size
-  claim every at, membership in ranked { identical(result[at], membership.widen(layout)) }
-
+  claim is_widened(ranked, layout, result)
   claim every node, kept in layout.roster.place_of {
     result.count(membership => membership.node == node)
       == if kept is some(place) { ranked.count(membership => membership.node == place) } else { 0 }
@@ -59,25 +57,30 @@ fn Membership.widen(self, layout: Layout) -> Membership {
   Membership { ..self, node: layout.roster.nodes[@node], runner_up: layout.number(@runner_up) }
 }
 
+pub spec fn is_widened(ranked: [Membership], layout: Layout, widened: [Membership]) -> Bool {
+  widened.size == ranked.size and every at, membership in widened {
+    layout.roster.nodes.get(ranked[at].node) == some(membership.node)
+      and membership.runner_up == layout.number(ranked[at].runner_up)
+      and membership.certainty == ranked[at].certainty
+      and membership.extra_bits == ranked[at].extra_bits
+  }
+}
+
 // A node that's alone in its group is still alone once the idle nodes are back.
 pub proof fn stays_alone(
+  layout: Layout,
   grouping: Grouping,
   ranked: [Membership],
   whole: Grouping,
   widened: [Membership],
   is_forced: Bool,
 ) {
-  require widened.size == ranked.size,
-    every at, membership in widened {
-      membership.extra_bits == ranked[at].extra_bits
-        and (membership.extra_bits >= -0.000001
-          or (grouping.group_of.get(ranked[at].node) is some(home)
-            and whole.group_of.get(membership.node) is some(new_home)
-            and whole.group_of.count(group => group == new_home)
-              == grouping.group_of.count(group => group == home)))
-    }
-
+  require grouping.widens_to(layout, whole), is_widened(ranked, layout, widened)
   require only_forced_would_move(ranked, grouping.group_of, is_forced)
+  require every membership in ranked {
+    membership.extra_bits >= -0.000001 or grouping.group_of[membership.node] >= layout.numbers.size
+  }
+
   claim only_forced_would_move(widened, whole.group_of, is_forced)
 
   prove every at, membership in widened {
@@ -90,6 +93,9 @@ pub proof fn stays_alone(
     prove ranked[at].extra_bits < -0.000001
     spec home = grouping.group_of[ranked[at].node]
     prove grouping.group_of.count(group => group == home) == 1
+    prove layout.numbers.size <= home < grouping.group_count
+    prove whole.group_of[membership.node] == home + layout.idle_names
+    prove whole.group_of.count(group => group == home + layout.idle_names) == 1
   }
 }
 

@@ -46,14 +46,8 @@ pub fn Grouping.finest(pins: Pins) -> Grouping {
 // else to the idle group, which is the last.
 pub fn Grouping.widen(self, layout: Layout) -> Grouping {
   proved require layout.kept_pins.hold_in(@group_of) and layout.numbers.size <= @group_count
-  claim result.group_count == @group_count + layout.idle_group_count()
-  claim layout.pins.hold_in(result.group_of)
+  claim @widens_to(layout, result)
   claim layout.roster.leaves_any_out() or result.group_of == @group_of
-  claim every group in layout.numbers.size..@group_count {
-    result.group_of.count(other => other == group + layout.idle_names)
-      == @group_of.count(other => other == group)
-  }
-
   claim every node in 0..result.group_of.size { result.group_of[node] == @widened(layout, node) }
 
   var group_of = List<Size>()
@@ -68,12 +62,40 @@ pub fn Grouping.widen(self, layout: Layout) -> Grouping {
     group_of.push(@widened(layout, node))
   }
 
+  prove layout.pins.hold_in(group_of)
+  prove every group in 0..layout.pins.names.size { group_of.has(group) }
+  prove every group in layout.pins.names.size..@group_count + layout.idle_names {
+    group_of.has(group)
+  } by {
+    prove @group_of.has(group - layout.idle_names)
+    prove @group_of.count(other => other == group - layout.idle_names) > 0
+  }
+
+  prove if layout.has_idle_group { group_of.has(@group_count + layout.idle_names) }
   Grouping { group_of, group_count: @group_count + layout.idle_group_count() }
 }
 
 fn Grouping.widened(self, layout: Layout, node: Size) -> Size {
   if layout.roster.place_of[node] is some(place) { return layout.number(@group_of[place]) }
   layout.pins.group_of[node] else Size(@group_count + layout.idle_names)
+}
+
+// Whether `whole` has these groups under the layout's numbers, and those with no name are no
+// larger.
+pub spec fn Grouping.widens_to(self, layout: Layout, whole: Grouping) -> Bool {
+  fits = layout.kept_pins.hold_in(@group_of)
+    and layout.pins.hold_in(whole.group_of)
+    and layout.numbers.size <= @group_count
+    and whole.group_count == @group_count + layout.idle_group_count()
+
+  keeps_sizes = every group in layout.numbers.size..@group_count {
+    whole.group_of.count(other => other == group + layout.idle_names)
+      == @group_of.count(other => other == group)
+  }
+
+  fits and keeps_sizes and every place, node in layout.roster.nodes {
+    whole.group_of[node] == layout.number(@group_of[place])
+  }
 }
 
 pub fn Grouping.sizes(self) -> List<Size> {

@@ -57,8 +57,8 @@ pub fn Search.run(self, patience: Size, edit rng: Rng) -> Trials {
     misses = if is_progress(before, trials.best().bits) { 0 } else { misses + 1 }
   }
 
-  @fill_gaps(edit trials, :warm, edit rng)
-  @polish(edit trials, edit rng)
+  @tidy(edit trials, edit rng)
+  prove covers_all_measured(trials) and @measures_all_built()
   @seek_small_roles(edit trials, patience, edit rng)
   trials
 }
@@ -74,13 +74,19 @@ fn Search.seek_small_roles(self, edit trials: Trials, patience: Size, edit rng: 
 
     before = trials.best().bits
     @sift(edit trials, edit rng)
-    if trials.best().bits < before {
-      @fill_gaps(edit trials, :warm, edit rng)
-      @polish(edit trials, edit rng)
-    }
-
+    prove @loses_nothing(old trials, trials)
+    if trials.best().bits < before { @tidy(edit trials, edit rng) }
     misses = if is_progress(before, trials.best().bits) { 0 } else { misses + 1 }
   }
+}
+
+fn Search.tidy(self, edit trials: Trials, edit rng: Rng) {
+  proved require @is_sound(trials)
+  claim @is_sound(trials) and @loses_nothing(old trials, trials)
+  claim Search.polish called
+
+  @fill_gaps(edit trials, :warm, edit rng)
+  @polish(edit trials, edit rng)
 }
 
 // Sweeps skip a node that's alone, and may price only a sample of the groups. So this ranks the
@@ -163,28 +169,54 @@ fn Search.retry(self, edit trials: Trials, goal: Goal, edit rng: Rng) {
   @rejoin(edit trials, split, best.group_count, goal.kind, edit rng)
 }
 
-// Uses every sieve at once, since a chain's small tiers may only pay if several come out together.
 fn Search.sift(self, edit trials: Trials, edit rng: Rng) {
   proved require @is_sound(trials)
   claim @is_sound(trials) and @loses_nothing(old trials, trials)
 
-  var split = copy trials.best().grouping
-  group_count = split.group_count
+  best = trials.best().grouping
+  pieces = @sifted(edit trials, best, edit rng)
+  fewer = @merge_to(edit trials, pieces, best.group_count + max_sifted_pieces, edit rng)
+  prove @loses_nothing(old trials, trials)
+  @rejoin(edit trials, fewer, best.group_count, :warm, edit rng)
+}
+
+// Uses every sieve at once, since a chain's small tiers may only pay if several come out together.
+fn Search.sifted(self, edit trials: Trials, start: Grouping, edit rng: Rng) -> Grouping {
+  proved require @is_sound(trials) and @pins.hold_in(start.group_of)
+  claim @is_sound(trials) and @loses_nothing(old trials, trials)
+  claim @pins.hold_in(result.group_of)
+
+  var grouping = start
   for sieve in Sieve.all {
     invariant @is_sound(trials) and @loses_nothing(old trials, trials)
 
-    split = sift_groups(@codebook, @pins, split, sieve, edit rng)
-    @consider(edit trials, split)
+    grouping = sift_groups(@codebook, @pins, grouping, sieve, edit rng)
+    @consider(edit trials, grouping)
   }
 
-  while split.group_count > group_count + max_sifted_pieces {
+  grouping
+}
+
+// Unlike `shrink_to`, it makes no sweeps.
+fn Search.merge_to(
+  self,
+  edit trials: Trials,
+  start: Grouping,
+  count: Size,
+  edit rng: Rng,
+) -> Grouping {
+  proved require @is_sound(trials) and @pins.hold_in(start.group_of)
+  claim @is_sound(trials) and @loses_nothing(old trials, trials)
+  claim @pins.hold_in(result.group_of)
+
+  var grouping = start
+  while grouping.group_count > count {
     invariant @is_sound(trials) and @loses_nothing(old trials, trials)
 
-    split = merge_groups(@codebook, @pins, split, group_count + max_sifted_pieces, edit rng)
-    @consider(edit trials, split)
+    grouping = @merge(edit trials, grouping, count, edit rng)
   }
 
-  @rejoin(edit trials, split, group_count, :warm, edit rng)
+  grouping
 }
 
 // Settles the pieces that so many groups were split into, and merges them down to one group fewer.
@@ -270,12 +302,27 @@ fn Search.shrink(
   claim @is_sound(trials) and @loses_nothing(old trials, trials)
   claim @pins.hold_in(result.group_of)
 
-  merged = merge_groups(@codebook, @pins, start, lowest, edit rng)
-  @consider(edit trials, merged)
+  merged = @merge(edit trials, start, lowest, edit rng)
 
   // While the table has more cells than there are edges, hot sweeps are slow and find little.
   is_sparse = merged.group_count * merged.group_count > @codebook.network.described_edges().size
   if kind is :hot and is_sparse { merged } else { @settle(edit trials, merged, kind, edit rng) }
+}
+
+fn Search.merge(
+  self,
+  edit trials: Trials,
+  start: Grouping,
+  lowest: Size,
+  edit rng: Rng,
+) -> Grouping {
+  proved require @is_sound(trials) and @pins.hold_in(start.group_of)
+  claim @is_sound(trials) and @loses_nothing(old trials, trials)
+  claim @pins.hold_in(result.group_of)
+
+  merged = merge_groups(@codebook, @pins, start, lowest, edit rng)
+  @consider(edit trials, merged)
+  merged
 }
 
 // The sweeps explore, so the result may be longer than the start.

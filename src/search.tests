@@ -180,8 +180,7 @@ test "the retries end after `patience` misses in a row, and a gain starts the co
     expect is_progress(before, stepped.best().bits) == (done == 1)
   }
 
-  search.fill_gaps(edit stepped, :warm, edit stepped_rng)
-  search.polish(edit stepped, edit stepped_rng)
+  search.tidy(edit stepped, edit stepped_rng)
   search.seek_small_roles(edit stepped, patience, edit stepped_rng)
   expect search.run(patience, edit rng) == stepped and rng.next() == stepped_rng.next()
 }
@@ -203,9 +202,7 @@ test "the siftings end after `patience` misses in a row, and a gain starts the c
     before = stepped.best().bits
     search.sift(edit stepped, edit stepped_rng)
     expect is_progress(before, stepped.best().bits) == (done == 0)
-    if stepped.best().bits == before { continue }
-    search.fill_gaps(edit stepped, :warm, edit stepped_rng)
-    search.polish(edit stepped, edit stepped_rng)
+    if stepped.best().bits < before { search.tidy(edit stepped, edit stepped_rng) }
   }
 
   search.seek_small_roles(edit trials, patience, edit rng)
