@@ -1,0 +1,20 @@
+// Checks chains of five tiers whose second and fourth are hubs, with a large tier between them.
+// Those two look alike, and differ only in the end tier that each links to.
+// slow/uneven_roles.stet runs more draws.
+
+import random { Rng }
+
+import ./planted { Planted, are_misses_rare, chain }
+
+pub fn draw_wide_middle(edit rng: Rng) -> Planted {
+  sizes = [(60, 450), (60, 150), (800, 2000), (60, 150), (60, 450)].map(
+    ((least, most)) => rng.between(least, most)
+  )
+  density = rng.between(3, 5)
+  links = List.filled_by(4, tier => density * max(sizes[tier], sizes[tier + 1]))
+  chain(sizes, links, start: rng.between(1, 1_000_000))
+}
+
+fn main() -> u8 {
+  if are_misses_rare("chains with a wide middle", 15, draw_wide_middle) { 0 } else { 1 }
+}
