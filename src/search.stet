@@ -22,6 +22,9 @@ const final_sweeps = 30
 // Warm sweeps among more are slow, and can melt a small network's roles.
 const max_sifted_pieces = 12
 
+// A chain that has folded leaves no more groups than this.
+const max_folded_groups = 4
+
 // The retries take turns to look for these.
 table Goal    | cut: Cut   | kind: Sweep {
   cores       | :by_degree | :warm
@@ -74,6 +77,8 @@ fn Search.seek_small_roles(self, edit trials: Trials, patience: Size, edit rng: 
 
     before = trials.best().bits
     @sift(edit trials, edit rng)
+    prove @loses_nothing(old trials, trials)
+    if trials.best().grouping.group_count <= max_folded_groups { @unfold(edit trials, edit rng) }
     prove @loses_nothing(old trials, trials)
     if trials.best().bits < before { @tidy(edit trials, edit rng) }
     misses = if is_progress(before, trials.best().bits) { 0 } else { misses + 1 }
@@ -164,9 +169,31 @@ fn Search.retry(self, edit trials: Trials, goal: Goal, edit rng: Rng) {
   claim @is_sound(trials) and @loses_nothing(old trials, trials)
 
   best = trials.best().grouping
-  split = split_groups(@codebook.network, @pins, best, goal.cut, edit rng)
-  @consider(edit trials, split)
-  @rejoin(edit trials, split, best.group_count, goal.kind, edit rng)
+  pieces = @split(edit trials, best, goal.cut, edit rng)
+  @rejoin(edit trials, pieces, best.group_count, goal.kind, edit rng)
+}
+
+// Two tiers of hubs may differ only in the small tiers that they link to. Random pieces find that
+// once those have been cut from the rest by their degrees.
+fn Search.unfold(self, edit trials: Trials, edit rng: Rng) {
+  proved require @is_sound(trials)
+  claim @is_sound(trials) and @loses_nothing(old trials, trials)
+
+  best = trials.best().grouping
+  halves = @split(edit trials, best, :by_degree, edit rng)
+  pieces = @split(edit trials, halves, :at_random, edit rng)
+  prove @loses_nothing(old trials, trials)
+  @rejoin(edit trials, pieces, best.group_count, :warm, edit rng)
+}
+
+fn Search.split(self, edit trials: Trials, start: Grouping, cut: Cut, edit rng: Rng) -> Grouping {
+  proved require @is_sound(trials) and @pins.hold_in(start.group_of)
+  claim @is_sound(trials) and @loses_nothing(old trials, trials)
+  claim @pins.hold_in(result.group_of)
+
+  pieces = split_groups(@codebook.network, @pins, start, cut, edit rng)
+  @consider(edit trials, pieces)
+  pieces
 }
 
 fn Search.sift(self, edit trials: Trials, edit rng: Rng) {

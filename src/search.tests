@@ -201,6 +201,7 @@ test "the siftings end after `patience` misses in a row, and a gain starts the c
   for done in 0..=patience {
     before = stepped.best().bits
     search.sift(edit stepped, edit stepped_rng)
+    search.unfold(edit stepped, edit stepped_rng)
     expect is_progress(before, stepped.best().bits) == (done == 0)
     if stepped.best().bits < before { search.tidy(edit stepped, edit stepped_rng) }
   }
