@@ -42,13 +42,7 @@ pub proof fn counts_described_groups(
   require is_layout_for(network, options, layout), grouping.widens_to(layout, whole)
   claim describes_two_groups(network, options, whole.group_of) == (grouping.group_count > 1)
 
-  if grouping.group_count > 1 {
-    prove grouping.group_of.has(0) and grouping.group_of.has(1)
-    spec first = layout.roster.nodes[grouping.group_of.find(0) else 0]
-    spec second = layout.roster.nodes[grouping.group_of.find(1) else 0]
-    prove whole.group_of[first] != whole.group_of[second]
-    prove is_described(network, options, first) and is_described(network, options, second)
-  }
+  if grouping.group_count > 1 { prove grouping.group_of.has(0) and grouping.group_of.has(1) }
 }
 
 pub proof fn names_have_described_pins(
@@ -97,9 +91,6 @@ pub proof fn runners_up_are_described(
         group == membership.runner_up and is_described(network, options, node)
       }
   } by {
-    prove names_another_group(ranked[at], grouping.group_of, grouping.group_count)
     prove grouping.group_of.has(ranked[at].runner_up)
-    spec member = layout.roster.nodes[grouping.group_of.find(ranked[at].runner_up) else 0]
-    prove whole.group_of[member] == membership.runner_up and is_described(network, options, member)
   }
 }
