@@ -27,6 +27,9 @@ None.
     others share a group, or their lengths or ranking. They get what they would, with the same random
     numbers, if I took out every idle node and its pins, and renumbered the rest in order. Only the
     groups' numbers may differ.
+12. An undirected chain of five tiers, equal or unequal, is missed in at most one run in 100 at the
+    default options, if its links are plain: each tier links only to its neighbors, with three or more
+    edges for each node of the larger of the two.
 
 ## Other rules
 - The description is the degree-corrected microcanonical block model (Peixoto, 2017), with a histogram
@@ -44,8 +47,9 @@ None.
 - A pin names its group by text. Different names are different groups, which are never merged.
 - What's tried is each whole grouping that the search builds. Pricing a move isn't.
 - A node that only `min_groups` keeps alone is in `least_certain`, priced as if it could move.
-- An undirected chain of five tiers is missed in at most one run in 100 at the default patience, and
-  more patience cures a miss.
+- More patience cures a missed chain of five tiers.
+- A small core, a small closed circle, and clubs whose dealings with each other are 100 times as large
+  are found at the default options. Pinning a core or a circle to a name doesn't bring strangers into it.
 - The fewest and the most groups that are allowed are always tried.
 - A network with no nodes has no groups, and a description of 0 bits.
 - A pin may be repeated. Pinned nodes are described like any others, so `bits` can be compared between

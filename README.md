@@ -41,19 +41,19 @@ To avoid that, give each edge an amount of 1, [as for a ledger](#a-ledger).
 | `find` returns | |
 |-|-|
 | `group_of[node]`, `group_count`, `members(group)` | The groups, numbered from 0. Named groups come first, and the rest are in the order of their first nodes, except that an idle group is last. |
-| `idle_group` | The group of the nodes that were [set aside](#idle-nodes), or `none` if there are none. |
+| `idle_group` | The group of the nodes that were [set aside](#idle-nodes) and have no pin, or `none` if there are none. |
 | `names` | The names of the first groups, in the order that the pins first give them. |
 | `links.between(from, to)` | The number of edges from one group to another. An undirected table is symmetric, and counts an edge inside a group once. |
 | `amounts` | The amounts and bands between the groups, or `none` if the network has no amounts. See below. |
-| `least_certain` | The nodes that aren't pinned or set aside, least certain first. Each has its `certainty` from 0 to 1, its `runner_up` group, and the `extra_bits` that moving there would cost. With one group besides any idle group, it's empty. |
+| `least_certain` | The nodes that aren't pinned or set aside, least certain first. Each has its `certainty` from 0 to 1, its `runner_up` group, and the `extra_bits` that moving there would cost. It's empty if all the nodes that aren't set aside are in one group. |
 | `bits`, `tried` | The length of the description, and the shortest that was found for each number of groups. |
 
 | Option | Default | |
 |-|-|-|
 | `pins` | `[]` | Keeps nodes in named groups, which other nodes may join. Different names are different groups. |
 | `min_groups`, `max_groups` | No limit | Limits the number of groups. Make them equal to fix it. |
-| `patience` | 2 | The search ends after this many retries in a row have gained next to nothing. The retries are what find cores. |
-| `set_idle_aside` | `false` | Gives the nodes that have no edges [a group of their own](#idle-nodes). |
+| `patience` | 2 | The search retries for large roles, and then for small ones. Each stage ends after this many retries in a row have gained next to nothing. The retries are what find cores, circles and clubs. |
+| `set_idle_aside` | `false` | Leaves the nodes that have no edges [out of the search](#idle-nodes). Those with no pin get a group of their own. |
 
 `Network` fails on an edge to a node that isn't there. `find` fails on a pin to such a node, on a node
 that's pinned to two groups, and on limits that the nodes and pins can't meet.
@@ -117,6 +117,9 @@ dealings. Otherwise idle nodes are described like any others. They may join a re
 called nearly certain, and many of them can make two roles merge. Leave it off if having no edges is
 evidence of a node's role, as on a fringe whose members seldom deal.
 
+**A long register is slow unless idle nodes are set aside.** A million nodes with 2,400 edges took
+about 16 minutes with the option off, and under a second with it on.
+
 ```stet
 import random
 import local/roles { Network, Options }
@@ -136,53 +139,70 @@ fn main() {
 }
 ```
 
-- The idle group is the last. It has no name, and has zeros in the tables of links, amounts and bands.
-  Nothing moves into or out of it, its nodes aren't ranked, and it's never a runner-up.
-- The other nodes get the groups, lengths and ranking that they would, with the same random numbers, if
-  you took the idle group's nodes out and renumbered the rest in order. The answer uses your own numbers.
-  Since the description leaves nodes out, don't compare `bits` with a run that has the option off.
-- It counts as one group in `group_count`, in `tried`, against `min_groups` and `max_groups`, and in a
-  `GroupLimitError`. So a limit of six leaves five for the others.
-- **A pinned node is never set aside.** An idle one stays in its pin's group, and is described like any
-  other, so it can affect the rest. Leave out its pin to have it set aside.
-- If no node is set aside, there's no idle group, and the answer is the same as with the option off.
+- The idle group has the idle nodes that aren't pinned, and there's none if it would be empty. It's the
+  last, has no name, and has zeros in the tables of links, amounts and bands. Nothing moves into or out
+  of it, its nodes aren't ranked, and it's never a runner-up.
+- A pinned idle node stays in its named group, but the description leaves it out. A name whose pinned
+  nodes are all idle is a group of just those nodes. It keeps its place among the names, and is
+  otherwise like the idle group.
+- The nodes with edges get the groups, lengths and ranking that they would, with the same random numbers,
+  if you took out every idle node and its pins, and renumbered the rest in order. Only the groups'
+  numbers may differ, and the answer uses your own numbers for nodes. Since the description leaves nodes
+  out, don't compare `bits` with a run that has the option off.
+- The idle group, and each name that has only idle nodes, counts as one group in `group_count`, in
+  `tried`, against `min_groups` and `max_groups`, and in a `GroupLimitError`. So with an idle group, a
+  limit of six leaves five for the others.
+- If no node is idle, the answer is the same as with the option off.
 
 ## What to expect
 
-- The search may miss the shortest description of all. Raise `patience`, or try other seeds and keep
-  the answer with the fewest `bits`. At the default patience, undirected chains of five tiers, with
-  250 to 1,500 nodes, were missed in 2 draws of 2,000, and a patience of 10 cured both. One chain of
-  500 nodes was found with all of 1,000 seeds ([slow/miss_rate.stet](slow/miss_rate.stet)). Chains of
-  four tiers of 100, with 500 edges between neighbors, were missed in 5 draws of 1,000, and cured
-  likewise. A miss is another number of groups, with a longer description than the tiers have.
-- Roles that differ only in their amounts are found most surely where some nodes' amounts are larger
-  than others'. It's harder where all have the same mix, and differ only in whom the large amounts go
-  to. Some such networks, with 2 to 10 roles and 500 to 6,000 nodes, were missed in most runs, chiefly
-  noisy directed ones and those with five roles or more. A patience of 10 cured some.
+- The search may miss the shortest description of all, and nothing in the answer says so. Raise
+  `patience`, or try other seeds and keep the answer with the fewest `bits`.
+- These were measured at the default options ([slow/uneven_roles.stet](slow/uneven_roles.stet)). A miss
+  is an answer that's over a bit longer than the planted roles.
+
+  | Drawn networks | Missed |
+  |-|-|
+  | Undirected chains of five tiers, each of 10 to 1,500 nodes | 0 of 500 |
+  | Such chains whose second and fourth tiers are hubs, around a large third | 2 of 300 |
+  | A core of 12 to 40, with a fringe of 500 to 4,000 | 0 of 200 |
+  | One to three circles of 6 to 12, among 500 to 4,000 others | 0 of 200 |
+  | Three to eight clubs, whose amounts among themselves are 100 times as large | 0 of 200 |
+
+  Of 2,000 chains of five equal tiers, none came back with another number of groups and a longer
+  description ([slow/miss_rate.stet](slow/miss_rate.stet)).
+- The search can still miss these, and then lumps roles together:
+  - Sparse roles that each link to all the others. Three undirected roles of 2,000, with 8,000 edges
+    between each two, were missed by 6 seeds of 10. Four of 1,000, with 4,000, were missed by all 10.
+  - A noisy ring of large amounts. Ten roles of 200 had 40,000 random rows, which were 100 times as large
+    if they led to the next role, except that 5% had the other amount. All 10 seeds missed them.
+  - Five tiers whose second and fourth are hubs of about one size, around a large third. The two such
+    chains that were missed above had tiers of 75, 135, 1,102, 139 and 68, and of 294, 126, 1,401, 133
+    and 344. They were missed by 19 and 14 seeds of 20, and a patience of 10 cured both misses.
 - Roles with too little evidence share a group, so a tiny network often has only one. In a chain of
   three small tiers, the first and the last may share one, since both deal only with the middle.
 - A certainty assumes that every other node stays where it is. It doesn't say how sure the groups
   themselves are.
 - You can't shorten an answer by more than a millionth of a bit by moving one node to another of its
-  groups, where your pins and limits allow that, and neither group is the idle one. This holds at any
-  `patience`.
+  groups, where your pins and limits allow that, and neither group has only nodes that are set aside.
+  This holds at any `patience`.
 - From about 100 million edges, or with amounts relations, a float can't hold a length to a millionth
   of a bit. Rounding may then price a tie as a saving, and `find` panics rather than break that rule.
   The size is an estimate, and hasn't been run.
 - `extra_bits` is below -0.000001 for just one kind of node: one that only
   `min_groups` keeps alone in its group. It tells you that you've forced a group too many.
 - The time depends on the network as well as its size, since the search goes on for as long as its
-  retries gain. On one core, ten clear tiers with 50,000 edges took about 7 seconds, and with 500,000
-  about 100 ([test/large_network.stet](test/large_network.stet)). Ten tiers with 500,000 edges whose
-  hubs link differently came out as 10 to 20 groups, and took 110 to 260 seconds, by the draw and the
-  machine's load ([slow/heavy_tails.stet](slow/heavy_tails.stet)). At that size, both used about
-  140 MB. These aren't upper limits. Lower `patience` to stop sooner.
+  retries gain. On one core, ten clear tiers with 50,000 edges took about 9 seconds, and with 500,000
+  about 110 ([test/large_network.stet](test/large_network.stet)). Ten tiers with 500,000 edges whose
+  hubs link differently came out as 20 groups, and took about 240 seconds
+  ([slow/heavy_tails.stet](slow/heavy_tails.stet)). At that size, they used 150 to 170 MB. These aren't
+  upper limits. Lower `patience` to stop sooner. Where there are only a few groups, about two thirds of the
+  time goes to seeking small roles.
 - Ranking the nodes prices each in every group, and is repeated until it finds no better move. So
   it's slow if limits or pins force many groups: 16,000 nodes in 1,000 groups took about a minute.
-- With random amounts in six bands, such networks took from 0.9 to 1.7 times as long as their relations
-  did without amounts, and the largest used about 170 MB
-  ([slow/ledger_times.stet](slow/ledger_times.stet)). For the hubs, that's the mean of four seeds. One
-  took three times as long, since it went on to 20 groups, and without amounts it stopped at 10.
+- With random amounts in six bands, the clear tiers took about 1.5 times as long as without amounts, and
+  the larger used about 180 MB. The 1,000 groups took about 1.9 times as long
+  ([slow/ledger_times.stet](slow/ledger_times.stet)).
 - Further rows in a relation are only added up: 20 million took about 3 seconds and 1.3 GB.
 - Nodes that are set aside aren't searched: 100 million added about 2 seconds and 3 GB. The rest of the
   network is copied, so 20 million rows then took about 2 GB.
@@ -206,8 +226,9 @@ Whenever `find` returns an answer:
 - The bands rise, and each begins at the smallest relation's amount times a power of 4. Each holds a
   relation, and every relation is in one.
 - Every pinned node is in the group that has its pin's name.
-- With `set_idle_aside`, just the nodes with no edge and no pin are set aside. Without it, none are. The
-  idle group is the last, has no name and is never a `runner_up`.
+- With `set_idle_aside`, the idle group has just the nodes with no edge and no pin. Without it, there's
+  none. The idle group is the last, has no name and is never a `runner_up`.
+- With `set_idle_aside`, a name whose pinned nodes are all idle has just those, and is never a `runner_up`.
 - The number of groups is within `min_groups` and `max_groups`.
 - The number of groups and its length are in `tried`, and nothing in `tried` is shorter. A tie goes to
   fewer groups, and `tried` has each number once, in rising order.
@@ -216,11 +237,12 @@ Whenever `find` returns an answer:
 - No grouping that the search built, with a number of groups that it allows, is shorter than what
   `tried` gives for that number. It builds one at the end of each step, such as a round of merges. The
   states partway through a step don't count.
-- `bits` is what the package's formula gives for your network and the groups returned. Any nodes that
-  were set aside are first taken out of both, and the rest are renumbered in order.
-- `least_certain` has just the nodes that aren't pinned or set aside, once each. It's empty if there's
-  only one group, not counting an idle one. It's in order of `certainty`, and equal certainties are in
-  order of `extra_bits`. A `runner_up` is never the node's own group.
+- `bits` is what the package's formula gives for your network and the groups returned. With
+  `set_idle_aside`, every idle node, pinned or not, is first taken out of both, and the rest are
+  renumbered in order.
+- `least_certain` has just the nodes that aren't pinned or set aside, once each. It's empty if all
+  the nodes that aren't set aside are in one group. It's in order of `certainty`, and equal certainties
+  are in order of `extra_bits`. A `runner_up` is never the node's own group.
 - No `extra_bits` is below -0.000001, unless its node is alone and there are just `min_groups` groups.
   This rule is checked on every call: `find` moves nodes until it holds, and panics if that doesn't help.
 
@@ -239,9 +261,9 @@ a saving but don't shorten the description.
 
 - That `find` does return for valid input, and repeats for the same seed.
 - That the unit, the rows' order and direction, and how they're split don't change an answer.
-- That setting idle nodes aside gives the answer, or the range in a refusal, that taking them out by hand
-  would, and so that listing more of them changes nothing for the others. That five tiers are found among
-  99,500 idle firms ([test/idle_firms.stet](test/idle_firms.stet)).
+- That setting idle nodes aside gives the answer, or the range in a refusal, that taking them and their
+  pins out by hand would, and so that listing or pinning more of them changes nothing for the others.
+  That five tiers are found among 99,500 idle firms ([test/idle_firms.stet](test/idle_firms.stet)).
 - That it allows every number of groups that your limits, nodes and pins do.
 - That both limits are tried, which is what makes sure of the numbers next to the answer, and that
   `patience` ends the retries.
@@ -259,4 +281,6 @@ a saving but don't shorten the description.
 - That planted tiers, cores and communities are found, and that a random network gets one group.
 - That roles which differ only in their amounts are found, and tiers whose relations have many rows
   ([test/ledgers.stet](test/ledgers.stet)).
-- That at most one undirected chain of five tiers in 100 is missed, and that retries unfold one.
+- That at most one undirected chain of five tiers in 100 is missed, equal or unequal, and that retries
+  unfold one.
+- That small cores and closed circles are found, pinned or not, and clubs with large amounts.

@@ -35,7 +35,7 @@ pub data Options {
   pins: List<Pin> = [],
   min_groups: Size = 0,
   max_groups: Size? = none,
-  // The search ends after this many retries in a row have gained next to nothing.
+  // Each stage of the search ends after this many retries in a row have gained next to nothing.
   patience: Size = 2,
   // Leaves the nodes that have no edge out of the description. Those with no pin get a last group.
   set_idle_aside: Bool = false,
