@@ -15,6 +15,18 @@ pub fn draw_wide_middle(edit rng: Rng) -> Planted {
   chain(sizes, links, start: rng.between(1, 1_000_000))
 }
 
+// The hardest have two tiers of hubs that are as large as each other.
+pub fn draw_twin_hubs(edit rng: Rng) -> Planted {
+  (end, hubs, middle) = (rng.between(250, 350), rng.between(125, 145), rng.between(1300, 1500))
+  links = [4 * end, 4 * middle, 4 * middle, 4 * end]
+  chain([end, hubs, middle, hubs, end], links, start: rng.between(1, 1_000_000))
+}
+
 fn main() -> u8 {
-  if are_misses_rare("chains with a wide middle", 15, draw_wide_middle) { 0 } else { 1 }
+  results = [
+    are_misses_rare("chains with a wide middle", 15, draw_wide_middle),
+    are_misses_rare("chains with twin hubs", 5, draw_twin_hubs),
+  ]
+
+  if results.has(false) { 1 } else { 0 }
 }
