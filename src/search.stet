@@ -17,6 +17,7 @@ import ./trials { Fit, Trials }
 const exploring_sweeps = 10
 const cold_sweeps = 2
 const final_sweeps = 30
+const stirring_rounds = 6
 
 // A sifting's pieces are merged until they're this many more than the groups that they came from.
 // Warm sweeps among more are slow, and can melt a small network's roles.
@@ -183,7 +184,25 @@ fn Search.unfold(self, edit trials: Trials, edit rng: Rng) {
   halves = @split(edit trials, best, :by_degree, edit rng)
   pieces = @split(edit trials, halves, :at_random, edit rng)
   prove @loses_nothing(old trials, trials)
-  @rejoin(edit trials, pieces, best.group_count, :warm, edit rng)
+  stirred = @stir(edit trials, pieces, edit rng)
+  prove @loses_nothing(old trials, trials)
+  @rejoin(edit trials, stirred, best.group_count, :warm, edit rng)
+}
+
+// Tiers that are nearly alike take many hot sweeps to drift apart.
+fn Search.stir(self, edit trials: Trials, start: Grouping, edit rng: Rng) -> Grouping {
+  proved require @is_sound(trials) and @pins.hold_in(start.group_of)
+  claim @is_sound(trials) and @loses_nothing(old trials, trials)
+  claim @pins.hold_in(result.group_of)
+
+  var grouping = start
+  for _ in 0..stirring_rounds {
+    invariant @is_sound(trials) and @loses_nothing(old trials, trials)
+
+    grouping = @settle(edit trials, grouping, :hot, edit rng)
+  }
+
+  grouping
 }
 
 fn Search.split(self, edit trials: Trials, start: Grouping, cut: Cut, edit rng: Rng) -> Grouping {
