@@ -1,7 +1,9 @@
 # Notes
 
 ## Open questions
-None.
+- Is rule 12's "one run in 100" over all such chains, or for each one? It's measured over drawn chains,
+  and for the three that I gave. The hardest shape that was found, which README.md names, is missed in
+  just 1 draw in 100, so one such network may well be missed more often.
 
 ## Rules that must always hold
 1. Every node has exactly one group, and no group is empty.

@@ -118,7 +118,7 @@ called nearly certain, and many of them can make two roles merge. Leave it off i
 evidence of a node's role, as on a fringe whose members seldom deal.
 
 **A long register is slow unless idle nodes are set aside.** A million nodes with 2,400 edges took
-about 16 minutes with the option off, and under a second with it on.
+over 15 minutes with the option off, and under a second with it on.
 
 ```stet
 import random
@@ -164,7 +164,8 @@ fn main() {
   | Drawn networks | Missed |
   |-|-|
   | Undirected chains of five tiers, each of 10 to 1,500 nodes | 0 of 500 |
-  | Such chains whose second and fourth tiers are hubs, around a large third | 2 of 300 |
+  | Such chains whose second and fourth tiers are hubs, around a large third | 0 of 300 |
+  | The hardest of those, with about 300, 135, 1,400, 135 and 300 nodes | 2 of 200 |
   | A core of 12 to 40, with a fringe of 500 to 4,000 | 0 of 200 |
   | One to three circles of 6 to 12, among 500 to 4,000 others | 0 of 200 |
   | Three to eight clubs, whose amounts among themselves are 100 times as large | 0 of 200 |
@@ -172,13 +173,12 @@ fn main() {
   Of 2,000 chains of five equal tiers, none came back with another number of groups and a longer
   description ([slow/miss_rate.stet](slow/miss_rate.stet)).
 - The search can still miss these, and then lumps roles together:
-  - Sparse roles that each link to all the others. Three undirected roles of 2,000, with 8,000 edges
-    between each two, were missed by 6 seeds of 10. Four of 1,000, with 4,000, were missed by all 10.
+  - Sparse roles that each link to all the others. Four undirected roles of 1,000, with 4,000 edges
+    between each two, came back as one group for all of 10 seeds. Three of 2,000, with 8,000, were found.
   - A noisy ring of large amounts. Ten roles of 200 had 40,000 random rows, which were 100 times as large
-    if they led to the next role, except that 5% had the other amount. All 10 seeds missed them.
-  - Five tiers whose second and fourth are hubs of about one size, around a large third. The two such
-    chains that were missed above had tiers of 75, 135, 1,102, 139 and 68, and of 294, 126, 1,401, 133
-    and 344. They were missed by 19 and 14 seeds of 20, and a patience of 10 cured both misses.
+    if they led to the next role, except that 5% had the other amount. 7 seeds of 10 missed them.
+  - Five tiers whose second and fourth are hubs of one size, around a large third. The table's two misses
+    were 8 and 43 bits too long.
 - Roles with too little evidence share a group, so a tiny network often has only one. In a chain of
   three small tiers, the first and the last may share one, since both deal only with the middle.
 - A certainty assumes that every other node stays where it is. It doesn't say how sure the groups
@@ -196,12 +196,12 @@ fn main() {
   about 110 ([test/large_network.stet](test/large_network.stet)). Ten tiers with 500,000 edges whose
   hubs link differently came out as 20 groups, and took about 240 seconds
   ([slow/heavy_tails.stet](slow/heavy_tails.stet)). At that size, they used 150 to 170 MB. These aren't
-  upper limits. Lower `patience` to stop sooner. Where there are only a few groups, about two thirds of the
-  time goes to seeking small roles.
+  upper limits. Lower `patience` to stop sooner. With four groups or fewer, most of the time goes to
+  seeking small roles.
 - Ranking the nodes prices each in every group, and is repeated until it finds no better move. So
   it's slow if limits or pins force many groups: 16,000 nodes in 1,000 groups took about a minute.
 - With random amounts in six bands, the clear tiers took about 1.5 times as long as without amounts, and
-  the larger used about 180 MB. The 1,000 groups took about 1.9 times as long
+  the larger used about 180 MB. The 1,000 groups took about twice as long
   ([slow/ledger_times.stet](slow/ledger_times.stet)).
 - Further rows in a relation are only added up: 20 million took about 3 seconds and 1.3 GB.
 - Nodes that are set aside aren't searched: 100 million added about 2 seconds and 3 GB. The rest of the
