@@ -1,5 +1,5 @@
 // Checks that a few hubs that all link to each other are told from a large fringe.
-// slow/uneven_roles.stet runs more seeds and draws.
+// slow/uneven_roles.stet runs more seeds and draws, and the large core.
 
 import random { Rng }
 import roles { Options }
@@ -29,10 +29,13 @@ pub fn are_cores_found(seed_count: Size) -> Bool {
   results = [
     is_found(small, 95_078.6, Options {}, seed_count),
     is_found(small, 95_078.6, small.pinning(0, "core"), seed_count),
-    is_found(core_and_fringe(40, 20_000), 1_253_210.8, Options {}, seed_count.ceil_div(5)),
   ]
 
   not results.has(false)
+}
+
+pub fn is_large_core_found() -> Bool {
+  is_found(core_and_fringe(40, 20_000), 1_253_210.8, Options {}, 4)
 }
 
 pub fn draw_core(edit rng: Rng) -> Planted {
