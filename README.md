@@ -55,7 +55,8 @@ To avoid that, give each edge an amount of 1, [as for a ledger](#a-ledger).
 | `patience` | 2 | The search retries for large roles, and then for small ones. Each stage ends after this many retries in a row have gained next to nothing. The retries are what find cores, circles and clubs. |
 | `set_idle_aside` | `false` | Leaves the nodes that have no edges [out of the search](#idle-nodes). Those with no pin get a group of their own. |
 
-`Network` fails on an edge to a node that isn't there. `find` fails on a pin to such a node, on a node
+`Network` fails on an edge to a node that isn't there, and on over 2^30 nodes or 2^29 edges. With
+amounts, that counts your rows, and not their relations. `find` fails on a pin to such a node, on a node
 that's pinned to two groups, and on limits that the nodes and pins can't meet.
 
 ## A ledger
@@ -158,6 +159,10 @@ fn main() {
 
 - The search may miss the shortest description of all, and nothing in the answer says so. Raise
   `patience`, or try other seeds and keep the answer with the fewest `bits`.
+- At the default options, the search finds a small core, a small closed circle, and clubs whose dealings
+  with each other are 100 times as large. It misses an undirected chain of five tiers with plain links in
+  at most one run in 100, and more patience cures a miss. That's counted over drawn chains taken together,
+  and holds for each of the fixed chains in the tests. It isn't promised for every single network.
 - These were measured at the default options ([slow/uneven_roles.stet](slow/uneven_roles.stet)). A miss
   is an answer that's over a bit longer than the planted roles.
 
