@@ -303,6 +303,30 @@ expect found(chain(), Options {
   max_groups: 1,
 }) fails GroupLimitError { fewest: 2, most: 59 }
 
+test "the first bad pin is refused before the limits are, and a refusal says why" {
+  (options, message) = each(
+    (
+      Options { pins: [pin(0, "a"), pin(0, "b"), pin(9, "a")], min_groups: 7 },
+      "node 0 is pinned to two different groups",
+    ),
+    (
+      Options { pins: [pin(9, "a"), pin(0, "a"), pin(0, "b")], min_groups: 7 },
+      "node 9 is pinned, but isn't in the network",
+    ),
+    (
+      Options { min_groups: 3, max_groups: 2 },
+      "min_groups and max_groups have to allow a number of groups from 1 to 3",
+    ),
+  )
+
+  _ = found(Network(:directed, 3, [(0, 1)]), options) catch error {
+    expect "{error}" == message
+    return
+  }
+
+  panic("it's refused")
+}
+
 test "a node joins the buyers whose amounts are like its own" {
   (amount, home, runner_up) = each((1000, "large", "small"), (10, "small", "large"))
   edges = [(0, 1, 1000), (0, 2, 1000), (0, 3, 10), (0, 4, 10), (0, 5, amount)]
@@ -364,6 +388,19 @@ test "amounts are placed and added up exactly, beyond what a float holds" {
   expect roles.ledger().band_starts == [1, power / 4, power]
   expect roles.group_count == 1 and roles.bits.to_fixed(4) == "18.0451"
   expect roles.cell(0, 0) == (3, 576_460_752_303_423_488, [1, 1, 1])
+}
+
+test "one band adds nothing to the length, and a second begins at four times the first" {
+  var rows: List<(Int, Int, Int)> = [(0, 1, 10), (0, 1, 29), (1, 0, 10), (2, 3, 25)]
+  one = found(Network.with_amounts(:directed, 4, rows))
+  expect one.ledger().band_starts == [10]
+  expect one.group_count == 1 and one.bits.to_fixed(4) == "12.1382"
+  expect found(Network(:directed, 4, [(0, 1), (1, 0), (2, 3)])).bits == one.bits
+
+  rows[1] = (0, 1, 30)
+  two = found(Network.with_amounts(:directed, 4, rows))
+  expect two.ledger().band_starts == [10, 40] and two.cell(0, 0) == (4, 75, [2, 1])
+  expect two.group_count == 1 and two.bits.to_fixed(4) == "15.7232"
 }
 
 test "a ledger with no edges has amounts, but no bands" {
@@ -523,6 +560,52 @@ test "a name that only idle nodes are pinned to has just those, and counts as a 
   lumped = found(quiet_market(), Options { ..options, max_groups: 3 })
   expect lumped.members(1) == [1] + nodes_in(5, 12) + nodes_in(15, 46)
   expect lumped.least_certain.is_empty()
+}
+
+test "with no edges, each name is a group, and the nodes with no pin are the idle group" {
+  network = Network(:undirected, 3, [])
+  options = Options { ..idle_aside, pins: [pin(0, "a"), pin(1, "b"), pin(2, "a")] }
+  roles = found(network, options)
+  expect roles.group_of == [0, 1, 0] and roles.idle_group is none and roles.least_certain.is_empty()
+  expect roles.tried == [Trial { group_count: 2, bits: 0.0 }]
+  expect found(network, Options { ..options, min_groups: 3 }) fails GroupLimitError {
+    fewest: 2,
+    most: 2,
+  }
+
+  unpinned = found(network, Options { ..idle_aside, pins: options.pins[..2] })
+  expect unpinned.group_of == [0, 1, 2] and unpinned.idle_group == 2
+}
+
+test "nodes that min_groups keeps alone are ranked among the groups that have edges" {
+  options = Options { ..idle_aside, pins: [pin(3, "dormant")], min_groups: 5 }
+  roles = found(Network(:undirected, 5, [(1, 2), (2, 4)]), options)
+  expect roles.group_of == [4, 1, 2, 0, 3] and roles.idle_group == 4
+  expect roles.bits.to_fixed(4) == "8.5622"
+
+  ranked = roles.least_certain
+  expect ranked.map(
+    doubt => (doubt.node, doubt.certainty.to_fixed(4), doubt.extra_bits.to_fixed(4))
+  ) == [(1, "0.3000", "-0.8074"), (4, "0.3000", "-0.8074"), (2, "0.4615", "0.7776")]
+  expect ranked[0].runner_up == roles.group_of[4] and ranked[1].runner_up == roles.group_of[1]
+}
+
+test "a ledger's tables follow the caller's order of names, though idle nodes gave it" {
+  rows = [(1, 2, 5), (2, 1, 5), (2, 4, 40), (4, 4, 39)]
+  pins = [pin(0, "mill"), pin(5, "dormant"), pin(1, "farm"), pin(2, "mill"), pin(4, "mill")]
+  roles = found(Network.with_amounts(:undirected, 6, rows), Options { ..idle_aside, pins })
+  expect roles.names == ["mill", "dormant", "farm"] and roles.group_of == [0, 2, 0, 3, 0, 1]
+  expect roles.idle_group == 3 and roles.bits.to_fixed(4) == "14.9837"
+  expect roles.ledger().band_starts == [10, 40]
+  for from in 0..4 {
+    for to in 0..4 {
+      expect roles.cell(from, to) == match (from, to) {
+        (0, 0) => (2, 79, [1, 1])
+        (0, 2) | (2, 0) => (2, 10, [1, 0])
+        else => (0, 0, [0, 0])
+      }
+    }
+  }
 }
 
 test "a bad pin is refused by the caller's number, though nodes are set aside" {

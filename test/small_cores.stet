@@ -34,6 +34,18 @@ pub fn are_cores_found(seed_count: Size) -> Bool {
   not results.has(false)
 }
 
+// Only the retries for small roles find this core, and a patience of 0 allows none.
+fn does_core_need_patience() -> Bool {
+  core = core_and_fringe(20, 2000)
+  first_seeds(3).all(seed => {
+    hasty = core.found(Options { patience: 0 }, seed)
+    patient = core.found(Options { patience: 1 }, seed)
+    (hasty.group_count, hasty.bits.to_fixed(1)) == (1, "95588.1")
+      and (patient.group_count, patient.bits.to_fixed(1)) == (2, "95074.9")
+      and min(patient.members(0).size, patient.members(1).size) == 22
+  })
+}
+
 pub fn is_large_core_found() -> Bool {
   is_found(core_and_fringe(40, 20_000), 1_253_210.8, Options {}, 4)
 }
@@ -50,6 +62,6 @@ pub fn draw_core(edit rng: Rng) -> Planted {
 }
 
 fn main() -> u8 {
-  results = [are_cores_found(3), are_misses_rare("cores", 12, draw_core)]
+  results = [are_cores_found(3), does_core_need_patience(), are_misses_rare("cores", 12, draw_core)]
   if results.has(false) { 1 } else { 0 }
 }
