@@ -5,8 +5,8 @@
 import random
 import roles { Network, Options }
 
-import /test/drawn { Tiers }
 import /test/large_network { draw_tiers, tier_count }
+import /test/planted { chain }
 
 import ./heavy_tails { draw_ring }
 
@@ -32,7 +32,7 @@ fn main() -> u8 {
     }
     ["many_groups"] => {
       options = Options { min_groups: 1000, max_groups: 1000 }
-      Tiers { count: 1000, size: 16, links: 48, is_ring: true, strays: 16_000 }.draw(:directed)
+      chain(:directed, [16; 1000], [48; 1000], strays: 16_000).network
     }
     else => panic("give large, heavy_tails, many_groups or nothing")
   }

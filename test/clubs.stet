@@ -11,9 +11,8 @@ fn clubs(direction: Direction, sizes: [Int], row_count: Int, start: Int = 1) -> 
   var sketch = Sketch(sizes, start)
   role_of = sketch.role_of()
   rows = List.filled_by(row_count, _ => {
-    from = sketch.draws.below(role_of.size)
-    to = sketch.draws.below(role_of.size)
-    amount = 1 + sketch.draws.below(1000)
+    (from, to) = sketch.draw_stray()
+    amount = 1 + sketch.draw_below(1000)
     (from, to, if role_of[from] == role_of[to] { 100 * amount } else { amount })
   })
 

@@ -3,9 +3,10 @@
 import random
 import roles { Network, Options }
 
-import ./drawn { Tiers }
+import ./planted
 
-pub const small = Tiers { count: 5, size: 100, links: 400 }
+pub fn small_chain() -> Network { planted.chain(:undirected, [100; 5], [400; 4]).network }
+
 pub const small_bits = 11_289.0
 
 // Returns the seeds that don't give five groups in under `bits`.
@@ -26,8 +27,8 @@ pub fn missing_seeds(chain: Network, bits: F64, options: Options, seeds: [Int]) 
 pub fn first_seeds(count: Size) -> List<Int> { List.filled_by(count, at => Int(at + 1)) }
 
 fn main() -> u8 {
-  chain = small.draw(:undirected)
-  large = Tiers { count: 5, size: 1000, links: 4000 }.draw(:undirected)
+  chain = small_chain()
+  large = planted.chain(:undirected, [1000; 5], [4000; 4]).network
   if chain.edges[..2] != [(71, 194), (86, 137)] or large.edges[0] != (271, 1794) {
     panic("a wrong draw")
   }

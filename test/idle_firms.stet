@@ -3,7 +3,7 @@
 import random
 import roles { Network, Options, Pin, Roles }
 
-import ./drawn { Tiers }
+import ./planted { chain }
 
 const active_count = 500
 const idle_aside = Options { set_idle_aside: true }
@@ -63,7 +63,7 @@ fn check_pins(register: Network, seed: Int) {
 }
 
 fn main() {
-  edges = Tiers { count: 5, size: 100, links: 600 }.draw(:directed).edges
+  edges = chain(:directed, [100; 5], [600; 4]).network.edges
   check(edges.first() == (71, 194) and edges.last() == (356, 435), "the draw is right")
   register = Network(:directed, 1000, edges)
   doubled = Network(:directed, 100_000, edges.map(((from, to)) => (2 * from, 2 * to)))

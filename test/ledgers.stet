@@ -3,7 +3,7 @@
 import random
 import roles { Amounts, Network, Roles }
 
-import ./drawn { Lehmer }
+import ./planted { Sketch }
 
 fn found(network: Network, seed: Int) -> Roles {
   var rng = random.new(seed)
@@ -20,8 +20,7 @@ fn without_amounts(network: Network) -> Network {
 
 // Whether the groups are runs of nodes with these sizes.
 fn has_runs(answer: Roles, sizes: [Int]) -> Bool {
-  runs = List.filled_by(sizes.size, group => List.filled(sizes[group], Size(group)))
-  answer.group_of == runs.flat_map(run => run)
+  answer.group_of.map(group => Int(group)) == Sketch(sizes).role_of()
 }
 
 fn check(holds: Bool, what: Str) {
@@ -30,12 +29,11 @@ fn check(holds: Bool, what: Str) {
 
 // Fifty sellers have 100 wholesale buyers and 300 retail ones, who buy just as often.
 fn check_buyers() {
-  var draws = Lehmer { state: 1 }, rows = List<(Int, Int, Int)>()
-  for (count, first, size, least) in [(800, 50, 100, 10_000), (2400, 150, 300, 100)] {
+  var sketch = Sketch([50, 100, 300]), rows = List<(Int, Int, Int)>()
+  for (buyers, count, least) in [(1, 800, 10_000), (2, 2400, 100)] {
     for _ in 0..count {
-      seller = draws.below(50)
-      buyer = first + draws.below(size)
-      rows.push((seller, buyer, least + draws.below(9 * least)))
+      (seller, buyer) = sketch.draw_edge(0, buyers)
+      rows.push((seller, buyer, least + sketch.draw_below(9 * least)))
     }
   }
 
@@ -59,12 +57,11 @@ fn check_buyers() {
 
 // Five tiers of 100, in which a relation has from 1 to 16 rows.
 fn draw_tiers() -> List<(Int, Int, Int)> {
-  var draws = Lehmer { state: 1 }, rows = List<(Int, Int, Int)>()
+  var sketch = Sketch([100; 5]), rows = List<(Int, Int, Int)>()
   for tier in 0..4 {
     for _ in 0..600 {
-      from = 100 * tier + draws.below(100)
-      to = 100 * (tier + 1) + draws.below(100)
-      for _ in 0..1 << draws.below(5) { rows.push((from, to, 100 + draws.below(9900))) }
+      (from, to) = sketch.draw_edge(tier, tier + 1)
+      for _ in 0..1 << sketch.draw_below(5) { rows.push((from, to, 100 + sketch.draw_below(9900))) }
     }
   }
 

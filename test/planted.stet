@@ -3,24 +3,35 @@
 import random { Rng }
 import roles { AmountError, Direction, Network, NetworkError, Options, Pin, Roles }
 
-import ./drawn { Lehmer }
+// The nodes are numbered in order through the roles. `state` is that of a Lehmer generator, which
+// is easy to repeat in any language.
+pub data Sketch { sizes: List<Int>, state: Int, edges: List<(Int, Int)> = [] }
 
-// The nodes are numbered in order through the roles.
-pub data Sketch { sizes: List<Int>, draws: Lehmer, edges: List<(Int, Int)> = [] }
+pub fn Sketch.new(sizes: [Int], start: Int = 1) -> Sketch { Sketch { sizes, state: start } }
 
-pub fn Sketch.new(sizes: [Int], start: Int = 1) -> Sketch {
-  Sketch { sizes, draws: Lehmer { state: start } }
+pub fn Sketch.draw_below(edit self, limit: Int) -> Int {
+  @state = @state * 48_271 % 2_147_483_647
+  @state % limit
 }
 
 fn Sketch.first_node(self, role: Int) -> Int { @sizes[..role].sum() }
 
-// Draws so many edges from one role to another, or to itself.
+// Draws a node of the first role, and then one of the second.
+pub fn Sketch.draw_edge(edit self, from: Int, to: Int) -> (Int, Int) {
+  source = @first_node(from) + @draw_below(@sizes[from])
+  (source, @first_node(to) + @draw_below(@sizes[to]))
+}
+
+// Draws an edge between any two nodes.
+pub fn Sketch.draw_stray(edit self) -> (Int, Int) {
+  node_count = @sizes.sum()
+  source = @draw_below(node_count)
+  (source, @draw_below(node_count))
+}
+
+// Adds so many drawn edges from one role to another, or to itself.
 pub fn Sketch.link(edit self, from: Int, to: Int, count: Int) {
-  for _ in 0..count {
-    source = @first_node(from) + @draws.below(@sizes[from])
-    target = @first_node(to) + @draws.below(@sizes[to])
-    @edges.push((source, target))
-  }
+  for _ in 0..count { @edges.push(@draw_edge(from, to)) }
 }
 
 // Adds an edge from each node of a role to each later one.
@@ -41,11 +52,19 @@ pub fn Sketch.planted(self, direction: Direction) -> Planted {
   Planted { network: Network(direction, @sizes.sum(), @edges), role_of: @role_of() }
 }
 
-// An undirected chain, with so many edges from each tier to the next.
-pub fn chain(sizes: [Int], links: [Int], start: Int = 1) -> Planted {
+// Each tier has so many `links` to the next, and `strays` more join any two nodes. If the last tier
+// has links too, they lead to the first, which makes a ring.
+pub fn chain(
+  direction: Direction,
+  sizes: [Int],
+  links: [Int],
+  strays: Int = 0,
+  start: Int = 1,
+) -> Planted {
   var sketch = Sketch(sizes, start)
-  for tier, count in links { sketch.link(tier, tier + 1, count) }
-  sketch.planted(:undirected)
+  for tier, count in links { sketch.link(tier, (tier + 1) % sizes.size, count) }
+  for _ in 0..strays { sketch.edges.push(sketch.draw_stray()) }
+  sketch.planted(direction)
 }
 
 pub fn Planted.found(self, options: Options, seed: Int) -> Roles {

@@ -4,7 +4,7 @@
 import random
 import roles { Options, Pin, Roles }
 
-import ./drawn { Tiers }
+import ./planted { chain }
 
 fn fault_of(found: Roles, pins: [Pin]) -> Text? {
   if found.least_certain.first_where(doubt => doubt.extra_bits < -0.000001) is some(doubt) {
@@ -25,7 +25,7 @@ fn fault_of(found: Roles, pins: [Pin]) -> Text? {
 }
 
 fn main() -> u8 {
-  ring = Tiers { count: 40, size: 50, links: 150, is_ring: true, strays: 1000 }.draw(:directed)
+  ring = chain(:directed, [50; 40], [150; 40], strays: 1000).network
   if ring.edges.first() != (21, 94) or ring.edges.last() != (1175, 1871) { panic("a wrong draw") }
 
   pins: List<Pin> = [Pin { node: 0, group: "first" }, Pin { node: 50, group: "second" }]

@@ -9,9 +9,9 @@ import ./planted { Planted, are_misses_rare, chain, one_of }
 
 pub fn are_chains_found(seed_count: Size) -> Bool {
   chains = [
-    (chain([10, 50, 250, 1250, 6250], [150, 750, 3750, 18_750]), 232_554.2),
-    (chain([30, 30, 30, 2000, 2000], [150, 150, 10_000, 10_000]), 148_963.7),
-    (chain([10, 30, 100, 300, 1000], [90, 300, 900, 3000]), 34_266.8),
+    (chain(:undirected, [10, 50, 250, 1250, 6250], [150, 750, 3750, 18_750]), 232_554.2),
+    (chain(:undirected, [30, 30, 30, 2000, 2000], [150, 150, 10_000, 10_000]), 148_963.7),
+    (chain(:undirected, [10, 30, 100, 300, 1000], [90, 300, 900, 3000]), 34_266.8),
   ]
 
   misses = chains.map(
@@ -26,7 +26,7 @@ pub fn draw_chain(edit rng: Rng) -> Planted {
   if rng.chance(0.5) { sizes.sort() }
   density = one_of(edit rng, [3, 3, 4, 5])
   links = List.filled_by(4, tier => density * max(sizes[tier], sizes[tier + 1]))
-  chain(sizes, links, start: rng.between(1, 1_000_000))
+  chain(:undirected, sizes, links, start: rng.between(1, 1_000_000))
 }
 
 fn main() -> u8 {

@@ -12,14 +12,14 @@ pub fn draw_wide_middle(edit rng: Rng) -> Planted {
   )
   density = rng.between(3, 5)
   links = List.filled_by(4, tier => density * max(sizes[tier], sizes[tier + 1]))
-  chain(sizes, links, start: rng.between(1, 1_000_000))
+  chain(:undirected, sizes, links, start: rng.between(1, 1_000_000))
 }
 
 // The hardest have two tiers of hubs that are as large as each other.
 pub fn draw_twin_hubs(edit rng: Rng) -> Planted {
   (end, hubs, middle) = (rng.between(250, 350), rng.between(125, 145), rng.between(1300, 1500))
   links = [4 * end, 4 * middle, 4 * middle, 4 * end]
-  chain([end, hubs, middle, hubs, end], links, start: rng.between(1, 1_000_000))
+  chain(:undirected, [end, hubs, middle, hubs, end], links, start: rng.between(1, 1_000_000))
 }
 
 fn main() -> u8 {
