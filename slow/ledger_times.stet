@@ -5,18 +5,18 @@
 import random
 import roles { Network, Options }
 
+import /test/judging { found }
 import /test/large_network { draw_tiers, tier_count }
 import /test/planted { chain }
 
 import ./heavy_tails { draw_ring }
 
 fn seconds_for(network: Network, options: Options, seed: Int) -> F64 {
-  var rng = random.new(seed)
   start = Clock.monotonic()
-  found = roles.find(network, edit rng, options)
+  answer = found(network, options, seed)
   seconds = (Clock.monotonic() - start).float_seconds()
-  Console.print("{found.group_count} groups in {seconds.to_fixed(1)} seconds")
-  if found.group_count < tier_count { panic("some tiers share a group") }
+  Console.print("{answer.group_count} groups in {seconds.to_fixed(1)} seconds")
+  if answer.group_count < tier_count { panic("some tiers share a group") }
   seconds
 }
 

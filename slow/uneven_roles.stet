@@ -2,7 +2,7 @@
 // `stet build slow/uneven_roles.stet && tmp/uneven_roles tiers`.
 
 import /test/clubs { are_clubs_found, draw_clubs }
-import /test/planted { are_misses_rare }
+import /test/judging { are_draws_found }
 import /test/small_circles { draw_circles, is_circle_found }
 import /test/small_cores { are_cores_found, draw_core, is_large_core_found }
 import /test/unequal_tiers { are_chains_found, draw_chain }
@@ -10,16 +10,16 @@ import /test/wide_middle { draw_twin_hubs, draw_wide_middle }
 
 fn main() -> u8 {
   results: List<Bool> = match Env.args() {
-    ["tiers"] => [are_chains_found(100), are_misses_rare("chains", 500, draw_chain)]
-    ["middles"] => [are_misses_rare("chains with a wide middle", 300, draw_wide_middle)]
-    ["twins"] => [are_misses_rare("chains with twin hubs", 200, draw_twin_hubs)]
+    ["tiers"] => [are_chains_found(100), are_draws_found("chains", 500, draw_chain)]
+    ["middles"] => [are_draws_found("chains with a wide middle", 300, draw_wide_middle)]
+    ["twins"] => [are_draws_found("chains with twin hubs", 200, draw_twin_hubs)]
     ["cores"] => [
       are_cores_found(20),
       is_large_core_found(),
-      are_misses_rare("cores", 200, draw_core),
+      are_draws_found("cores", 200, draw_core),
     ]
-    ["circles"] => [is_circle_found(20), are_misses_rare("circles", 200, draw_circles)]
-    ["clubs"] => [are_clubs_found(20), are_misses_rare("ledgers of clubs", 200, draw_clubs)]
+    ["circles"] => [is_circle_found(20), are_draws_found("circles", 200, draw_circles)]
+    ["clubs"] => [are_clubs_found(20), are_draws_found("ledgers of clubs", 200, draw_clubs)]
     else => panic("give tiers, middles, twins, cores, circles or clubs")
   }
 

@@ -4,8 +4,8 @@
 import random { Rng }
 import roles { Direction, Network, Options }
 
-import ./five_tiers { first_seeds }
-import ./planted { Planted, Sketch, are_misses_rare, one_of }
+import ./judging { Given, are_draws_found, first_seeds }
+import ./planted { Planted, Sketch, one_of }
 
 fn clubs(direction: Direction, sizes: [Int], row_count: Int, start: Int = 1) -> Planted {
   var sketch = Sketch(sizes, start)
@@ -20,8 +20,8 @@ fn clubs(direction: Direction, sizes: [Int], row_count: Int, start: Int = 1) -> 
 }
 
 pub fn are_clubs_found(seed_count: Size) -> Bool {
-  five = clubs(:directed, [100; 5], 5000)
-  five.misses(43_738.4, first_seeds(seed_count), Options {}, _ => true) * 20 <= seed_count
+  five = Given.with_length(clubs(:directed, [100; 5], 5000), 43_738.4)
+  five.misses(first_seeds(seed_count), Options {}, _ => true).size * 20 <= seed_count
 }
 
 // In a club of middling size, there are 2 or 3 rows for each member.
@@ -35,6 +35,6 @@ pub fn draw_clubs(edit rng: Rng) -> Planted {
 }
 
 fn main() -> u8 {
-  results = [are_clubs_found(8), are_misses_rare("ledgers of clubs", 10, draw_clubs)]
+  results = [are_clubs_found(8), are_draws_found("ledgers of clubs", 10, draw_clubs)]
   if results.has(false) { 1 } else { 0 }
 }

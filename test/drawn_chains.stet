@@ -3,10 +3,11 @@
 
 import roles { Options }
 
+import ./judging { are_misses_rare, first_seeds, found, missed_seeds, planted_bits }
 import ./planted { chain }
 
 // `count` is how many to draw.
-data Kind { size: Int, links: Int, strays: Int = 0, count: Int }
+data Kind { size: Int, links: Int, strays: Int = 0, count: Size }
 
 const kinds: List<Kind> = [
   Kind { size: 50, links: 250, count: 100 },
@@ -16,27 +17,29 @@ const kinds: List<Kind> = [
 ]
 
 // Another number of groups is right only if it's no longer than the tiers that were drawn.
-fn is_missed(kind: Kind, options: Options, seed: Int) -> Bool {
-  tiers = chain(:undirected, [kind.size; 5], [kind.links; 4], kind.strays, start: 7919 * seed)
-  answer = tiers.found(options, seed)
-  answer.group_count != 5 and answer.bits > tiers.bits()
+fn Kind.misses(self, seeds: [Int], options: Options) -> List<Int> {
+  title = "drawn tiers of {@size}, {@links} links, patience {options.patience}"
+  missed_seeds(title, seeds, seed => {
+    tiers = chain(:undirected, [@size; 5], [@links; 4], @strays, start: 7919 * seed)
+    answer = found(tiers.network, options, seed)
+    answer.group_count == 5 or answer.bits <= planted_bits(tiers)
+  })
 }
 
-pub fn are_misses_rare(repeats: Int) -> Bool {
+pub fn are_equal_chains_found(repeats: Size) -> Bool {
   var runs = 0, misses = 0, uncured = 0
   for kind in kinds {
-    for seed in 1..=repeats * kind.count {
-      runs += 1
-      if not is_missed(kind, Options {}, seed) { continue }
-      misses += 1
-      if is_missed(kind, Options { patience: 10 }, seed) { uncured += 1 }
+    missed = kind.misses(first_seeds(repeats * kind.count), Options {})
+    runs += repeats * kind.count
+    misses += missed.size
+    if not missed.is_empty() {
+      uncured += kind.misses(missed, Options { patience: 10 }).size
     }
   }
 
-  Console.print("{misses} of {runs} chains are missed, and {uncured} with a patience of 10")
-  misses * 100 <= runs and uncured == 0
+  are_misses_rare(misses, runs) and uncured == 0
 }
 
 fn main() -> u8 {
-  if are_misses_rare(1) { 0 } else { 1 }
+  if are_equal_chains_found(1) { 0 } else { 1 }
 }

@@ -1,42 +1,28 @@
 // Checks that two undirected chains of five tiers aren't folded into two groups.
 
-import random
-import roles { Network, Options }
+import roles { Options }
 
-import ./planted
+import ./judging { Given, are_misses_rare, check, first_seeds }
+import ./planted { chain }
 
-pub fn small_chain() -> Network { planted.chain(:undirected, [100; 5], [400; 4]).network }
+const patient = Options { patience: 10 }
 
-pub const small_bits = 11_289.0
-
-// Returns the seeds that don't give five groups in under `bits`.
-pub fn missing_seeds(chain: Network, bits: F64, options: Options, seeds: [Int]) -> List<Int> {
-  var missing = List<Int>()
-  for seed in seeds {
-    var rng = random.new(seed)
-    found = roles.find(chain, edit rng, options)
-    if found.group_count != 5 or found.bits >= bits { missing.push(seed) }
-  }
-
-  Console.print(
-    "{chain.node_count} nodes, patience {options.patience}: of {seeds.size} seeds, {missing} miss"
-  )
-  missing
+// The higher patience gets the seeds that miss, and so many of the first seeds too.
+pub fn is_small_chain_found(seed_count: Size, patient_seed_count: Size) -> Bool {
+  small = Given { planted: chain(:undirected, [100; 5], [400; 4]), too_long: 11_289.0 }
+  check(small.planted.network.edges[..2] == [(71, 194), (86, 137)], "the draw is right")
+  missed = small.misses(first_seeds(seed_count), Options {}, _ => true)
+  uncured = small.misses(first_seeds(patient_seed_count) + missed, patient, _ => true)
+  are_misses_rare(missed.size, seed_count) and uncured.is_empty()
 }
 
-pub fn first_seeds(count: Size) -> List<Int> { List.filled_by(count, at => Int(at + 1)) }
+fn is_large_chain_found() -> Bool {
+  large = Given { planted: chain(:undirected, [1000; 5], [4000; 4]), too_long: 163_434.0 }
+  check(large.planted.network.edges[0] == (271, 1794), "the draw is right")
+  large.misses([8], patient, _ => true).is_empty()
+}
 
 fn main() -> u8 {
-  chain = small_chain()
-  large = planted.chain(:undirected, [1000; 5], [4000; 4]).network
-  if chain.edges[..2] != [(71, 194), (86, 137)] or large.edges[0] != (271, 1794) {
-    panic("a wrong draw")
-  }
-
-  // slow/miss_rate.stet gives all 100 seeds the higher patience.
-  patient = Options { patience: 10 }
-  missed = missing_seeds(chain, small_bits, Options {}, first_seeds(100))
-  uncured = missing_seeds(chain, small_bits, patient, missed)
-    + missing_seeds(large, 163_434.0, patient, [8])
-  if missed.size <= 1 and uncured.is_empty() { 0 } else { 1 }
+  results = [is_small_chain_found(100, 0), is_large_chain_found()]
+  if results.has(false) { 1 } else { 0 }
 }

@@ -1,21 +1,12 @@
 // Checks that five tiers are found in a register that lists many idle firms, pinned or not.
 
-import random
 import roles { Network, Options, Pin, Roles }
 
+import ./judging { check, found }
 import ./planted { chain }
 
 const active_count = 500
 const idle_aside = Options { set_idle_aside: true }
-
-fn found(network: Network, options: Options, seed: Int) -> Roles {
-  var rng = random.new(seed)
-  roles.find(network, edit rng, options)
-}
-
-fn check(holds: Bool, what: Str) {
-  if not holds { panic("it isn't so that {what}") }
-}
 
 // The second answer is for the same edges, with every node's number doubled.
 fn check_doubled(first: Roles, second: Roles) {

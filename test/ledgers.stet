@@ -1,14 +1,9 @@
 // Checks that the roles in two drawn ledgers are found, and that a ledger's form doesn't matter.
 
-import random
-import roles { Amounts, Network, Roles }
+import roles { Amounts, Network, Options, Roles }
 
+import ./judging { check, first_seeds, found, missed_seeds }
 import ./planted { Sketch }
-
-fn found(network: Network, seed: Int) -> Roles {
-  var rng = random.new(seed)
-  roles.find(network, edit rng)
-}
 
 fn amounts_of(answer: Roles) -> Amounts { answer.amounts else panic("the network has amounts") }
 
@@ -21,10 +16,6 @@ fn without_amounts(network: Network) -> Network {
 // Whether the groups are runs of nodes with these sizes.
 fn has_runs(answer: Roles, sizes: [Int]) -> Bool {
   answer.group_of.map(group => Int(group)) == Sketch(sizes).role_of()
-}
-
-fn check(holds: Bool, what: Str) {
-  if not holds { panic("it isn't so that {what}") }
 }
 
 // Fifty sellers have 100 wholesale buyers and 300 retail ones, who buy just as often.
@@ -41,18 +32,17 @@ fn check_buyers() {
   check(rows.first() == (21, 144, 84_886) and rows.last() == (6, 385, 778), "the draw is right")
   check(relation_count(network) == 2987, "the market has 2,987 relations")
 
-  var hits = 0
-  for seed in 1..=10 {
-    check(found(without_amounts(network), seed).group_count == 2, "bare buyers look alike")
-    answer = found(network, seed)
-    if not has_runs(answer, [50, 100, 300]) or (answer.bits - 16_321.8).abs() > 1.0 { continue }
-    hits += 1
+  missed = missed_seeds("wholesale and retail", first_seeds(10), seed => {
+    bare = found(without_amounts(network), Options {}, seed)
+    check(bare.group_count == 2, "bare buyers look alike")
+    answer = found(network, Options {}, seed)
+    if not has_runs(answer, [50, 100, 300]) or (answer.bits - 16_321.8).abs() > 1.0 { return false }
     sent = [1, 2].map(to => (Int(answer.links.between(0, to)), amounts_of(answer).between(0, to)))
     check(sent == [(800, 44_812_507), (2400, 1_313_663)], "the sellers' totals are right")
-  }
+    true
+  })
 
-  Console.print("{hits} of 10 seeds tell wholesale from retail")
-  check(hits >= 9, "the buyers are told apart")
+  check(missed.size <= 1, "the buyers are told apart")
 }
 
 // Five tiers of 100, in which a relation has from 1 to 16 rows.
@@ -78,19 +68,23 @@ fn check_tiers() {
   reshaped = Network.with_amounts(:directed, 500, split)
   ones = Network.with_amounts(:directed, 500, rows.map(((from, to, _)) => (from, to, 1)))
 
-  var hits = 0, hits_with_ones = 0, shards = List<Int>()
-  for seed in 1..=10 {
-    answer = found(network, seed)
+  seeds = first_seeds(10)
+  missed = missed_seeds("five tiers with amounts", seeds, seed => {
+    answer = found(network, Options {}, seed)
     starts = amounts_of(answer).band_starts
     check(starts.first() == 161 and starts.size == 6, "six bands begin at 161")
-    check_reshaped(answer, found(reshaped, seed))
-    if has_runs(answer, [100; 5]) and (answer.bits - 18_813.1).abs() <= 1.0 { hits += 1 }
-    if has_runs(found(ones, seed), [100; 5]) { hits_with_ones += 1 }
-    shards.push(found(without_amounts(network), seed).group_count)
-  }
+    check_reshaped(answer, found(reshaped, Options {}, seed))
+    has_runs(answer, [100; 5]) and (answer.bits - 18_813.1).abs() <= 1.0
+  })
 
-  Console.print("{hits} of 10 seeds find five tiers, and {hits_with_ones} with amounts of 1")
-  check(hits >= 9 and hits_with_ones >= 9, "the tiers are found")
+  missed_with_ones = missed_seeds(
+    "five tiers with amounts of 1",
+    seeds,
+    seed => has_runs(found(ones, Options {}, seed), [100; 5]),
+  )
+  check(missed.size <= 1 and missed_with_ones.size <= 1, "the tiers are found")
+
+  shards = seeds.map(seed => found(without_amounts(network), Options {}, seed).group_count)
   check(shards.min() == 53 and shards.max() == 76, "bare rows give 53 to 76 groups")
 }
 

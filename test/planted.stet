@@ -1,7 +1,7 @@
-// Draws networks whose roles have any sizes, and counts the seeds that miss those roles.
+// Draws networks with known roles for the scripts. judging.stet says whether those are found.
 
 import random { Rng }
-import roles { AmountError, Direction, Network, NetworkError, Options, Pin, Roles }
+import roles { Direction, Network, Options, Pin }
 
 // The nodes are numbered in order through the roles. `state` is that of a Lehmer generator, which
 // is easy to repeat in any language.
@@ -67,11 +67,6 @@ pub fn chain(
   sketch.planted(direction)
 }
 
-pub fn Planted.found(self, options: Options, seed: Int) -> Roles {
-  var rng = random.new(seed)
-  roles.find(@network, edit rng, options)
-}
-
 pub fn Planted.members(self, role: Int) -> List<Int> {
   List.filled_by(@role_of.size, node => Int(node)).filter(node => @role_of[node] == role)
 }
@@ -80,35 +75,8 @@ pub fn Planted.pinning(self, role: Int, name: Str) -> Options {
   Options { pins: @members(role).map(node => Pin { node, group: name }) }
 }
 
-// The length of the description with the planted roles.
-pub fn Planted.bits(self) -> F64 {
-  pins = List.filled_by(@role_of.size, node => Pin { node, group: "{@role_of[node]}" })
-  @found(Options { pins, patience: 0 }, 1).bits
-}
-
-// Checks the network's planted length, and counts the seeds whose answer has another number of
-// groups, is over a bit longer, or isn't right in some other way.
-pub fn Planted.misses(
-  self,
-  bits: F64,
-  seeds: [Int],
-  options: Options,
-  is_right: fn(Roles) -> Bool,
-) -> Int {
-  if (@bits() - bits).abs() > 0.1 { panic("a wrong draw") }
-  missed = seeds.filter(seed => {
-    answer = @found(options, seed)
-    answer.group_count != Set.of(@role_of).size or answer.bits > bits + 1.0 or not is_right(answer)
-  })
-
-  Console.print(
-    "{@role_of.size} nodes, {options.pins.size} pins: of {seeds.size} seeds, {missed} miss"
-  )
-  missed.size
-}
-
 // Numbers the nodes at random, so that their order is no help.
-fn Planted.shuffled(self, edit rng: Rng) -> Planted {
+pub fn Planted.shuffled(self, edit rng: Rng) -> Planted {
   var numbers = List.filled_by(@role_of.size, node => Int(node)), role_of = copy @role_of
   rng.shuffle(edit numbers)
   for node, role in @role_of { role_of[numbers[node]] = role }
@@ -124,24 +92,3 @@ fn Planted.shuffled(self, edit rng: Rng) -> Planted {
 }
 
 pub fn one_of(edit rng: Rng, choices: [Int]) -> Int { choices[rng.below(choices.size)] }
-
-// Draws networks of one kind. At most one answer in 100 may be over a bit longer than the planted
-// roles. It may be shorter with other groups, since a drawn role may not pay for itself.
-pub fn are_misses_rare(
-  kind: Str,
-  count: Int,
-  draw: fn(edit Rng) -> Planted fails NetworkError | AmountError,
-) -> Bool {
-  var misses = 0
-  for seed in 1..=count {
-    var rng = random.new(seed)
-    planted = draw(edit rng).shuffled(edit rng)
-    excess = planted.found(Options {}, seed).bits - planted.bits()
-    if excess <= 1.0 { continue }
-    Console.print("draw {seed} is {excess.to_fixed(1)} bits too long")
-    misses += 1
-  }
-
-  Console.print("{misses} of {count} drawn {kind} are missed")
-  misses * 100 <= count
-}

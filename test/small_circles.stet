@@ -4,8 +4,8 @@
 import random { Rng }
 import roles { Options }
 
-import ./five_tiers { first_seeds }
-import ./planted { Planted, Sketch, are_misses_rare, one_of }
+import ./judging { Given, are_draws_found, first_seeds }
+import ./planted { Planted, Sketch, one_of }
 
 pub fn is_circle_found(seed_count: Size) -> Bool {
   var sketch = Sketch([2500, 2500, 10])
@@ -14,16 +14,15 @@ pub fn is_circle_found(seed_count: Size) -> Bool {
   }
 
   sketch.link_all(2)
-  town = sketch.planted(:undirected)
-  misses = [Options {}, town.pinning(2, "circle")].map(
+  town = Given.with_length(sketch.planted(:undirected), 306_887.2)
+  missed = [Options {}, town.planted.pinning(2, "circle")].flat_map(
     options => town.misses(
-      306_887.2,
       first_seeds(seed_count),
       options,
-      answer => answer.members(answer.group_of[5000]) == town.members(2),
+      answer => answer.members(answer.group_of[5000]) == town.planted.members(2),
     )
   )
-  misses.sum() == 0
+  missed.is_empty()
 }
 
 // Up to three circles lie beside communities or tiers. A circle may have a few links to the first.
@@ -52,6 +51,6 @@ pub fn draw_circles(edit rng: Rng) -> Planted {
 }
 
 fn main() -> u8 {
-  results = [is_circle_found(2), are_misses_rare("circles", 15, draw_circles)]
+  results = [is_circle_found(2), are_draws_found("circles", 15, draw_circles)]
   if results.has(false) { 1 } else { 0 }
 }

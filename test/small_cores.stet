@@ -4,8 +4,8 @@
 import random { Rng }
 import roles { Options }
 
-import ./five_tiers { first_seeds }
-import ./planted { Planted, Sketch, are_misses_rare, one_of }
+import ./judging { Given, are_draws_found, first_seeds, found }
+import ./planted { Planted, Sketch, one_of }
 
 fn core_and_fringe(core_size: Int, fringe_size: Int) -> Planted {
   var sketch = Sketch([core_size, fringe_size])
@@ -15,20 +15,20 @@ fn core_and_fringe(core_size: Int, fringe_size: Int) -> Planted {
   sketch.planted(:undirected)
 }
 
-fn is_found(core: Planted, bits: F64, options: Options, seed_count: Size) -> Bool {
-  misses = core.misses(bits, first_seeds(seed_count), options, answer => {
+fn is_found(core: Given, options: Options, seed_count: Size) -> Bool {
+  missed = core.misses(first_seeds(seed_count), options, answer => {
     group = answer.members(answer.group_of[0])
-    2 * group.size < answer.group_of.size and core.members(0).all(node => group.has(node))
+    2 * group.size < answer.group_of.size and core.planted.members(0).all(node => group.has(node))
   })
 
-  misses == 0
+  missed.is_empty()
 }
 
 pub fn are_cores_found(seed_count: Size) -> Bool {
-  small = core_and_fringe(20, 2000)
+  small = Given.with_length(core_and_fringe(20, 2000), 95_078.6)
   results = [
-    is_found(small, 95_078.6, Options {}, seed_count),
-    is_found(small, 95_078.6, small.pinning(0, "core"), seed_count),
+    is_found(small, Options {}, seed_count),
+    is_found(small, small.planted.pinning(0, "core"), seed_count),
   ]
 
   not results.has(false)
@@ -38,8 +38,8 @@ pub fn are_cores_found(seed_count: Size) -> Bool {
 fn does_core_need_patience() -> Bool {
   core = core_and_fringe(20, 2000)
   first_seeds(3).all(seed => {
-    hasty = core.found(Options { patience: 0 }, seed)
-    patient = core.found(Options { patience: 1 }, seed)
+    hasty = found(core.network, Options { patience: 0 }, seed)
+    patient = found(core.network, Options { patience: 1 }, seed)
     (hasty.group_count, hasty.bits.to_fixed(1)) == (1, "95588.1")
       and (patient.group_count, patient.bits.to_fixed(1)) == (2, "95074.9")
       and min(patient.members(0).size, patient.members(1).size) == 22
@@ -47,7 +47,7 @@ fn does_core_need_patience() -> Bool {
 }
 
 pub fn is_large_core_found() -> Bool {
-  is_found(core_and_fringe(40, 20_000), 1_253_210.8, Options {}, 4)
+  is_found(Given.with_length(core_and_fringe(40, 20_000), 1_253_210.8), Options {}, 4)
 }
 
 pub fn draw_core(edit rng: Rng) -> Planted {
@@ -62,6 +62,6 @@ pub fn draw_core(edit rng: Rng) -> Planted {
 }
 
 fn main() -> u8 {
-  results = [are_cores_found(3), does_core_need_patience(), are_misses_rare("cores", 12, draw_core)]
+  results = [are_cores_found(3), does_core_need_patience(), are_draws_found("cores", 12, draw_core)]
   if results.has(false) { 1 } else { 0 }
 }

@@ -4,8 +4,8 @@
 import random { Rng }
 import roles { Options }
 
-import ./five_tiers { first_seeds }
-import ./planted { Planted, are_misses_rare, chain, one_of }
+import ./judging { Given, are_draws_found, are_misses_rare, first_seeds }
+import ./planted { Planted, chain, one_of }
 
 pub fn are_chains_found(seed_count: Size) -> Bool {
   chains = [
@@ -15,9 +15,10 @@ pub fn are_chains_found(seed_count: Size) -> Bool {
   ]
 
   misses = chains.map(
-    ((tiers, bits)) => tiers.misses(bits, first_seeds(seed_count), Options {}, _ => true)
+    ((tiers, bits)) => Given.with_length(tiers, bits)
+      .misses(first_seeds(seed_count), Options {}, _ => true)
   )
-  misses.all(count => count * 100 <= seed_count)
+  misses.all(missed => are_misses_rare(missed.size, seed_count))
 }
 
 // Of two neighboring tiers, the larger has 3 to 5 links to the other for each of its nodes.
@@ -30,6 +31,6 @@ pub fn draw_chain(edit rng: Rng) -> Planted {
 }
 
 fn main() -> u8 {
-  results = [are_chains_found(4), are_misses_rare("chains", 20, draw_chain)]
+  results = [are_chains_found(4), are_draws_found("chains", 20, draw_chain)]
   if results.has(false) { 1 } else { 0 }
 }

@@ -4,7 +4,8 @@
 
 import random { Rng }
 
-import ./planted { Planted, are_misses_rare, chain }
+import ./judging { are_draws_found }
+import ./planted { Planted, chain }
 
 pub fn draw_wide_middle(edit rng: Rng) -> Planted {
   sizes = [(60, 450), (60, 150), (800, 2000), (60, 150), (60, 450)].map(
@@ -24,8 +25,8 @@ pub fn draw_twin_hubs(edit rng: Rng) -> Planted {
 
 fn main() -> u8 {
   results = [
-    are_misses_rare("chains with a wide middle", 15, draw_wide_middle),
-    are_misses_rare("chains with twin hubs", 5, draw_twin_hubs),
+    are_draws_found("chains with a wide middle", 15, draw_wide_middle),
+    are_draws_found("chains with twin hubs", 5, draw_twin_hubs),
   ]
 
   if results.has(false) { 1 } else { 0 }
