@@ -163,7 +163,7 @@ fn main() {
   with each other are 100 times as large. It misses an undirected chain of five tiers with plain links in
   at most one run in 100, and more patience cures a miss. That's counted over drawn chains taken together,
   and holds for each of the fixed chains in the tests. It isn't promised for every single network.
-- These were measured at the default options ([slow/uneven_roles.stet](slow/uneven_roles.stet)). A miss
+- These were measured at the default options ([slow/miss_rates.stet](slow/miss_rates.stet)). A miss
   is an answer that's over a bit longer than the planted roles.
 
   | Drawn networks | Missed |
@@ -176,7 +176,7 @@ fn main() {
   | Three to eight clubs, whose amounts among themselves are 100 times as large | 0 of 200 |
 
   Of 2,000 chains of five equal tiers, none came back with another number of groups and a longer
-  description ([slow/miss_rate.stet](slow/miss_rate.stet)).
+  description ([slow/miss_rates.stet](slow/miss_rates.stet)).
 - The search can still miss these, and then lumps roles together:
   - Sparse roles that each link to all the others. Four undirected roles of 1,000, with 4,000 edges
     between each two, came back as one group for all of 10 seeds. Three of 2,000, with 8,000, were found.

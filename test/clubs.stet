@@ -1,5 +1,5 @@
 // Checks that clubs are found whose members link as anyone does, but deal with each other in
-// amounts that are 100 times as large. slow/uneven_roles.stet runs more seeds and draws.
+// amounts that are 100 times as large. slow/miss_rates.stet runs more seeds and draws.
 
 import random { Rng }
 import roles { Direction, Network, Options }

@@ -1,5 +1,5 @@
 // Checks that a few nodes that link only to each other get a group of their own.
-// slow/uneven_roles.stet runs more seeds and draws.
+// slow/miss_rates.stet runs more seeds and draws.
 
 import random { Rng }
 import roles { Options }

@@ -1,5 +1,5 @@
 // Checks that a few hubs that all link to each other are told from a large fringe.
-// slow/uneven_roles.stet runs more seeds and draws, and the large core.
+// slow/miss_rates.stet runs more seeds and draws, and the large core.
 
 import random { Rng }
 import roles { Options }

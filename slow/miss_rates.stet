@@ -1,16 +1,22 @@
-// Measures how often uneven roles are missed, for README.md. Each kind takes minutes:
-// `stet build slow/uneven_roles.stet && tmp/uneven_roles tiers`.
+// Measures how often planted roles are missed, for README.md. Each kind takes minutes:
+// `stet build slow/miss_rates.stet && tmp/miss_rates tiers`.
 
 import /test/clubs { are_clubs_found, draw_clubs }
+import /test/drawn_chains {
+  are_equal_chains_found, draw_twin_hubs, draw_unequal_tiers, draw_wide_middle,
+}
+import /test/given_chains { are_unequal_chains_found, is_small_chain_found }
 import /test/judging { are_draws_found }
 import /test/small_circles { draw_circles, is_circle_found }
 import /test/small_cores { are_cores_found, draw_core, is_large_core_found }
-import /test/unequal_tiers { are_chains_found, draw_chain }
-import /test/wide_middle { draw_twin_hubs, draw_wide_middle }
 
 fn main() -> u8 {
   results: List<Bool> = match Env.args() {
-    ["tiers"] => [are_chains_found(100), are_draws_found("chains", 500, draw_chain)]
+    ["equal"] => [is_small_chain_found(1000, 100), are_equal_chains_found(10)]
+    ["tiers"] => [
+      are_unequal_chains_found(100),
+      are_draws_found("unequal tiers", 500, draw_unequal_tiers),
+    ]
     ["middles"] => [are_draws_found("chains with a wide middle", 300, draw_wide_middle)]
     ["twins"] => [are_draws_found("chains with twin hubs", 200, draw_twin_hubs)]
     ["cores"] => [
@@ -20,7 +26,7 @@ fn main() -> u8 {
     ]
     ["circles"] => [is_circle_found(20), are_draws_found("circles", 200, draw_circles)]
     ["clubs"] => [are_clubs_found(20), are_draws_found("ledgers of clubs", 200, draw_clubs)]
-    else => panic("give tiers, middles, twins, cores, circles or clubs")
+    else => panic("give equal, tiers, middles, twins, cores, circles or clubs")
   }
 
   if results.has(false) { 1 } else { 0 }

@@ -1,4 +1,5 @@
-// Checks that two undirected chains of five tiers aren't folded into two groups.
+// Checks each undirected chain of five tiers that one of the owner's cases gave. At most one seed
+// in 100 may miss it. slow/miss_rates.stet runs more seeds.
 
 import roles { Options }
 
@@ -22,7 +23,21 @@ fn is_large_chain_found() -> Bool {
   large.misses([8], patient, _ => true).is_empty()
 }
 
+pub fn are_unequal_chains_found(seed_count: Size) -> Bool {
+  chains = [
+    (chain(:undirected, [10, 50, 250, 1250, 6250], [150, 750, 3750, 18_750]), 232_554.2),
+    (chain(:undirected, [30, 30, 30, 2000, 2000], [150, 150, 10_000, 10_000]), 148_963.7),
+    (chain(:undirected, [10, 30, 100, 300, 1000], [90, 300, 900, 3000]), 34_266.8),
+  ]
+
+  misses = chains.map(
+    ((tiers, bits)) => Given.with_length(tiers, bits)
+      .misses(first_seeds(seed_count), Options {}, _ => true)
+  )
+  misses.all(missed => are_misses_rare(missed.size, seed_count))
+}
+
 fn main() -> u8 {
-  results = [is_small_chain_found(100, 0), is_large_chain_found()]
+  results = [is_small_chain_found(100, 0), is_large_chain_found(), are_unequal_chains_found(4)]
   if results.has(false) { 1 } else { 0 }
 }
