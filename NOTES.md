@@ -28,7 +28,7 @@
 11. An undirected chain of five tiers, equal or unequal, is missed in at most one run in 100 at the
     default options, if its links are plain: each tier links only to its neighbors, with three or more
     edges for each node of the larger of the two. That's counted over drawn chains taken together, and
-    holds for each chain that one of my cases gave (test/ has them). It isn't promised for every single
+    holds for each chain that one of my cases gave (test/chains.stet). It isn't promised for every single
     network.
 
 ## Other rules

@@ -1,18 +1,18 @@
 // Measures how often planted roles are missed, for README.md. Each kind takes minutes:
 // `stet build slow/miss_rates.stet && tmp/miss_rates tiers`.
 
-import /test/clubs { are_clubs_found, draw_clubs }
-import /test/drawn_chains {
-  are_equal_chains_found, draw_twin_hubs, draw_unequal_tiers, draw_wide_middle,
+import /test/chains {
+  are_equal_draws_found, are_unequal_chains_found, draw_twin_hubs, draw_unequal_tiers,
+  draw_wide_middle, is_small_chain_found,
 }
-import /test/given_chains { are_unequal_chains_found, is_small_chain_found }
+import /test/clubs { are_clubs_found, draw_clubs }
 import /test/judging { are_draws_found }
 import /test/small_circles { draw_circles, is_circle_found }
 import /test/small_cores { are_cores_found, draw_core, is_large_core_found }
 
 fn main() -> u8 {
   results: List<Bool> = match Env.args() {
-    ["equal"] => [is_small_chain_found(1000, 100), are_equal_chains_found(10)]
+    ["equal"] => [is_small_chain_found(1000, 100), are_equal_draws_found(10)]
     ["tiers"] => [
       are_unequal_chains_found(100),
       are_draws_found("unequal tiers", 500, draw_unequal_tiers),

@@ -1,5 +1,6 @@
 // Runs searches for the scripts, and counts those that miss the planted roles.
 
+import cores
 import random { Rng }
 import roles { AmountError, Network, NetworkError, Options, Pin, Roles }
 
@@ -23,13 +24,15 @@ pub fn planted_bits(planted: Planted) -> F64 {
   found(planted.network, Options { pins, patience: 0 }, 1).bits
 }
 
-// Returns the seeds whose run didn't find what it should, and prints them.
-pub fn missed_seeds<E>(title: Str, seeds: [Int], is_found: fn(Int) -> Bool fails E) -> List<Int> {
-  var missed = List<Int>()
-  for seed in seeds {
-    if not is_found(seed) { missed.push(seed) }
-  }
-
+// Returns the seeds whose run didn't find what it should, and prints them. The runs share the
+// machine's cores, which keeps a script under a minute.
+pub fn missed_seeds<E: Copy>(
+  title: Str,
+  seeds: [Int],
+  is_found: concurrent fn(Int) -> Bool fails E,
+) -> List<Int> {
+  missed =
+    cores.map(seeds, seed => (seed, is_found(seed))).filter(run => not run.1).map(run => run.0)
   Console.print("{title}: of {seeds.size} seeds, {missed} miss")
   missed
 }
@@ -51,7 +54,7 @@ pub fn Given.misses(
   self,
   seeds: [Int],
   options: Options,
-  is_right: fn(Roles) -> Bool,
+  is_right: concurrent fn(Roles) -> Bool,
 ) -> List<Int> {
   Planted { network, role_of } = @planted
   title = "{role_of.size} nodes, {options.pins.size} pins, patience {options.patience}"
@@ -67,7 +70,7 @@ pub fn Given.misses(
 pub fn are_draws_found(
   kind: Str,
   count: Size,
-  draw: fn(edit Rng) -> Planted fails NetworkError | AmountError,
+  draw: concurrent fn(edit Rng) -> Planted fails NetworkError | AmountError,
 ) -> Bool {
   missed = missed_seeds("drawn {kind}", first_seeds(count), seed => {
     var rng = random.new(seed)

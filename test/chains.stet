@@ -1,13 +1,45 @@
-// Draws undirected chains of five tiers, in four shapes. Of each shape, at most one chain in 100
-// may be missed. slow/miss_rates.stet runs more draws.
+// Checks that undirected chains of five tiers are found. Of the runs on a chain that one of the
+// owner's cases gave, at most one in 100 may miss, and so may one drawn chain in 100.
+// slow/miss_rates.stet runs more seeds and draws.
 
 import random { Rng }
 import roles { Options }
 
 import ./judging {
-  are_draws_found, are_misses_rare, first_seeds, found, missed_seeds, planted_bits,
+  Given, are_draws_found, are_misses_rare, check, first_seeds, found, missed_seeds, planted_bits,
 }
 import ./planted { Planted, chain, one_of }
+
+const patient = Options { patience: 10 }
+
+// The higher patience gets the seeds that miss, and so many of the first seeds too.
+pub fn is_small_chain_found(seed_count: Size, patient_seed_count: Size) -> Bool {
+  small = Given { planted: chain(:undirected, [100; 5], [400; 4]), too_long: 11_289.0 }
+  check(small.planted.network.edges[..2] == [(71, 194), (86, 137)], "the draw is right")
+  missed = small.misses(first_seeds(seed_count), Options {}, _ => true)
+  uncured = small.misses(first_seeds(patient_seed_count) + missed, patient, _ => true)
+  are_misses_rare(missed.size, seed_count) and uncured.is_empty()
+}
+
+fn is_large_chain_found() -> Bool {
+  large = Given { planted: chain(:undirected, [1000; 5], [4000; 4]), too_long: 163_434.0 }
+  check(large.planted.network.edges[0] == (271, 1794), "the draw is right")
+  large.misses([8], patient, _ => true).is_empty()
+}
+
+pub fn are_unequal_chains_found(seed_count: Size) -> Bool {
+  chains = [
+    (chain(:undirected, [10, 50, 250, 1250, 6250], [150, 750, 3750, 18_750]), 232_554.2),
+    (chain(:undirected, [30, 30, 30, 2000, 2000], [150, 150, 10_000, 10_000]), 148_963.7),
+    (chain(:undirected, [10, 30, 100, 300, 1000], [90, 300, 900, 3000]), 34_266.8),
+  ]
+
+  misses = chains.map(
+    ((tiers, bits)) => Given.with_length(tiers, bits)
+      .misses(first_seeds(seed_count), Options {}, _ => true)
+  )
+  misses.all(missed => are_misses_rare(missed.size, seed_count))
+}
 
 // Five tiers of one size. `count` is how many such chains to draw.
 data EqualTiers { size: Int, links: Int, strays: Int = 0, count: Size }
@@ -29,16 +61,14 @@ fn EqualTiers.misses(self, seeds: [Int], options: Options) -> List<Int> {
   })
 }
 
-// A patience of 10 has to cure each miss.
-pub fn are_equal_chains_found(repeats: Size) -> Bool {
+// The higher patience has to cure each miss.
+pub fn are_equal_draws_found(repeats: Size) -> Bool {
   var runs = 0, misses = 0, uncured = 0
   for kind in equal_kinds {
     missed = kind.misses(first_seeds(repeats * kind.count), Options {})
     runs += repeats * kind.count
     misses += missed.size
-    if not missed.is_empty() {
-      uncured += kind.misses(missed, Options { patience: 10 }).size
-    }
+    if not missed.is_empty() { uncured += kind.misses(missed, patient).size }
   }
 
   are_misses_rare(misses, runs) and uncured == 0
@@ -73,7 +103,10 @@ pub fn draw_twin_hubs(edit rng: Rng) -> Planted {
 
 fn main() -> u8 {
   results = [
-    are_equal_chains_found(1),
+    is_small_chain_found(100, 0),
+    is_large_chain_found(),
+    are_unequal_chains_found(4),
+    are_equal_draws_found(1),
     are_draws_found("unequal tiers", 20, draw_unequal_tiers),
     are_draws_found("chains with a wide middle", 15, draw_wide_middle),
     are_draws_found("chains with twin hubs", 5, draw_twin_hubs),
