@@ -3,14 +3,13 @@
 import random { Rng }
 
 import ./certainty { Membership, is_ranking, rank_memberships }
+import ./cuts { Cut, cut_groups }
 import ./description { Codebook }
 import ./grouping { Grouping }
 import ./merges { merge_groups }
 import ./moves { Schedule, Sweep, move_nodes, move_to_runners_up }
 import ./names { move_names }
 import ./pins { Pins }
-import ./sieves { Sieve, sift_groups }
-import ./splits { Cut, split_groups }
 import ./trials { Fit, Trials }
 
 // These were tuned on planted networks of 50 to 50,000 nodes.
@@ -26,10 +25,13 @@ const max_sifted_pieces = 12
 // A chain that has folded leaves no more groups than this.
 const max_folded_groups = 4
 
+// The cuts that take out small pieces. Knots are told best while the groups are still whole.
+const sieves: List<Cut> = [:clubs, :knots, :degree_classes]
+
 // The retries take turns to look for these.
-table Goal    | cut: Cut   | kind: Sweep {
-  cores       | :by_degree | :warm
-  other_roles | :at_random | :hot
+table Goal    | cut: Cut    | kind: Sweep {
+  cores       | :above_mean | :warm
+  other_roles | :at_random  | :hot
 }
 
 pub data Search {
@@ -181,7 +183,7 @@ fn Search.unfold(self, edit trials: Trials, edit rng: Rng) {
   claim @is_sound(trials) and @loses_nothing(old trials, trials)
 
   best = trials.best().grouping
-  halves = @split(edit trials, best, :by_degree, edit rng)
+  halves = @split(edit trials, best, :above_mean, edit rng)
   pieces = @split(edit trials, halves, :at_random, edit rng)
   prove @loses_nothing(old trials, trials)
   stirred = @stir(edit trials, pieces, edit rng)
@@ -210,7 +212,7 @@ fn Search.split(self, edit trials: Trials, start: Grouping, cut: Cut, edit rng: 
   claim @is_sound(trials) and @loses_nothing(old trials, trials)
   claim @pins.hold_in(result.group_of)
 
-  pieces = split_groups(@codebook.network, @pins, start, cut, edit rng)
+  pieces = cut_groups(@codebook, @pins, start, cut, edit rng)
   @consider(edit trials, pieces)
   pieces
 }
@@ -233,10 +235,10 @@ fn Search.sifted(self, edit trials: Trials, start: Grouping, edit rng: Rng) -> G
   claim @pins.hold_in(result.group_of)
 
   var grouping = start
-  for sieve in Sieve.all {
+  for sieve in sieves {
     invariant @is_sound(trials) and @loses_nothing(old trials, trials)
 
-    grouping = sift_groups(@codebook, @pins, grouping, sieve, edit rng)
+    grouping = cut_groups(@codebook, @pins, grouping, sieve, edit rng)
     @consider(edit trials, grouping)
   }
 
