@@ -186,25 +186,25 @@ pub fn Codebook.band_choice_bits(self, count: Size, added: Size) -> F64 {
 // described.
 pub fn Codebook.band_savings(self, count: Size, added: Size) -> F64 { @log_growth(count, added) }
 
-pub fn Codebook.links(self, grouping: Grouping, spares: Size = 0) -> LinkTable {
-  count_links(@network.direction, @network.described_edges(), grouping, spares)
+pub fn Codebook.links(self, grouping: Grouping) -> LinkTable {
+  count_links(@network.direction, @network.described_edges(), grouping)
 }
 
-pub fn Codebook.bands(self, grouping: Grouping, spares: Size = 0) -> LinkTable? {
-  @network.ledger.map(ledger => count_bands(ledger, grouping, spares))
+pub fn Codebook.bands(self, grouping: Grouping) -> LinkTable? {
+  @network.ledger.map(ledger => count_bands(ledger, grouping))
 }
 
 fn Codebook.table_savings(self, links: LinkTable) -> F64 {
   var savings = 0.0
-  links.each((from, to, count) => { savings += @cell_savings(0, count, from == to) })
+  links.each((from, to, _, count) => { savings += @cell_savings(0, count, from == to) })
   savings
 }
 
 fn Codebook.band_bits(self, links: LinkTable, bands: LinkTable?) -> F64 {
   table = bands else return 0.0
   var bits = 0.0
-  links.each((_, _, count) => { bits += @band_choice_bits(0, count) })
-  table.each((_, _, count) => { bits -= @band_savings(0, count) })
+  links.each((_, _, _, count) => { bits += @band_choice_bits(0, count) })
+  table.each((_, _, _, count) => { bits -= @band_savings(0, count) })
   bits
 }
 

@@ -47,7 +47,8 @@ type Scales { codebook: read Codebook, group_count: Size, model: Model, bundle: 
 
 fn Scales.new(codebook: Codebook, grouping: Grouping) -> Scales {
   group_count = grouping.group_count
-  model = Model(codebook, grouping, spares: group_count)
+  var model = Model(codebook, grouping)
+  model.add_empty_groups(codebook, group_count)
   Scales { codebook, group_count, model, bundle: Bundle(codebook.network, 2 * group_count) }
 }
 

@@ -58,17 +58,11 @@ fn LinkTable.empty(
   LinkTable { direction, group_count, band_count, rows }
 }
 
-// The spares are empty groups, which follow the others.
-pub fn count_links(
-  direction: Direction,
-  edges: [(Int, Int)],
-  grouping: Grouping,
-  spares: Size = 0,
-) -> LinkTable {
-  claim result.group_count == grouping.group_count + spares and result.direction == direction
+pub fn count_links(direction: Direction, edges: [(Int, Int)], grouping: Grouping) -> LinkTable {
+  claim result.group_count == grouping.group_count and result.direction == direction
   claim result.is_recount(edges, grouping.group_of)
 
-  var table = LinkTable.empty(direction, grouping.group_count + spares)
+  var table = LinkTable.empty(direction, grouping.group_count)
   for at, (source, target) in edges {
     invariant table.band_count == 1 and table.is_recount(edges[..at], grouping.group_of)
 
@@ -79,12 +73,11 @@ pub fn count_links(
 }
 
 // Counts a ledger's relations, with each band apart.
-pub fn count_bands(ledger: Ledger, grouping: Grouping, spares: Size = 0) -> LinkTable {
-  claim result.group_count == grouping.group_count + spares and result.direction == ledger.direction
+pub fn count_bands(ledger: Ledger, grouping: Grouping) -> LinkTable {
+  claim result.group_count == grouping.group_count and result.direction == ledger.direction
   claim result.is_recount_by_band(ledger, ledger.relations, grouping.group_of)
 
-  var table =
-    LinkTable.empty(ledger.direction, grouping.group_count + spares, ledger.band_starts.size)
+  var table = LinkTable.empty(ledger.direction, grouping.group_count, ledger.band_starts.size)
   for at, (source, target) in ledger.relations {
     invariant table.is_recount_by_band(ledger, ledger.relations[..at], grouping.group_of)
 
@@ -125,16 +118,28 @@ fn LinkTable.add_to_cell(edit self, from: Size, to: Size, band: Size, change: In
   }
 }
 
-// Visits each band's count that isn't 0, with its two groups. An undirected pair is visited once.
-internal fn LinkTable.each(self, visit: fn(Size, Size, Size)) {
+// Returns a copy that has so many more groups, with no links.
+internal fn LinkTable.with_more_groups(self, more: Size) -> LinkTable {
+  var table = LinkTable.empty(@direction, @group_count + more, @band_count)
+  @each((from, to, band, count) => table.add(from, to, count, band))
+  table
+}
+
+// Visits each count that isn't 0, after its two groups and its band. An undirected pair is visited
+// once.
+internal fn LinkTable.each(self, visit: fn(Size, Size, Size, Size)) {
   for from in 0..@group_count {
     first = if @direction is :directed { 0 } else { from * @band_count }
     match @rows {
       :dense(rows) => for column, count in rows[from] {
-        if column >= first and count > 0 { visit(from, column / @band_count, count) }
+        if column >= first and count > 0 {
+          visit(from, column / @band_count, column % @band_count, count)
+        }
       }
       :sparse(rows) => for column, count in rows[from] {
-        if column >= first { visit(from, column / @band_count, count) }
+        if column >= first {
+          visit(from, column / @band_count, column % @band_count, count)
+        }
       }
     }
   }

@@ -7,7 +7,7 @@ fn table_of(network: Network, labels: [Size]) -> LinkTable {
 
 fn LinkTable.cells(self) -> List<(Int, Int, Int)> {
   var cells = List<(Int, Int, Int)>()
-  @each((from, to, count) => cells.push((from, to, count)))
+  @each((from, to, _, count) => cells.push((from, to, count)))
   cells.sorted()
 }
 
@@ -31,4 +31,12 @@ test "an undirected table is symmetric, and counts an inner edge once" {
 
   table.add(1, 0, -3)
   expect table.cells() == [(0, 0, 2)] and table.between(1, 0) == 0
+}
+
+test "a table keeps its counts when it gains groups, even if it's then sparse" {
+  table = table_of(Network(each(Direction.all), 3, edges), labels(3))
+  more = each(1, max_dense_groups)
+  larger = table.with_more_groups(more)
+  expect larger.group_count == 2 + more and larger.cells() == table.cells()
+  expect larger.between(1, 0) == table.between(1, 0)
 }

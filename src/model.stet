@@ -26,18 +26,12 @@ pub type Model {
   merge_savings: F64,
 }
 
-// A model and its bundles have to agree on `with_bands`. The spares are empty groups, which follow
-// the others.
-pub fn Model.new(
-  codebook: Codebook,
-  grouping: Grouping,
-  with_bands: Bool = true,
-  spares: Size = 0,
-) -> Model {
+// A model and its bundles have to agree on `with_bands`.
+pub fn Model.new(codebook: Codebook, grouping: Grouping, with_bands: Bool = true) -> Model {
   claim result.group_of == grouping.group_of
 
-  totals = group_totals(codebook.network, grouping) + List.filled(spares, Totals {})
-  histograms = group_histograms(codebook.network, grouping) + List.filled(spares, Map<Size, Size>())
+  totals = group_totals(codebook.network, grouping)
+  histograms = group_histograms(codebook.network, grouping)
   shares = List.filled_by(
     totals.size,
     group => Share(codebook, totals[group], codebook.histogram_savings(histograms[group])),
@@ -47,11 +41,19 @@ pub fn Model.new(
     group_of: copy grouping.group_of,
     shares,
     histograms,
-    links: codebook.links(grouping, spares),
-    bands: if with_bands { codebook.bands(grouping, spares) } else { none },
+    links: codebook.links(grouping),
+    bands: if with_bands { codebook.bands(grouping) } else { none },
     group_count: grouping.group_count,
     merge_savings: merge_savings(codebook, grouping.group_count),
   }
+}
+
+// Adds so many groups with no nodes, which follow the others.
+pub fn Model.add_empty_groups(edit self, codebook: Codebook, count: Size) {
+  @shares.grow_by(count, Share(codebook, Totals {}, BinSavings {}))
+  @histograms.grow_by(count, Map())
+  @links = @links.with_more_groups(count)
+  @bands = @bands.map(bands => bands.with_more_groups(count))
 }
 
 fn merge_savings(codebook: Codebook, group_count: Size) -> F64 {

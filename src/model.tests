@@ -117,13 +117,14 @@ test "the prices and the recount hold in the sparse table that a large search be
   }
 }
 
-test "a move to any group, even a spare, costs its price and what the number of groups adds" (
+test "a move to any group, even an empty one, costs its price and what the number of groups adds" (
   small: Small,
   moves: List<(SmallNode, SmallNode)>,
 ) {
   network = each(small.network(), small.with_amounts())
   codebook = Codebook(network)
-  var model = Model(codebook, small.grouping(), spares: 7 - small.grouping().group_count)
+  var model = Model(codebook, small.grouping())
+  model.add_empty_groups(codebook, 7 - model.group_count)
   var bundle = Bundle(network, 7)
   for (node, group) in moves {
     before = grouped(model.group_of)
