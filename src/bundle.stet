@@ -152,7 +152,7 @@ inline fn Reach.others_in_cell(
   links.in_band(from, to, band) - own
 }
 
-// A bundle is as large as the number of groups, so make one and fill it many times.
+// A bundle is as large as the number of groups, so a model has one and fills it many times.
 pub type Bundle {
   // The group that the nodes are in now.
   pub readonly home: Size = 0,
@@ -163,9 +163,12 @@ pub type Bundle {
   pub readonly bands: Reach<max_bands>?,
 }
 
-pub fn Bundle.new(network: Network, group_count: Size, with_bands: Bool = true) -> Bundle {
-  bands = if with_bands { network.ledger.map(_ => Reach<max_bands>(group_count)) } else { none }
-  Bundle { links: Reach<1>(group_count), bands }
+// Makes an empty bundle that can be counted in these tables.
+pub fn Bundle.new(links: LinkTable, bands: LinkTable?) -> Bundle {
+  Bundle {
+    links: Reach<1>(links.group_count),
+    bands: bands.map(table => Reach<max_bands>(table.group_count)),
+  }
 }
 
 // Takes either one node, or all the nodes of a group.

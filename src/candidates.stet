@@ -3,7 +3,7 @@
 import random { Rng }
 
 import ./bundle { Bundle, Reach }
-import ./grouping { Grouping }
+import ./model { Model }
 import ./network { Network }
 
 const max_exhaustive_groups = 16
@@ -16,22 +16,23 @@ pub type Candidates {
   pub readonly groups: List<Size>,
 }
 
-// The bundles that it draws for have to agree on `with_bands`.
-pub fn Candidates.new(network: Network, grouping: Grouping, with_bands: Bool = true) -> Candidates {
-  if grouping.group_count <= max_exhaustive_groups {
-    groups = List.filled_by(grouping.group_count, group => Size(group))
+// It draws for this model's bundle, and follows the bands just if that does.
+pub fn Candidates.new(network: Network, model: Model) -> Candidates {
+  if model.group_count <= max_exhaustive_groups {
+    groups = List.filled_by(model.group_count, group => Size(group))
     return Candidates { between_groups: [], groups }
   }
 
-  layer_count = if with_bands { max(1, network.band_count()) } else { 1 }
+  has_bands = model.bundle.bands is not none
+  layer_count = if has_bands { max(1, network.band_count()) } else { 1 }
   var layers = List.filled(layer_count, List<(Int, Int)>())
   for at, (from, to) in network.described_edges() {
-    band = if with_bands and network.ledger is some(ledger) { ledger.band_of[at] } else { 0 }
-    layers[band].push((grouping.group_of[from], grouping.group_of[to]))
+    band = if has_bands and network.ledger is some(ledger) { ledger.band_of[at] } else { 0 }
+    layers[band].push((model.group_of[from], model.group_of[to]))
   }
 
   between_groups = layers.map(
-    edges => Network(network.direction, grouping.group_count, edges) catch _ {
+    edges => Network(network.direction, model.group_count, edges) catch _ {
       panic("a valid network stays valid when its nodes are grouped")
     }
   )

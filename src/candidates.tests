@@ -1,3 +1,4 @@
+import ./description { Codebook }
 import ./samples { grouped }
 
 test "a group's twin is drawn, though stray edges lead everywhere else" {
@@ -7,13 +8,13 @@ test "a group's twin is drawn, though stray edges lead everywhere else" {
   if each(false, true) { edges = edges.map(((from, to)) => (to, from)) }
   network = Network(each(:directed, :undirected), 50, edges)
   grouping = grouped(List.filled_by(50, node => Size(node)))
-  var bundle = Bundle(network, 50)
-  var candidates = Candidates(network, grouping)
+  codebook = Codebook(network)
+  var model = Model(codebook, grouping), candidates = Candidates(network, model)
   var rng = random.new(1)
   var hits = 0
-  bundle.fill(network, grouping.group_of, [0])
+  model.pick_up(codebook, [0])
   for _ in 0..100 {
-    candidates.draw(bundle, edit rng)
+    candidates.draw(model.bundle, edit rng)
     expect candidates.groups.any(group => group != 0)
     if candidates.groups.has(1) { hits += 1 }
   }
@@ -26,11 +27,12 @@ test "with amounts, a group's twin is drawn from among all that deal with the sa
   if each(false, true) { rows = rows.map(((from, to, amount)) => (to, from, amount)) }
   network = Network.with_amounts(each(:directed, :undirected), 50, rows)
   grouping = grouped(List.filled_by(50, node => Size(node)))
-  var bundle = Bundle(network, 50), candidates = Candidates(network, grouping)
+  codebook = Codebook(network)
+  var model = Model(codebook, grouping), candidates = Candidates(network, model)
   var rng = random.new(1), hits = 0
-  bundle.fill(network, grouping.group_of, [0])
+  model.pick_up(codebook, [0])
   for _ in 0..100 {
-    candidates.draw(bundle, edit rng)
+    candidates.draw(model.bundle, edit rng)
     if candidates.groups.has(1) { hits += 1 }
   }
 

@@ -1,6 +1,5 @@
 // How firmly each node belongs to its group, if all the other nodes stay where they are.
 
-import ./bundle { Bundle }
 import ./description { Codebook }
 import ./grouping { Grouping }
 import ./layout { Layout }
@@ -23,8 +22,7 @@ pub fn rank_memberships(codebook: Codebook, pins: Pins, grouping: Grouping) -> L
   require pins.group_of.size == grouping.group_of.size
   claim is_ranking(result, pins, grouping)
 
-  model = Model(codebook, grouping)
-  var bundle = Bundle(codebook.network, grouping.group_count), memberships = List<Membership>()
+  var model = Model(codebook, grouping), memberships = List<Membership>()
   for node, home in grouping.group_of {
     invariant every other in 0..grouping.group_of.size {
       memberships.count(membership => membership.node == other)
@@ -32,8 +30,8 @@ pub fn rank_memberships(codebook: Codebook, pins: Pins, grouping: Grouping) -> L
     }
 
     if not pins.is_free(node) { continue }
-    bundle.fill(codebook.network, grouping.group_of, [node])
-    costs = List.filled_by(grouping.group_count, group => model.cost(codebook, bundle, group))
+    model.pick_up(codebook, [node])
+    costs = List.filled_by(grouping.group_count, group => model.cost(codebook, group))
     if weigh(node, home, costs) is some(membership) { memberships.push(membership) }
   }
 

@@ -3,7 +3,6 @@
 
 import random { Rng }
 
-import ./bundle { Bundle }
 import ./clusters { Weighting, each_level }
 import ./description { Codebook }
 import ./grouping { Grouping }
@@ -43,13 +42,13 @@ pub fn number_knots(
 }
 
 // Each group has a spare, `group_count` further on, which is empty between weighings.
-type Scales { codebook: read Codebook, group_count: Size, model: Model, bundle: Bundle }
+type Scales { codebook: read Codebook, group_count: Size, model: Model }
 
 fn Scales.new(codebook: Codebook, grouping: Grouping) -> Scales {
   group_count = grouping.group_count
   var model = Model(codebook, grouping)
   model.add_empty_groups(codebook, group_count)
-  Scales { codebook, group_count, model, bundle: Bundle(codebook.network, 2 * group_count) }
+  Scales { codebook, group_count, model }
 }
 
 // Takes a cluster out of its groups, and lets each node that's better off there go back. Returns
@@ -69,14 +68,13 @@ fn Scales.weigh(edit self, cluster: [Size]) -> Knot? {
 // Moves a node from its group to that group's spare, or back, and returns the price.
 fn Scales.switch(edit self, node: Size) -> F64 {
   bits = @price(node)
-  @model.move(@codebook, [node], @bundle, @other_side())
+  @model.move(@codebook, [node], @other_side())
   bits
 }
 
 fn Scales.price(edit self, node: Size) -> F64 {
-  @bundle.fill(@codebook.network, @model.group_of, [node])
-  @model.fit_cost(@codebook, @bundle, @other_side())
-    - @model.fit_cost(@codebook, @bundle, @bundle.home)
+  @model.pick_up(@codebook, [node])
+  @model.fit_cost(@codebook, @other_side()) - @model.fit_cost(@codebook, @model.bundle.home)
 }
 
-fn Scales.other_side(self) -> Size { (@bundle.home + @group_count) % (2 * @group_count) }
+fn Scales.other_side(self) -> Size { (@model.bundle.home + @group_count) % (2 * @group_count) }

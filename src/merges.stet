@@ -2,11 +2,10 @@
 
 import random { Rng }
 
-import ./bundle { Bundle }
 import ./candidates { Candidates }
 import ./description { Codebook }
 import ./grouping { Grouping }
-import ./model { Model }
+import ./model { Model, Pricing }
 import ./pins { Pins }
 
 // With more groups than this, they're mostly scraps of roles, and a round may pile several
@@ -32,18 +31,21 @@ pub fn merge_groups(
   proved require pins.hold_in(start.group_of)
   claim pins.hold_in(result.group_of)
 
-  network = codebook.network
   members = start.members()
-  with_bands = start.group_count <= max_groups_for_bands
-  var model = Model(codebook, start, with_bands)
-  var bundle = Bundle(network, start.group_count, with_bands)
-  var candidates = Candidates(network, start, with_bands), merges = List<Merge>()
+  pricing: Pricing = if start.group_count <= max_groups_for_bands {
+    :with_bands
+  } else {
+    :without_bands
+  }
+
+  var model = Model(codebook, start, pricing)
+  var candidates = Candidates(codebook.network, model), merges = List<Merge>()
   for group in 0..start.group_count {
     invariant every merge in merges { merge.group >= pins.names.size }
 
-    bundle.fill(network, start.group_of, members[group])
-    candidates.draw(bundle, edit rng)
-    if cheapest_merge(codebook, pins, model, bundle, candidates.groups) is some(merge) {
+    model.pick_up(codebook, members[group])
+    candidates.draw(model.bundle, edit rng)
+    if cheapest_merge(codebook, pins, model, candidates.groups) is some(merge) {
       merges.push(merge)
     }
   }
@@ -59,10 +61,10 @@ pub fn merge_groups(
     // Among few groups, so does one whose partner has changed.
     is_stale = model.size_of(merge.into) != members[merge.into].size
     if is_stale and start.group_count <= max_groups_to_pair { continue }
-    bundle.fill(network, model.group_of, nodes)
+    model.pick_up(codebook, nodes)
 
     // The partner may have been merged away by now, so this follows one of its nodes.
-    model.move(codebook, nodes, bundle, model.group_of[members[merge.into][0]])
+    model.move(codebook, nodes, model.group_of[members[merge.into][0]])
   }
 
   Grouping(model.group_of, pins)
@@ -70,19 +72,13 @@ pub fn merge_groups(
 
 // A named group looks for a partner too, since a large role would seldom draw a small group.
 // Returns none if the bundle's group and all the others are named.
-fn cheapest_merge(
-  codebook: Codebook,
-  pins: Pins,
-  model: Model,
-  bundle: Bundle,
-  groups: [Size],
-) -> Merge? {
+fn cheapest_merge(codebook: Codebook, pins: Pins, model: Model, groups: [Size]) -> Merge? {
   claim if result is some(merge) { merge.group >= pins.names.size }
 
-  home = bundle.home
+  home = model.bundle.home
   partners = groups.filter(group => group != home and max(group, home) >= pins.names.size)
-  partner = try partners.min_by(group => model.cost(codebook, bundle, group))
-  bits = model.cost(codebook, bundle, partner) - model.cost(codebook, bundle, home)
+  partner = try partners.min_by(group => model.cost(codebook, group))
+  bits = model.cost(codebook, partner) - model.cost(codebook, home)
   if home < pins.names.size {
     Merge { group: partner, into: home, bits }
   } else {

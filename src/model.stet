@@ -24,10 +24,13 @@ pub type Model {
   pub readonly group_count: Size,
   // What having one group fewer would save, apart from where its nodes go.
   merge_savings: F64,
+  // The nodes that are being priced. It's made to fit the tables, so it has bands just if they do.
+  pub readonly bundle: Bundle,
 }
 
-// A model and its bundles have to agree on `with_bands`.
-pub fn Model.new(codebook: Codebook, grouping: Grouping, with_bands: Bool = true) -> Model {
+pub type Pricing = with_bands | without_bands
+
+pub fn Model.new(codebook: Codebook, grouping: Grouping, pricing: Pricing = :with_bands) -> Model {
   claim result.group_of == grouping.group_of
 
   totals = group_totals(codebook.network, grouping)
@@ -37,14 +40,18 @@ pub fn Model.new(codebook: Codebook, grouping: Grouping, with_bands: Bool = true
     group => Share(codebook, totals[group], codebook.histogram_savings(histograms[group])),
   )
 
+  links = codebook.links(grouping)
+  bands = if pricing is :with_bands { codebook.bands(grouping) } else { none }
+  bundle = Bundle(links, bands)
   Model {
     group_of: copy grouping.group_of,
     shares,
     histograms,
-    links: codebook.links(grouping),
-    bands: if with_bands { codebook.bands(grouping) } else { none },
+    links,
+    bands,
     group_count: grouping.group_count,
     merge_savings: merge_savings(codebook, grouping.group_count),
+    bundle,
   }
 }
 
@@ -54,6 +61,7 @@ pub fn Model.add_empty_groups(edit self, codebook: Codebook, count: Size) {
   @histograms.grow_by(count, Map())
   @links = @links.with_more_groups(count)
   @bands = @bands.map(bands => bands.with_more_groups(count))
+  @bundle = Bundle(@links, @bands)
 }
 
 fn merge_savings(codebook: Codebook, group_count: Size) -> F64 {
@@ -63,65 +71,58 @@ fn merge_savings(codebook: Codebook, group_count: Size) -> F64 {
 
 pub fn Model.size_of(self, group: Size) -> Size { @shares[group].totals.nodes }
 
+// Fills the bundle with either one node, or all the nodes of a group.
+pub fn Model.pick_up(edit self, codebook: Codebook, nodes: [Size]) {
+  @bundle.fill(codebook.network, @group_of, nodes)
+}
+
 // Returns the description's length with the bundle in this group, less an amount that's the same
 // for every group, including its home. It takes a step for each group that the bundle links to.
-pub fn Model.cost(self, codebook: Codebook, bundle: Bundle, group: Size) -> F64 {
+pub fn Model.cost(self, codebook: Codebook, group: Size) -> F64 {
   require @size_of(group) > 0
 
-  is_merge = group != bundle.home and bundle.totals.nodes == @size_of(bundle.home)
+  is_merge = group != @bundle.home and @bundle.totals.nodes == @size_of(@bundle.home)
   merging = if is_merge { @merge_savings } else { 0.0 }
-  @share_cost(codebook, bundle, group) - merging - @link_savings(codebook, bundle, group, true)
+  @share_cost(codebook, group) - merging - @link_savings(codebook, group, true)
 }
 
 // The part of `cost` that doesn't depend on the number of groups. This group may be empty.
-pub fn Model.fit_cost(self, codebook: Codebook, bundle: Bundle, group: Size) -> F64 {
-  @share_cost(codebook, bundle, group) - @link_savings(codebook, bundle, group, true)
+pub fn Model.fit_cost(self, codebook: Codebook, group: Size) -> F64 {
+  @share_cost(codebook, group) - @link_savings(codebook, group, true)
 }
 
-fn Model.share_cost(self, codebook: Codebook, bundle: Bundle, group: Size) -> F64 {
-  if group == bundle.home {
-    @shares[group].bits - @share_with(codebook, bundle, group, -1).bits
+fn Model.share_cost(self, codebook: Codebook, group: Size) -> F64 {
+  if group == @bundle.home {
+    @shares[group].bits - @share_with(codebook, group, -1).bits
   } else {
-    @share_with(codebook, bundle, group, 1).bits - @shares[group].bits
+    @share_with(codebook, group, 1).bits - @shares[group].bits
   }
 }
 
 // The part of `cost` that describes the edges and their bands, once the groups, the table and the
 // degrees are known.
-pub fn Model.edge_cost(
-  self,
-  codebook: Codebook,
-  bundle: Bundle,
-  group: Size,
-  with_bands: Bool = true,
-) -> F64 {
+pub fn Model.edge_cost(self, codebook: Codebook, group: Size, with_bands: Bool = true) -> F64 {
   totals = @shares[group].totals
-  others = if group == bundle.home { totals.plus(bundle.totals, -1) } else { totals }
-  ends = codebook.edge_end_bits(others.plus(bundle.totals)) - codebook.edge_end_bits(others)
-  ends - @link_savings(codebook, bundle, group, with_bands)
+  others = if group == @bundle.home { totals.plus(@bundle.totals, -1) } else { totals }
+  ends = codebook.edge_end_bits(others.plus(@bundle.totals)) - codebook.edge_end_bits(others)
+  ends - @link_savings(codebook, group, with_bands)
 }
 
 // Returns what a group's share would be with the bundle added, or taken out if `times` is -1.
-fn Model.share_with(self, codebook: Codebook, bundle: Bundle, group: Size, times: Int) -> Share {
+fn Model.share_with(self, codebook: Codebook, group: Size, times: Int) -> Share {
   var savings = @shares[group].savings
-  for bin in bundle.histogram.keys {
+  for bin in @bundle.histogram.keys {
     count = @histograms[group].get(bin) else 0
-    codebook.change_bin(edit savings, bin, count, times * bundle.histogram.counts[bin])
+    codebook.change_bin(edit savings, bin, count, times * @bundle.histogram.counts[bin])
   }
 
-  Share(codebook, @shares[group].totals.plus(bundle.totals, times), savings)
+  Share(codebook, @shares[group].totals.plus(@bundle.totals, times), savings)
 }
 
-fn Model.link_savings(
-  self,
-  codebook: Codebook,
-  bundle: Bundle,
-  group: Size,
-  with_bands: Bool,
-) -> F64 {
-  if with_bands and bundle.bands is some(reach) and @bands is some(bands) {
+fn Model.link_savings(self, codebook: Codebook, group: Size, with_bands: Bool) -> F64 {
+  if with_bands and @bundle.bands is some(reach) and @bands is some(bands) {
     var others = 0
-    bits = bundle.links.sum_cells(@links, bundle.home, group, (count, added, is_inside) => {
+    bits = @bundle.links.sum_cells(@links, @bundle.home, group, (count, added, is_inside) => {
       others += count
       codebook.cell_savings(count, added, is_inside) - codebook.band_choice_bits(count, added)
     })
@@ -138,46 +139,46 @@ fn Model.link_savings(
 
     return bits + reach.sum_cells(
       bands,
-      bundle.home,
+      @bundle.home,
       group,
       (count, added, _) => codebook.band_savings(count, added),
     )
   }
 
-  bundle.links.sum_cells(
+  @bundle.links.sum_cells(
     @links,
-    bundle.home,
+    @bundle.home,
     group,
     (count, added, is_inside) => codebook.cell_savings(count, added, is_inside),
   )
 }
 
-// Moves nodes to a group. The bundle must have been filled with them since the last move.
-pub fn Model.move(edit self, codebook: Codebook, nodes: [Size], bundle: Bundle, group: Size) {
+// Moves nodes to a group. They must have been picked up since the last move.
+pub fn Model.move(edit self, codebook: Codebook, nodes: [Size], group: Size) {
   claim @group_of.size == old @group_of.size
   claim every node in 0..@group_of.size {
     @group_of[node] == if nodes.has(node) { group } else { (old @group_of)[node] }
   }
 
   opened = Int(@size_of(group) == 0)
-  @count_bundle(codebook, bundle, bundle.home, -1)
-  @count_bundle(codebook, bundle, group, 1)
+  @count_bundle(codebook, @bundle.home, -1)
+  @count_bundle(codebook, group, 1)
   for node in nodes { @group_of[node] = group }
-  closed = Int(@size_of(bundle.home) == 0)
+  closed = Int(@size_of(@bundle.home) == 0)
   if opened != closed {
     @group_count += opened - closed
     @merge_savings = merge_savings(codebook, @group_count)
   }
 }
 
-fn Model.count_bundle(edit self, codebook: Codebook, bundle: Bundle, group: Size, times: Int) {
-  @shares[group] = @share_with(codebook, bundle, group, times)
-  for bin in bundle.histogram.keys {
-    @histograms[group].get_or_insert(bin, 0) += times * bundle.histogram.counts[bin]
+fn Model.count_bundle(edit self, codebook: Codebook, group: Size, times: Int) {
+  @shares[group] = @share_with(codebook, group, times)
+  for bin in @bundle.histogram.keys {
+    @histograms[group].get_or_insert(bin, 0) += times * @bundle.histogram.counts[bin]
   }
 
-  bundle.links.add_to(edit @links, group, times)
-  if bundle.bands is some(reach) and edit @bands is some(bands) {
+  @bundle.links.add_to(edit @links, group, times)
+  if @bundle.bands is some(reach) and edit @bands is some(bands) {
     reach.add_to(edit bands, group, times)
   }
 }

@@ -10,7 +10,6 @@ import ./samples { Small, SmallNode, grouped, tangle, with_drawn_amounts }
 fn Model.error_of_move(
   edit self,
   codebook: Codebook,
-  edit bundle: Bundle,
   mover: Size,
   is_merge: Bool,
   beside: Size,
@@ -21,12 +20,12 @@ fn Model.error_of_move(
   nodes = List
     .filled_by(network.node_count, node => Size(node))
     .filter(node => node == mover or (is_merge and @group_of[node] == home))
-  bundle.fill(network, @group_of, nodes)
-  price = @cost(codebook, bundle, group) - @cost(codebook, bundle, home)
-  hot_price = @edge_cost(codebook, bundle, group) - @edge_cost(codebook, bundle, home)
+  @pick_up(codebook, nodes)
+  price = @cost(codebook, group) - @cost(codebook, home)
+  hot_price = @edge_cost(codebook, group) - @edge_cost(codebook, home)
   before = copy @group_of
 
-  @move(codebook, nodes, bundle, group)
+  @move(codebook, nodes, group)
 
   change = codebook.bits(grouped(@group_of)) - codebook.bits(grouped(before))
   hot_change = plain_edge_bits(network, @group_of) - plain_edge_bits(network, before)
@@ -42,9 +41,9 @@ test "every move and merge costs what it was priced at, and keeps the table a re
   network = each(small.network(), small.with_amounts())
   codebook = Codebook(network)
   group_count = small.grouping().group_count
-  var model = Model(codebook, small.grouping()), bundle = Bundle(network, group_count)
+  var model = Model(codebook, small.grouping())
   for step in steps {
-    expect model.error_of_move(codebook, edit bundle, step.node, step.is_merge, step.beside) < 1e-9
+    expect model.error_of_move(codebook, step.node, step.is_merge, step.beside) < 1e-9
     expect_recounts(network, model)
     ends =
       without_amounts(network).edges.map(((from, to)) => (model.group_of[from], model.group_of[to]))
@@ -65,10 +64,9 @@ test "a hot price without the bands is the price for the bare relations" (
 ) {
   prices = [small.with_amounts(), without_amounts(small.with_amounts())].map(network => {
     codebook = Codebook(network)
-    model = Model(codebook, small.grouping())
-    var bundle = Bundle(network, model.group_count)
-    bundle.fill(network, model.group_of, [node])
-    List.filled_by(model.group_count, group => model.edge_cost(codebook, bundle, group, false))
+    var model = Model(codebook, small.grouping())
+    model.pick_up(codebook, [node])
+    List.filled_by(model.group_count, group => model.edge_cost(codebook, group, false))
   })
 
   for group, price in prices[0] { expect (price - prices[1][group]).abs() < 1e-9 }
@@ -105,14 +103,14 @@ test "the prices and the recount hold in the sparse table that a large search be
   network = each(bare, with_drawn_amounts(bare))
   codebook = Codebook(network)
   var model = Model(codebook, grouped(List.filled_by(node_count, node => Size(node))))
-  var bundle = Bundle(network, node_count), rng = random.new(1)
+  var rng = random.new(1)
   step_count = if network.ledger is none { 200 } else { 100 }
   for step in 1..=step_count {
     // Moving along edges and among the hubs grows groups that link to themselves and each other.
     (source, target) = network.edges[rng.below(network.edges.size)]
     mover = if rng.chance(0.8) { source } else { rng.below(40) }
     beside = if rng.chance(0.5) { target } else { rng.below(40) }
-    expect model.error_of_move(codebook, edit bundle, mover, rng.chance(0.3), beside) < 1e-6
+    expect model.error_of_move(codebook, mover, rng.chance(0.3), beside) < 1e-6
     if step % 50 == 0 { expect_recounts(network, model) }
   }
 }
@@ -125,12 +123,11 @@ test "a move to any group, even an empty one, costs its price and what the numbe
   codebook = Codebook(network)
   var model = Model(codebook, small.grouping())
   model.add_empty_groups(codebook, 7 - model.group_count)
-  var bundle = Bundle(network, 7)
   for (node, group) in moves {
     before = grouped(model.group_of)
-    bundle.fill(network, model.group_of, [node])
-    price = model.fit_cost(codebook, bundle, group) - model.fit_cost(codebook, bundle, bundle.home)
-    model.move(codebook, [node], bundle, group)
+    model.pick_up(codebook, [node])
+    price = model.fit_cost(codebook, group) - model.fit_cost(codebook, model.bundle.home)
+    model.move(codebook, [node], group)
 
     after = grouped(model.group_of)
     added =

@@ -2,7 +2,6 @@
 
 import random { Rng }
 
-import ./bundle { Bundle }
 import ./candidates { Candidates }
 import ./certainty { Membership }
 import ./description { Codebook }
@@ -31,18 +30,18 @@ pub fn move_nodes(
   proved require pins.hold_in(start.group_of)
   claim pins.hold_in(result.group_of)
 
-  var model = Model(codebook, start), bundle = Bundle(codebook.network, start.group_count)
-  var candidates = Candidates(codebook.network, start)
+  var model = Model(codebook, start)
+  var candidates = Candidates(codebook.network, model)
   for done in 0..schedule.sweeps + schedule.then_cold {
     sweep: Sweep = if done < schedule.sweeps { schedule.kind } else { :cold }
     var has_moved = false
     for node in 0..start.group_of.size {
       if not pins.is_free(node) or model.size_of(model.group_of[node]) == 1 { continue }
-      bundle.fill(codebook.network, model.group_of, [node])
-      candidates.draw(bundle, edit rng)
-      group = choose_group(codebook, model, bundle, candidates.groups, sweep, edit rng)
-      if group == bundle.home { continue }
-      model.move(codebook, [node], bundle, group)
+      model.pick_up(codebook, [node])
+      candidates.draw(model.bundle, edit rng)
+      group = choose_group(codebook, model, candidates.groups, sweep, edit rng)
+      if group == model.bundle.home { continue }
+      model.move(codebook, [node], group)
       has_moved = true
     }
 
@@ -65,15 +64,15 @@ pub fn move_to_runners_up(
   proved require every membership in misplaced { pins.is_free(membership.node) }
   claim pins.hold_in(result.group_of)
 
-  var model = Model(codebook, start), bundle = Bundle(codebook.network, start.group_count)
+  var model = Model(codebook, start)
   for membership in misplaced {
     (node, group) = (membership.node, membership.runner_up)
     home = model.group_of[node]
     is_held = model.size_of(home) == 1 and model.group_count == fewest
     if is_held or model.size_of(group) == 0 { continue }
-    bundle.fill(codebook.network, model.group_of, [node])
-    if model.cost(codebook, bundle, group) < model.cost(codebook, bundle, home) {
-      model.move(codebook, [node], bundle, group)
+    model.pick_up(codebook, [node])
+    if model.cost(codebook, group) < model.cost(codebook, home) {
+      model.move(codebook, [node], group)
     }
   }
 
@@ -86,16 +85,15 @@ const hopeless_bits = 15.0
 fn choose_group(
   codebook: Codebook,
   model: Model,
-  bundle: Bundle,
   groups: [Size],
   sweep: Sweep,
   edit rng: Rng,
 ) -> Size {
-  var chosen = bundle.home
-  var lowest = price(codebook, model, bundle, bundle.home, sweep) + noise(sweep, edit rng)
+  var chosen = model.bundle.home
+  var lowest = price(codebook, model, model.bundle.home, sweep) + noise(sweep, edit rng)
   for group in groups {
-    if group == bundle.home { continue }
-    cost = price(codebook, model, bundle, group, sweep)
+    if group == model.bundle.home { continue }
+    cost = price(codebook, model, group, sweep)
     if cost > lowest + hopeless_bits { continue }
     noisy = cost + noise(sweep, edit rng)
     if noisy < lowest { (chosen, lowest) = (group, noisy) }
@@ -108,11 +106,11 @@ fn choose_group(
 // amounts, and miss the roles in a large, sparse network.
 const max_groups_for_hot_bands = 64
 
-fn price(codebook: Codebook, model: Model, bundle: Bundle, group: Size, sweep: Sweep) -> F64 {
+fn price(codebook: Codebook, model: Model, group: Size, sweep: Sweep) -> F64 {
   if sweep is :hot {
-    model.edge_cost(codebook, bundle, group, model.group_count <= max_groups_for_hot_bands)
+    model.edge_cost(codebook, group, model.group_count <= max_groups_for_hot_bands)
   } else {
-    model.cost(codebook, bundle, group)
+    model.cost(codebook, group)
   }
 }
 

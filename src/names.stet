@@ -6,7 +6,6 @@
 
 import random { Rng }
 
-import ./bundle { Bundle }
 import ./candidates { Candidates }
 import ./description { Codebook }
 import ./grouping { Grouping }
@@ -23,11 +22,12 @@ pub fn move_names(codebook: Codebook, pins: Pins, start: Grouping, edit rng: Rng
   proved require pins.hold_in(start.group_of)
   claim pins.hold_in(result.group_of)
 
+  model = Model(codebook, start)
+  candidates = Candidates(codebook.network, model)
   var naming = Naming {
     codebook,
-    model: Model(codebook, start),
-    bundle: Bundle(codebook.network, start.group_count),
-    candidates: Candidates(codebook.network, start),
+    model,
+    candidates,
     pinned: start.members().map(nodes => nodes.filter(node => not pins.is_free(node))),
     labels: List.filled_by(start.group_count, group => Size(group)),
   }
@@ -52,7 +52,6 @@ pub fn move_names(codebook: Codebook, pins: Pins, start: Grouping, edit rng: Rng
 type Naming {
   codebook: read Codebook,
   model: Model,
-  bundle: Bundle,
   candidates: Candidates,
   // For each of the model's groups, the nodes that are pinned in it, and the number that it will
   // have.
@@ -63,13 +62,13 @@ type Naming {
 // Returns where a group's pinned nodes would cost the least, if each moved alone.
 fn Naming.best_group(edit self, home: Size, edit rng: Rng) -> Size {
   guide = rng.choice(@pinned[home]) else panic("a named group has a pinned node")
-  @bundle.fill(@codebook.network, @model.group_of, [guide])
-  @candidates.draw(@bundle, edit rng)
+  @model.pick_up(@codebook, [guide])
+  @candidates.draw(@model.bundle, edit rng)
   groups = [home] + @candidates.groups
   var costs = List.filled(groups.size, 0.0)
   for node in @pinned[home] {
-    @bundle.fill(@codebook.network, @model.group_of, [node])
-    for at, group in groups { costs[at] += @model.cost(@codebook, @bundle, group) }
+    @model.pick_up(@codebook, [node])
+    for at, group in groups { costs[at] += @model.cost(@codebook, group) }
   }
 
   groups[costs.find_min_by(cost => cost) else panic("home is among the groups")]
@@ -90,9 +89,9 @@ fn Naming.trade(edit self, a: Size, b: Size) -> F64 {
   var bits = 0.0
   for (from, to) in [(first, second), (second, first)] {
     for node in @pinned[from] {
-      @bundle.fill(@codebook.network, @model.group_of, [node])
-      bits += @model.cost(@codebook, @bundle, to) - @model.cost(@codebook, @bundle, from)
-      @model.move(@codebook, [node], @bundle, to)
+      @model.pick_up(@codebook, [node])
+      bits += @model.cost(@codebook, to) - @model.cost(@codebook, from)
+      @model.move(@codebook, [node], to)
     }
   }
 
