@@ -1,8 +1,10 @@
 // A grouping that's being changed, with the running counts that make a change quick to price.
+// The functions marked `inline` are in a sweep's innermost loop, where a call's cost shows.
 
-import ./bundle { Bundle }
+import ./bundle { Bundle, Reach }
 import ./description { BinSavings, Codebook, Totals, group_histograms, group_totals }
 import ./grouping { Grouping }
+import ./ledger { max_bands }
 import ./link_table { LinkTable }
 
 // A group's share of the description, and what that's worked out from.
@@ -28,6 +30,7 @@ pub type Model {
   pub readonly bundle: Bundle,
 }
 
+// Whether prices count the bands. Without amounts, it makes no difference.
 pub type Pricing = with_bands | without_bands
 
 pub fn Model.new(codebook: Codebook, grouping: Grouping, pricing: Pricing = :with_bands) -> Model {
@@ -72,23 +75,23 @@ fn merge_savings(codebook: Codebook, group_count: Size) -> F64 {
 pub fn Model.size_of(self, group: Size) -> Size { @shares[group].totals.nodes }
 
 // Fills the bundle with either one node, or all the nodes of a group.
-pub fn Model.pick_up(edit self, codebook: Codebook, nodes: [Size]) {
+pub inline fn Model.pick_up(edit self, codebook: Codebook, nodes: [Size]) {
   @bundle.fill(codebook.network, @group_of, nodes)
 }
 
 // Returns the description's length with the bundle in this group, less an amount that's the same
 // for every group, including its home. It takes a step for each group that the bundle links to.
-pub fn Model.cost(self, codebook: Codebook, group: Size) -> F64 {
+pub inline fn Model.cost(self, codebook: Codebook, group: Size) -> F64 {
   require @size_of(group) > 0
 
   is_merge = group != @bundle.home and @bundle.totals.nodes == @size_of(@bundle.home)
-  merging = if is_merge { @merge_savings } else { 0.0 }
-  @share_cost(codebook, group) - merging - @link_savings(codebook, group, true)
+  @fit_cost(codebook, group, saved: if is_merge { @merge_savings } else { 0.0 })
 }
 
-// The part of `cost` that doesn't depend on the number of groups. This group may be empty.
-pub fn Model.fit_cost(self, codebook: Codebook, group: Size) -> F64 {
-  @share_cost(codebook, group) - @link_savings(codebook, group, true)
+// The part of `cost` that doesn't depend on the number of groups, less what's `saved` on that. This
+// group may be empty. The order of the terms decides their rounding, and so how ties are broken.
+pub inline fn Model.fit_cost(self, codebook: Codebook, group: Size, saved: F64 = 0.0) -> F64 {
+  @share_cost(codebook, group) - saved - @link_savings(codebook, group)
 }
 
 fn Model.share_cost(self, codebook: Codebook, group: Size) -> F64 {
@@ -101,15 +104,18 @@ fn Model.share_cost(self, codebook: Codebook, group: Size) -> F64 {
 
 // The part of `cost` that describes the edges and their bands, once the groups, the table and the
 // degrees are known.
-pub fn Model.edge_cost(self, codebook: Codebook, group: Size, with_bands: Bool = true) -> F64 {
+pub fn Model.edge_cost(self, codebook: Codebook, group: Size, pricing: Pricing) -> F64 {
   totals = @shares[group].totals
   others = if group == @bundle.home { totals.plus(@bundle.totals, -1) } else { totals }
   ends = codebook.edge_end_bits(others.plus(@bundle.totals)) - codebook.edge_end_bits(others)
-  ends - @link_savings(codebook, group, with_bands)
+  match pricing {
+    :with_bands => ends - @link_savings(codebook, group)
+    :without_bands => ends - @bare_link_savings(codebook, group)
+  }
 }
 
 // Returns what a group's share would be with the bundle added, or taken out if `times` is -1.
-fn Model.share_with(self, codebook: Codebook, group: Size, times: Int) -> Share {
+inline fn Model.share_with(self, codebook: Codebook, group: Size, times: Int) -> Share {
   var savings = @shares[group].savings
   for bin in @bundle.histogram.keys {
     count = @histograms[group].get(bin) else 0
@@ -119,38 +125,62 @@ fn Model.share_with(self, codebook: Codebook, group: Size, times: Int) -> Share 
   Share(codebook, @shares[group].totals.plus(@bundle.totals, times), savings)
 }
 
-fn Model.link_savings(self, codebook: Codebook, group: Size, with_bands: Bool) -> F64 {
-  if with_bands and @bundle.bands is some(reach) and @bands is some(bands) {
-    var others = 0
-    bits = @bundle.links.sum_cells(@links, @bundle.home, group, (count, added, is_inside) => {
-      others += count
-      codebook.cell_savings(count, added, is_inside) - codebook.band_choice_bits(count, added)
-    })
-
-    // Among many groups the cells are often all empty, and the larger table is slow to read.
-    if others == 0 {
-      var savings = 0.0
-      reach.each_cell(group, bands.band_count, (_, _, _, added) => {
-        savings += codebook.band_savings(0, added)
-      })
-
-      return bits + savings
-    }
-
-    return bits + reach.sum_cells(
-      bands,
-      @bundle.home,
-      group,
-      (count, added, _) => codebook.band_savings(count, added),
-    )
+// What the bundle's edges save in the table's cells, with the bands if the model has them.
+fn Model.link_savings(self, codebook: Codebook, group: Size) -> F64 {
+  if @bundle.bands is some(reach) and @bands is some(bands) {
+    @banded_link_savings(codebook, group, reach, bands)
+  } else {
+    @bare_link_savings(codebook, group)
   }
+}
 
+fn Model.bare_link_savings(self, codebook: Codebook, group: Size) -> F64 {
   @bundle.links.sum_cells(
     @links,
     @bundle.home,
     group,
     (count, added, is_inside) => codebook.cell_savings(count, added, is_inside),
   )
+}
+
+fn Model.banded_link_savings(
+  self,
+  codebook: Codebook,
+  group: Size,
+  reach: Reach<max_bands>,
+  bands: LinkTable,
+) -> F64 {
+  var others = 0
+  bits = @bundle.links.sum_cells(@links, @bundle.home, group, (count, added, is_inside) => {
+    others += count
+    codebook.cell_savings(count, added, is_inside) - codebook.band_choice_bits(count, added)
+  })
+
+  // Among many groups the cells are often all empty, and the larger table is slow to read.
+  if others == 0 {
+    return bits + savings_in_empty_bands(codebook, group, reach, bands.band_count)
+  }
+
+  bits + reach.sum_cells(
+    bands,
+    @bundle.home,
+    group,
+    (count, added, _) => codebook.band_savings(count, added),
+  )
+}
+
+fn savings_in_empty_bands(
+  codebook: Codebook,
+  group: Size,
+  reach: Reach<max_bands>,
+  band_count: Size,
+) -> F64 {
+  var savings = 0.0
+  reach.each_cell(group, band_count, (_, _, _, added) => {
+    savings += codebook.band_savings(0, added)
+  })
+
+  savings
 }
 
 // Moves nodes to a group. They must have been picked up since the last move.

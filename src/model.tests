@@ -22,7 +22,7 @@ fn Model.error_of_move(
     .filter(node => node == mover or (is_merge and @group_of[node] == home))
   @pick_up(codebook, nodes)
   price = @cost(codebook, group) - @cost(codebook, home)
-  hot_price = @edge_cost(codebook, group) - @edge_cost(codebook, home)
+  hot_price = @edge_cost(codebook, group, :with_bands) - @edge_cost(codebook, home, :with_bands)
   before = copy @group_of
 
   @move(codebook, nodes, group)
@@ -66,7 +66,7 @@ test "a hot price without the bands is the price for the bare relations" (
     codebook = Codebook(network)
     var model = Model(codebook, small.grouping())
     model.pick_up(codebook, [node])
-    List.filled_by(model.group_count, group => model.edge_cost(codebook, group, false))
+    List.filled_by(model.group_count, group => model.edge_cost(codebook, group, :without_bands))
   })
 
   for group, price in prices[0] { expect (price - prices[1][group]).abs() < 1e-9 }

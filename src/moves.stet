@@ -89,10 +89,11 @@ fn choose_group(
   sweep: Sweep,
   edit rng: Rng,
 ) -> Size {
-  var chosen = model.bundle.home
-  var lowest = price(codebook, model, model.bundle.home, sweep) + noise(sweep, edit rng)
+  home = model.bundle.home
+  var chosen = home
+  var lowest = price(codebook, model, home, sweep) + noise(sweep, edit rng)
   for group in groups {
-    if group == model.bundle.home { continue }
+    if group == home { continue }
     cost = price(codebook, model, group, sweep)
     if cost > lowest + hopeless_bits { continue }
     noisy = cost + noise(sweep, edit rng)
@@ -107,10 +108,11 @@ fn choose_group(
 const max_groups_for_hot_bands = 64
 
 fn price(codebook: Codebook, model: Model, group: Size, sweep: Sweep) -> F64 {
-  if sweep is :hot {
-    model.edge_cost(codebook, group, model.group_count <= max_groups_for_hot_bands)
-  } else {
-    model.cost(codebook, group)
+  match sweep {
+    :hot if model.group_count > max_groups_for_hot_bands =>
+      model.edge_cost(codebook, group, :without_bands)
+    :hot => model.edge_cost(codebook, group, :with_bands)
+    :warm | :cold => model.cost(codebook, group)
   }
 }
 
