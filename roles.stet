@@ -272,8 +272,8 @@ pub fn find(network: Network, edit rng: Rng, options: Options = Options {}) -> R
   narrowed = layout.roster.narrow(network)
   codebook = Codebook(narrowed else network)
   search = Search { codebook, pins: layout.kept_pins, fewest, most }
-  var trials = search.run(options.patience, edit rng)
-  ranked = search.finish(edit trials, edit rng)
+  var trials = search.explore(options.patience, edit rng)
+  ranked = search.make_last_moves(edit trials, edit rng)
   best = trials.best()
 
   whole = best.grouping.widen(layout)

@@ -7,7 +7,7 @@ fn trials_of(network: Network, fewest: Size, most: Size, seed: Int) -> Trials {
   codebook = Codebook(network)
   pins = Pins.empty(network.node_count)
   var rng = random.new(seed)
-  Search { codebook, pins, fewest, most }.run(2, edit rng)
+  Search { codebook, pins, fewest, most }.explore(2, edit rng)
 }
 
 fn groups_of(network: Network) -> List<Size> {
@@ -113,7 +113,7 @@ test "a retry parts two roles that were in one group" {
   lumped = Grouping(planted_roles(3, 20).map(role => Size(min(role, 1))), pins)
   var trials = Trials(), rng = random.new(1)
   search.consider(edit trials, lumped)
-  search.retry(edit trials, each(Goal.all), edit rng)
+  search.split(edit trials, each(Split.all), edit rng)
   expect trials.best().grouping.group_of == planted_roles(3, 20)
 }
 
@@ -128,7 +128,7 @@ test "ten retries unfold a chain whose alternate tiers share a group" {
   search.consider(edit trials, grouped(planted_roles(tier_count, 50).map(tier => Size(tier % 2))))
   for done in 0..10 {
     if trials.best().grouping.group_count == tier_count { break }
-    search.retry(edit trials, Goal.all[done % 2], edit rng)
+    search.split(edit trials, Split.all[done % 2], edit rng)
   }
 
   expect trials.best().grouping.group_count == tier_count
@@ -144,7 +144,7 @@ test "a retry keeps a shorter fit that has as many groups as the best so far" {
   misplaced.swap(58, 59)
   var trials = Trials(), rng = random.new(1)
   search.consider(edit trials, Grouping(misplaced, pins))
-  search.retry(edit trials, each(Goal.all), edit rng)
+  search.split(edit trials, each(Split.all), edit rng)
   expect trials.best().grouping.group_of == planted_roles(3, 20)
 }
 
@@ -176,13 +176,13 @@ test "the retries end after `patience` misses in a row, and a gain starts the co
   var stepped = search.descend(Grouping.finest(pins), 1, :hot, edit stepped_rng)
   for done in 0..retry_count {
     before = stepped.best().bits
-    search.retry(edit stepped, Goal.all[done % 2], edit stepped_rng)
+    search.split(edit stepped, Split.all[done % 2], edit stepped_rng)
     expect is_progress(before, stepped.best().bits) == (done == 1)
   }
 
-  search.tidy(edit stepped, edit stepped_rng)
-  search.seek_small_roles(edit stepped, patience, edit stepped_rng)
-  expect search.run(patience, edit rng) == stepped and rng.next() == stepped_rng.next()
+  search.fill_gaps_and_cool(edit stepped, edit stepped_rng)
+  search.retry(edit stepped, :small_roles, patience, edit stepped_rng)
+  expect search.explore(patience, edit rng) == stepped and rng.next() == stepped_rng.next()
 }
 
 test "the siftings end after `patience` misses in a row, and a gain starts the count again" {
@@ -203,10 +203,10 @@ test "the siftings end after `patience` misses in a row, and a gain starts the c
     search.sift(edit stepped, edit stepped_rng)
     search.unfold(edit stepped, edit stepped_rng)
     expect is_progress(before, stepped.best().bits) == (done == 0)
-    if stepped.best().bits < before { search.tidy(edit stepped, edit stepped_rng) }
+    if stepped.best().bits < before { search.fill_gaps_and_cool(edit stepped, edit stepped_rng) }
   }
 
-  search.seek_small_roles(edit trials, patience, edit rng)
+  search.retry(edit trials, :small_roles, patience, edit rng)
   expect trials == stepped and rng.next() == stepped_rng.next()
   expect trials.best().grouping.group_of == List.filled_by(400, node => Size(Int(node >= 12)))
 }
