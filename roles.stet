@@ -7,15 +7,13 @@ import random { Rng }
 
 import ./src/amounts as summing { count_amounts }
 import ./src/certainty
-import ./src/described { describes_two_groups, is_described, is_layout_for }
 import ./src/description { Codebook }
 import ./src/grouping { Grouping }
-import ./src/layout { Layout }
+import ./src/idle { Layout, is_idle, is_kept, keeps_two_groups }
 import ./src/ledger
 import ./src/link_table { count_links }
 import ./src/network as networks
 import ./src/pins as pinning { Pins }
-import ./src/roster { Roster, is_idle }
 import ./src/search { Search }
 import ./src/trials as fitting
 
@@ -127,21 +125,21 @@ pub fn find(network: Network, edit rng: Rng, options: Options = Options {}) -> R
   }
 
   // The idle group is the last, has no name and is never a runner-up. No edge begins or ends there.
-  claim if succeeds and result.idle_group is some(idle) {
-    idle == result.group_count - 1
-      and result.names.size <= idle
-      and result.least_certain.all(membership => membership.runner_up != idle)
+  claim if succeeds and result.idle_group is some(last) {
+    last == result.group_count - 1
+      and result.names.size <= last
+      and result.least_certain.all(membership => membership.runner_up != last)
       and every edge in network.edges {
-        result.group_of[edge.0] != idle and result.group_of[edge.1] != idle
+        result.group_of[edge.0] != last and result.group_of[edge.1] != last
       }
   }
 
   // A node that deals never gets a name that only nodes that are set aside were pinned to.
   claim if succeeds {
     every node, group in result.group_of {
-      if group < result.names.size and is_described(network, options, node) {
+      if group < result.names.size and is_kept(network, options.set_idle_aside, node) {
         any pin in options.pins {
-          is_described(network, options, pin.node) and result.group_of[pin.node] == group
+          is_kept(network, options.set_idle_aside, pin.node) and result.group_of[pin.node] == group
         }
       }
     }
@@ -151,7 +149,7 @@ pub fn find(network: Network, edit rng: Rng, options: Options = Options {}) -> R
   claim if succeeds {
     every membership in result.least_certain {
       any node, group in result.group_of {
-        group == membership.runner_up and is_described(network, options, node)
+        group == membership.runner_up and is_kept(network, options.set_idle_aside, node)
       }
     }
   }
@@ -161,8 +159,11 @@ pub fn find(network: Network, edit rng: Rng, options: Options = Options {}) -> R
   claim if succeeds and options.max_groups is some(most) { result.group_count <= most }
 
   // The length is the one that this network has with these groups.
-  spec describes_all = every node in 0..network.node_count { is_described(network, options, node) }
-  claim if succeeds and describes_all {
+  spec keeps_all = every node in 0..network.node_count {
+    is_kept(network, options.set_idle_aside, node)
+  }
+
+  claim if succeeds and keeps_all {
     any grouping: Grouping {
       grouping.group_of == result.group_of and Codebook(network).measures(grouping, result.bits)
     }
@@ -170,13 +171,13 @@ pub fn find(network: Network, edit rng: Rng, options: Options = Options {}) -> R
 
   // With nodes set aside, it's the one that the rest of the network has with the rest of the
   // groups.
-  claim if succeeds and not describes_all {
+  claim if succeeds and not keeps_all {
     any layout: Layout {
       any grouping: Grouping {
-        is_layout_for(network, options, layout)
+        layout.is_for(network, options.pins, options.set_idle_aside)
           and layout.kept_pins.hold_in(grouping.group_of)
-          and layout.numbers.size <= grouping.group_count
-          and grouping.widen(layout).group_of == result.group_of
+          and layout.name_numbers.size <= grouping.group_count
+          and layout.widen_grouping(grouping).group_of == result.group_of
           and layout.roster.narrow(network) is some(rest)
           and Codebook(rest).measures(grouping, result.bits)
       }
@@ -220,10 +221,10 @@ pub fn find(network: Network, edit rng: Rng, options: Options = Options {}) -> R
   // Every length that the search measured is in `tried`, or else one as short for as many groups.
   claim if succeeds {
     any layout: Layout {
-      is_layout_for(network, options, layout)
+      layout.is_for(network, options.pins, options.set_idle_aside)
         and every Codebook.bits(_, grouping) returned bits {
           any trial in result.tried {
-            trial.group_count == grouping.group_count + layout.idle_group_count()
+            trial.group_count == grouping.group_count + layout.aside_group_count()
               and trial.bits <= bits
           }
         }
@@ -234,9 +235,9 @@ pub fn find(network: Network, edit rng: Rng, options: Options = Options {}) -> R
   claim if succeeds {
     every node in 0..network.node_count {
       result.least_certain.count(membership => membership.node == node) == Int(
-        describes_two_groups(network, options, result.group_of)
+        keeps_two_groups(network, options.set_idle_aside, result.group_of)
           and options.pins.all(pin => pin.node != node)
-          and is_described(network, options, node)
+          and is_kept(network, options.set_idle_aside, node)
       )
     }
   }
@@ -257,54 +258,32 @@ pub fn find(network: Network, edit rng: Rng, options: Options = Options {}) -> R
     }
   }
 
-  pins = Pins(network.node_count, options.pins)
-  roster = if options.set_idle_aside {
-    Roster.without_idle(network)
-  } else {
-    Roster.of_all(network.node_count)
-  }
-
-  // The search sees only the roster's places, and doesn't count the groups of idle nodes.
-  layout = Layout(roster, pins, options.pins)
-  prove is_layout_for(network, options, layout)
-  idle_groups = layout.idle_group_count()
-  (fewest, most) = group_limits(layout.kept_pins, idle_groups, options)
+  // The search sees only the nodes that are kept.
+  layout = Layout(network, options.pins, options.set_idle_aside)
+  (fewest, most) = group_limits(layout.kept_pins, layout.aside_group_count(), options)
   narrowed = layout.roster.narrow(network)
   codebook = Codebook(narrowed else network)
   search = Search { codebook, pins: layout.kept_pins, fewest, most }
+
   var trials = search.explore(options.patience, edit rng)
   ranked = search.make_last_moves(edit trials, edit rng)
   best = trials.best()
 
-  whole = best.grouping.widen(layout)
-  tried = trials.summary(idle_groups)
-  least_certain = certainty.widen_ranking(ranked, layout)
-  proof described.counts_described_groups(network, options, layout, best.grouping, whole)
-  proof described.names_have_described_pins(network, options, layout, best.grouping, whole)
-  proof described.runners_up_are_described(
-    network, options, layout, best.grouping, ranked, whole, least_certain,
-  )
-  prove every node, kept in layout.roster.place_of {
-    least_certain.count(membership => membership.node == node) == Int(
-      best.grouping.group_count > 1
-        and options.pins.all(pin => pin.node != node)
-        and kept is not none
-    )
-  } by {
-    prove layout.pins.is_free(node) == options.pins.all(pin => pin.node != node)
-    if kept is some(place) {
-      prove layout.kept_pins.is_free(place) == layout.pins.is_free(node)
-      prove ranked.count(membership => membership.node == place)
-        == Int(layout.kept_pins.is_free(place) and best.grouping.group_count > 1)
-    }
-  }
+  whole = layout.widen_grouping(best.grouping)
+  tried = layout.widen_trials(trials.summary())
+  least_certain = layout.widen_ranking(ranked)
 
+  proof layout.names_have_kept_pins(
+    network, options.pins, options.set_idle_aside, best.grouping, whole,
+  )
+  proof layout.ranks_kept_nodes(
+    network, options.pins, options.set_idle_aside, best.grouping, whole, ranked, least_certain,
+  )
   proof search.only_limit_keeps_alone(best.grouping, ranked)
-  proof certainty.stays_alone(
-    layout,
+  proof layout.leaves_alone(
     best.grouping,
-    ranked,
     whole,
+    ranked,
     least_certain,
     whole.group_count == options.min_groups,
   )
@@ -323,16 +302,16 @@ pub fn find(network: Network, edit rng: Rng, options: Options = Options {}) -> R
   }
 }
 
-// Returns the limits for the search. The caller's limits and the error also count `idle_groups`.
-fn group_limits(pins: Pins, idle_groups: Size, options: Options) -> (Size, Size) {
+// Returns the limits for the search. The caller's limits and the error also count `aside_groups`.
+fn group_limits(pins: Pins, aside_groups: Size, options: Options) -> (Size, Size) {
   claim if succeeds {
-    result.0 + idle_groups == options.min_groups or result.0 <= max(pins.names.size, 1)
+    result.0 + aside_groups == options.min_groups or result.0 <= max(pins.names.size, 1)
   }
 
-  fewest = max(pins.names.size, min(1, pins.group_of.size)) + idle_groups
-  most = pins.names.size + pins.group_of.count(group => group is none) + idle_groups
+  fewest = max(pins.names.size, min(1, pins.group_of.size)) + aside_groups
+  most = pins.names.size + pins.group_of.count(group => group is none) + aside_groups
   low = max(fewest, options.min_groups)
   high = min(most, options.max_groups else most)
   if low > high { fail GroupLimitError { fewest, most } }
-  (low - idle_groups, high - idle_groups)
+  (low - aside_groups, high - aside_groups)
 }

@@ -2,7 +2,6 @@
 
 import ./description { Codebook }
 import ./grouping { Grouping }
-import ./layout { Layout }
 import ./model { Model }
 import ./pins { Pins }
 
@@ -38,73 +37,6 @@ pub fn rank_memberships(codebook: Codebook, pins: Pins, grouping: Grouping) -> L
   // Many certainties round to 1, and the bits still tell those apart.
   memberships.sort_by(membership => (membership.certainty, membership.extra_bits))
   memberships
-}
-
-// Turns a search's ranking into the answer's, which has other numbers for its nodes and groups.
-pub fn widen_ranking(ranked: [Membership], layout: Layout) -> List<Membership> {
-  claim is_widened(ranked, layout, result)
-  claim every node, kept in layout.roster.place_of {
-    result.count(membership => membership.node == node)
-      == if kept is some(place) { ranked.count(membership => membership.node == place) } else { 0 }
-  }
-
-  ranked.map(membership => membership.widen(layout))
-}
-
-fn Membership.widen(self, layout: Layout) -> Membership {
-  Membership { ..self, node: layout.roster.nodes[@node], runner_up: layout.number(@runner_up) }
-}
-
-pub spec fn is_widened(ranked: [Membership], layout: Layout, widened: [Membership]) -> Bool {
-  widened.size == ranked.size and every at, membership in widened {
-    layout.roster.nodes.get(ranked[at].node) == some(membership.node)
-      and membership.runner_up == layout.number(ranked[at].runner_up)
-      and membership.certainty == ranked[at].certainty
-      and membership.extra_bits == ranked[at].extra_bits
-  }
-}
-
-// A node that's alone in its group is still alone once the idle nodes are back.
-pub proof fn stays_alone(
-  layout: Layout,
-  grouping: Grouping,
-  ranked: [Membership],
-  whole: Grouping,
-  widened: [Membership],
-  is_forced: Bool,
-) {
-  require grouping.widens_to(layout, whole), is_widened(ranked, layout, widened)
-  require only_forced_would_move(ranked, grouping.group_of, is_forced)
-  require every membership in ranked {
-    membership.extra_bits >= -0.000001 or grouping.group_of[membership.node] >= layout.numbers.size
-  }
-
-  claim only_forced_would_move(widened, whole.group_of, is_forced)
-
-  prove every at, membership in widened {
-    if membership.extra_bits < -0.000001 {
-      is_forced
-        and whole.group_of.get(membership.node) is some(home)
-        and whole.group_of.count(group => group == home) == 1
-    }
-  } by {
-    prove ranked[at].extra_bits < -0.000001
-    spec home = grouping.group_of[ranked[at].node]
-    prove grouping.group_of.count(group => group == home) == 1
-    prove layout.numbers.size <= home < grouping.group_count
-    prove whole.group_of[membership.node] == home + layout.idle_names
-    prove whole.group_of.count(group => group == home + layout.idle_names) == 1
-  }
-}
-
-// Whether no move would save over a millionth of a bit, except by emptying a group that's forced.
-spec fn only_forced_would_move(ranked: [Membership], group_of: [Size], is_forced: Bool) -> Bool {
-  every membership in ranked {
-    membership.extra_bits >= -0.000001
-      or (is_forced
-        and group_of.get(membership.node) is some(home)
-        and group_of.count(group => group == home) == 1)
-  }
 }
 
 fn weigh(node: Size, home: Size, costs: [F64]) -> Membership? {

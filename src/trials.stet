@@ -82,14 +82,14 @@ pub spec fn Trials.has_no_gap_beside(self, group_count: Int) -> Bool {
 
 fn Trials.group_counts(self) -> List<Size> { @fits.map(fit => fit.grouping.group_count) }
 
-// Lists the trials from the fewest groups to the most. Each also counts the groups of idle nodes.
-pub fn Trials.summary(self, idle_groups: Size = 0) -> List<Trial> {
+// Lists the trials from the fewest groups to the most.
+pub fn Trials.summary(self) -> List<Trial> {
   claim every fit in @fits {
-    any trial in result { reports(trial, fit, idle_groups) }
+    any trial in result { reports(trial, fit) }
   }
 
   claim every trial in result {
-    any fit in @fits { reports(trial, fit, idle_groups) }
+    any fit in @fits { reports(trial, fit) }
   }
 
   claim every fit in @fits {
@@ -97,9 +97,7 @@ pub fn Trials.summary(self, idle_groups: Size = 0) -> List<Trial> {
       every trial in result {
         any next in result {
           next.group_count
-            == fit.grouping.group_count
-              + idle_groups
-              + (trial.group_count - (fit.grouping.group_count + idle_groups)).sign()
+            == fit.grouping.group_count + (trial.group_count - fit.grouping.group_count).sign()
         }
       }
     }
@@ -108,10 +106,10 @@ pub fn Trials.summary(self, idle_groups: Size = 0) -> List<Trial> {
   claim every at in 1..result.size { result[at - 1].group_count < result[at].group_count }
 
   @fits
-    .map(fit => Trial { group_count: fit.grouping.group_count + idle_groups, bits: fit.bits })
+    .map(fit => Trial { group_count: fit.grouping.group_count, bits: fit.bits })
     .sorted_by(trial => trial.group_count)
 }
 
-spec fn reports(trial: Trial, fit: Fit, idle_groups: Int) -> Bool {
-  trial.group_count == fit.grouping.group_count + idle_groups and trial.bits == fit.bits
+spec fn reports(trial: Trial, fit: Fit) -> Bool {
+  trial.group_count == fit.grouping.group_count and trial.bits == fit.bits
 }
