@@ -273,17 +273,14 @@ pub fn find(network: Network, edit rng: Rng, options: Options = Options {}) -> R
   tried = layout.widen_trials(trials.summary())
   least_certain = layout.widen_ranking(ranked)
 
-  proof layout.names_have_kept_pins(
-    network, options.pins, options.set_idle_aside, best.grouping, whole,
-  )
-  proof layout.ranks_kept_nodes(
-    network, options.pins, options.set_idle_aside, best.grouping, whole, ranked, least_certain,
-  )
   proof search.only_limit_keeps_alone(best.grouping, ranked)
-  proof layout.leaves_alone(
+  proof layout.carries_claims_over(
+    network,
+    options.pins,
+    options.set_idle_aside,
     best.grouping,
-    whole,
     ranked,
+    whole,
     least_certain,
     whole.group_count == options.min_groups,
   )

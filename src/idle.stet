@@ -9,7 +9,7 @@ import ./certainty { Membership, is_ranking, names_another_group }
 import ./grouping { Grouping }
 import ./network { Network }
 import ./pins { Pin, PinError, Pins, are_valid }
-import ./trials { Trial }
+import ./trials { Trial, lists_neighbors }
 
 pub type Layout {
   pub readonly roster: Roster,

@@ -94,12 +94,7 @@ pub fn Trials.summary(self) -> List<Trial> {
 
   claim every fit in @fits {
     if @has_no_gap_beside(fit.grouping.group_count) {
-      every trial in result {
-        any next in result {
-          next.group_count
-            == fit.grouping.group_count + (trial.group_count - fit.grouping.group_count).sign()
-        }
-      }
+      lists_neighbors(result, fit.grouping.group_count)
     }
   }
 
@@ -112,4 +107,13 @@ pub fn Trials.summary(self) -> List<Trial> {
 
 spec fn reports(trial: Trial, fit: Fit) -> Bool {
   trial.group_count == fit.grouping.group_count and trial.bits == fit.bits
+}
+
+// Whether the list has the next number, on each side of this one where it has any.
+pub spec fn lists_neighbors(tried: [Trial], group_count: Int) -> Bool {
+  every trial in tried {
+    any next in tried {
+      next.group_count == group_count + (trial.group_count - group_count).sign()
+    }
+  }
 }

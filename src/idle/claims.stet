@@ -66,6 +66,10 @@ spec fn Layout.widens_grouping(self, grouping: Grouping, whole: Grouping) -> Boo
   }
 }
 
+spec fn Layout.widens_trial(self, trial: Trial, widened: Trial) -> Bool {
+  widened.group_count == trial.group_count + @aside_group_count() and widened.bits == trial.bits
+}
+
 spec fn Layout.widens_ranking(self, ranked: [Membership], widened: [Membership]) -> Bool {
   keeps_counts = every node, kept in @roster.index_of {
     widened.count(membership => membership.node == node)
@@ -80,16 +84,37 @@ spec fn Layout.widens_ranking(self, ranked: [Membership], widened: [Membership])
   }
 }
 
-// A node that's kept never gets a name that only nodes that are set aside were pinned to.
-pub proof fn Layout.names_have_kept_pins(
+// Whether no move would save over a millionth of a bit, except by emptying a group that's forced.
+spec fn only_forced_would_move(ranked: [Membership], group_of: [Size], is_forced: Bool) -> Bool {
+  every membership in ranked {
+    membership.extra_bits >= -0.000001
+      or (is_forced
+        and group_of.get(membership.node) is some(home)
+        and group_of.count(group => group == home) == 1)
+  }
+}
+
+// What a search claims of its groups and its ranking still holds once they're widened. `is_forced`
+// says that the caller's limit allows no fewer groups.
+pub proof fn Layout.carries_claims_over(
   self,
   network: Network,
   requested: [Pin],
   set_idle_aside: Bool,
   grouping: Grouping,
+  ranked: [Membership],
   whole: Grouping,
+  widened: [Membership],
+  is_forced: Bool,
 ) {
   require @is_for(network, requested, set_idle_aside), @widens_grouping(grouping, whole)
+  require is_ranking(ranked, @kept_pins, grouping), @widens_ranking(ranked, widened)
+  require only_forced_would_move(ranked, grouping.group_of, is_forced)
+  require every membership in ranked {
+    membership.extra_bits >= -0.000001 or grouping.group_of[membership.node] >= @name_numbers.size
+  }
+
+  // A node that's kept never gets a name that only nodes that are set aside were pinned to.
   claim every node, group in whole.group_of {
     if group < @pins.names.size and is_kept(network, set_idle_aside, node) {
       any pin in requested {
@@ -105,29 +130,8 @@ pub proof fn Layout.names_have_kept_pins(
     prove is_kept(network, set_idle_aside, pinned) and whole.group_of[pinned] == group
     prove requested.any(pin => pin.node == pinned)
   }
-}
 
-// The ranking has each kept node that has a choice once, and each runner-up has a kept node.
-pub proof fn Layout.ranks_kept_nodes(
-  self,
-  network: Network,
-  requested: [Pin],
-  set_idle_aside: Bool,
-  grouping: Grouping,
-  whole: Grouping,
-  ranked: [Membership],
-  widened: [Membership],
-) {
-  require @is_for(network, requested, set_idle_aside), @widens_grouping(grouping, whole)
-  require is_ranking(ranked, @kept_pins, grouping), @widens_ranking(ranked, widened)
-  claim every node in 0..network.node_count {
-    widened.count(membership => membership.node == node) == Int(
-      keeps_two_groups(network, set_idle_aside, whole.group_of)
-        and requested.all(pin => pin.node != node)
-        and is_kept(network, set_idle_aside, node)
-    )
-  }
-
+  // Each runner-up has a node that's kept.
   claim every at, membership in widened {
     names_another_group(membership, whole.group_of, whole.group_count)
       and any node, group in whole.group_of {
@@ -137,28 +141,48 @@ pub proof fn Layout.ranks_kept_nodes(
     prove grouping.group_of.has(ranked[at].runner_up)
   }
 
-  if grouping.group_count > 1 { prove grouping.group_of.has(0) and grouping.group_of.has(1) }
-  prove keeps_two_groups(network, set_idle_aside, whole.group_of) == (grouping.group_count > 1)
-  prove every node, kept in @roster.index_of {
+  // Each kept node that has a choice is ranked once.
+  claim every node in 0..network.node_count {
     widened.count(membership => membership.node == node) == Int(
-      grouping.group_count > 1 and requested.all(pin => pin.node != node) and kept is not none
+      keeps_two_groups(network, set_idle_aside, whole.group_of)
+        and requested.all(pin => pin.node != node)
+        and is_kept(network, set_idle_aside, node)
     )
   } by {
+    @counts_kept_groups(network, requested, set_idle_aside, grouping, whole)
     prove @pins.is_free(node) == requested.all(pin => pin.node != node)
-    if kept is some(index) {
+    if @roster.index_of[node] is some(index) {
       prove @kept_pins.is_free(index) == @pins.is_free(node)
       prove ranked.count(membership => membership.node == index)
         == Int(@kept_pins.is_free(index) and grouping.group_count > 1)
     }
   }
+
+  claim only_forced_would_move(widened, whole.group_of, is_forced) by {
+    @leaves_alone(grouping, ranked, whole, widened, is_forced)
+  }
+}
+
+proof fn Layout.counts_kept_groups(
+  self,
+  network: Network,
+  requested: [Pin],
+  set_idle_aside: Bool,
+  grouping: Grouping,
+  whole: Grouping,
+) {
+  require @is_for(network, requested, set_idle_aside), @widens_grouping(grouping, whole)
+  claim keeps_two_groups(network, set_idle_aside, whole.group_of) == (grouping.group_count > 1)
+
+  if grouping.group_count > 1 { prove grouping.group_of.has(0) and grouping.group_of.has(1) }
 }
 
 // A node that's alone in a group with no name is still alone once the others are back.
-pub proof fn Layout.leaves_alone(
+proof fn Layout.leaves_alone(
   self,
   grouping: Grouping,
-  whole: Grouping,
   ranked: [Membership],
+  whole: Grouping,
   widened: [Membership],
   is_forced: Bool,
 ) {
@@ -183,15 +207,5 @@ pub proof fn Layout.leaves_alone(
     prove @name_numbers.size <= home < grouping.group_count
     prove whole.group_of[membership.node] == home + @aside_names
     prove whole.group_of.count(group => group == home + @aside_names) == 1
-  }
-}
-
-// Whether no move would save over a millionth of a bit, except by emptying a group that's forced.
-spec fn only_forced_would_move(ranked: [Membership], group_of: [Size], is_forced: Bool) -> Bool {
-  every membership in ranked {
-    membership.extra_bits >= -0.000001
-      or (is_forced
-        and group_of.get(membership.node) is some(home)
-        and group_of.count(group => group == home) == 1)
   }
 }

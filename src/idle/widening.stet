@@ -47,9 +47,15 @@ fn Layout.widen_group(self, group: Size) -> Size {
 
 pub fn Layout.widen_trials(self, tried: [Trial]) -> List<Trial> {
   claim result.size == tried.size
-  claim every at, trial in tried {
-    result[at].group_count == trial.group_count + @aside_group_count()
-      and result[at].bits == trial.bits
+  claim every at, trial in result { @widens_trial(tried[at], trial) }
+  claim every trial in tried {
+    any widened in result { @widens_trial(trial, widened) }
+  }
+
+  claim every trial in tried {
+    if lists_neighbors(tried, trial.group_count) {
+      lists_neighbors(result, trial.group_count + @aside_group_count())
+    }
   }
 
   tried.map(trial => Trial { ..trial, group_count: trial.group_count + @aside_group_count() })
