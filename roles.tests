@@ -3,8 +3,8 @@ import random
 import ./src/link_table { max_dense_groups }
 import ./src/plain { plain_bands, plain_bits, recount, without_amounts }
 import ./src/samples {
-  Small, SmallNode, bits_of, expect_fresh_memberships, faint_ring, grouped, planted, small_size,
-  tangle, with_drawn_amounts,
+  Small, SmallNode, bits_of, expect_fresh_memberships, faint_ring, grouped, pin, planted,
+  small_size, tangle, with_drawn_amounts,
 }
 
 fn found(network: Network, options: Options = Options {}, seed: Int = 1) -> Roles {
@@ -12,9 +12,9 @@ fn found(network: Network, options: Options = Options {}, seed: Int = 1) -> Role
   find(network, edit rng, options)
 }
 
-fn pin(node: Int, group: Str) -> Pin { Pin { node, group } }
-
-fn chain() -> Network { planted(:directed, 3, 20, [(0, 1, 120), (1, 2, 130)]) }
+fn chain(direction: Direction = :directed) -> Network {
+  planted(direction, 3, 20, [(0, 1, 120), (1, 2, 130)])
+}
 
 // Makes each move that the options allow, and measures from scratch. It doesn't read the ranking.
 fn expect_no_better_move(network: Network, options: Options, roles: Roles) {
@@ -253,6 +253,8 @@ test "a tie goes to fewer groups, though its two lengths are summed differently"
   expect roles.group_count == 3 and roles.bits.is_near(F64(600).log2(), 1e-9)
 }
 
+// Seed 105 was picked because its first retries for large and for small roles gain nothing, so a
+// patience of 1 stops 32 bits short. A change to what the search draws may need another such seed.
 test "more patience finds a shorter description" {
   hasty = found(faint_ring(), Options { patience: 1 }, seed: 105)
   patient = found(faint_ring(), Options { patience: 2 }, seed: 105)
@@ -529,21 +531,18 @@ test "without idle nodes there's no idle group, and none counts against the limi
   expect found(network, Options { ..options, set_idle_aside: true }) == found(network, options)
 }
 
-test "an idle node that's pinned stays in its pin's group" {
-  pins = [pin(49, "dormant"), pin(5, "seller"), pin(0, "seller")]
-  roles = found(quiet_market(), Options { ..idle_aside, pins })
-  expect roles.names == ["dormant", "seller"] and roles.group_of[49] == 0 and roles.group_of[0] == 1
-  expect roles.idle_group is some(idle) and roles.members(idle) == [1, 2, 3, 4, 13, 14, 47, 48]
-}
-
-test "a name that only idle nodes are pinned to has just those, and counts as a group" {
-  pins = [pin(0, "dormant"), pin(1, "supplier"), pin(5, "supplier")]
+test "a pinned idle node stays with its name, and a name with only those counts as a group" {
+  // The idle supplier is pinned before the one that deals, or after it.
+  (dormant, idle_supplier, first, second) = each((0, 1, 1, 5), (49, 0, 5, 0))
+  pins = [pin(dormant, "dormant"), pin(first, "supplier"), pin(second, "supplier")]
+  unpinned = [0, 1, 2, 3, 4, 13, 14, 47, 48, 49].filter(node => pins.all(held => held.node != node))
   options = Options { ..idle_aside, pins }
   roles = found(quiet_market(), options)
   expect roles.group_count == 4 and roles.bits.to_fixed(4) == "387.2085"
-  expect roles.names == ["dormant", "supplier"] and roles.members(0) == [0]
-  expect roles.members(1) == [1] + nodes_in(5, 12) and roles.members(2) == nodes_in(15, 46)
-  expect roles.idle_group == 3 and roles.members(3) == [2, 3, 4, 13, 14, 47, 48, 49]
+  expect roles.names == ["dormant", "supplier"] and roles.members(0) == [dormant]
+  expect roles.members(1) == [idle_supplier] + nodes_in(5, 12)
+    and roles.members(2) == nodes_in(15, 46)
+  expect roles.idle_group == 3 and roles.members(3) == unpinned
 
   table = List.filled_by(4, from => List.filled_by(4, to => roles.links.between(from, to)))
   expect table == [[0, 0, 0, 0], [0, 0, 256, 0], [0, 0, 0, 0], [0, 0, 0, 0]]
@@ -558,7 +557,7 @@ test "a name that only idle nodes are pinned to has just those, and counts as a 
   }
 
   lumped = found(quiet_market(), Options { ..options, max_groups: 3 })
-  expect lumped.members(1) == [1] + nodes_in(5, 12) + nodes_in(15, 46)
+  expect lumped.members(1) == [idle_supplier] + nodes_in(5, 12) + nodes_in(15, 46)
   expect lumped.least_certain.is_empty()
 }
 
@@ -725,7 +724,7 @@ test "setting idle nodes aside is like taking them and their pins out by hand" (
 }
 
 test "listing or pinning idle nodes changes nothing for the others, in a network with roles" {
-  bare = planted(each(Direction.all), 3, 20, [(0, 1, 120), (1, 2, 130)])
+  bare = chain(each(Direction.all))
   network = each(bare, with_drawn_amounts(bare))
   spread = nodes_in(0, 59).map(node => node * node)
   listed = renumbered(network, each(3482, 5000), nodes_in(0, 59), spread)

@@ -1,4 +1,4 @@
-fn pin(node: Int, group: Str) -> Pin { Pin { node, group } }
+import ./samples { pin }
 
 test "a node is kept for either end of an edge, or for a loop" {
   roster = Roster.without_idle(Network(:directed, 7, [(5, 1), (3, 3)]))

@@ -1,4 +1,4 @@
-fn pin(node: Int, group: Str) -> Pin { Pin { node, group } }
+import ./samples { pin }
 
 test "groups are numbered as they're first named, and a pin may be repeated" {
   pins = Pins(4, [pin(3, "mill"), pin(0, "farm"), pin(1, "mill"), pin(0, "farm")])

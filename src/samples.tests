@@ -7,7 +7,7 @@ import ./description { Codebook }
 import ./grouping { Grouping }
 import ./ledger { Row }
 import ./network { Direction, Network }
-import ./pins { Pins }
+import ./pins { Pin, Pins }
 
 pub const small_size = 7
 
@@ -43,6 +43,8 @@ pub fn with_drawn_amounts(network: Network) -> Network {
 }
 
 pub fn Small.grouping(self) -> Grouping { grouped(@labels.map(label => Size(label))) }
+
+pub fn pin(node: Int, group: Str) -> Pin { Pin { node, group } }
 
 pub fn grouped(labels: [Size]) -> Grouping { Grouping(labels, Pins.empty(labels.size)) }
 

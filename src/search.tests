@@ -3,15 +3,48 @@ import ./samples {
   Small, SmallNode, bits_of, faint_ring, grouped, planted, planted_roles, with_drawn_amounts,
 }
 
-fn trials_of(network: Network, fewest: Size, most: Size, seed: Int) -> Trials {
+// Lends a search with no pins, which allows any number of groups unless it's given limits.
+fn with_search<T: Owned>(
+  network: Network,
+  limits: (Size, Size)? = none,
+  use: fn(Search) -> T,
+) -> T {
   codebook = Codebook(network)
   pins = Pins.empty(network.node_count)
+  (fewest, most) = limits else (1, network.node_count)
+  use(Search { codebook, pins, fewest, most })
+}
+
+// Returns trials that hold just these groups.
+fn Search.starting_from(self, labels: [Size]) -> Trials {
+  var trials = Trials()
+  @consider(edit trials, grouped(labels))
+  trials
+}
+
+fn trials_of(network: Network, fewest: Size, most: Size, seed: Int) -> Trials {
   var rng = random.new(seed)
-  Search { codebook, pins, fewest, most }.explore(2, edit rng)
+  with_search(network, (fewest, most), search => search.explore(2, edit rng))
 }
 
 fn groups_of(network: Network) -> List<Size> {
   trials_of(network, 1, network.node_count, 1).best().grouping.group_of
+}
+
+// Gives the edges of a random network amounts, which are large where `is_large` says so.
+fn only_amounts(
+  direction: Direction,
+  node_count: Int,
+  edge_count: Int,
+  is_large: fn(Int, Int) -> Bool,
+) -> Network {
+  edges = planted(direction, 1, node_count, [(0, 0, edge_count)]).edges
+  rows = edges.map(((from, to)) => (from, to, if is_large(from, to) { 1600 } else { 100 }))
+  Network.with_amounts(direction, node_count, rows)
+}
+
+fn ring_of_three() -> Network {
+  planted(:directed, 3, 20, [(0, 1, 120), (1, 2, 120), (2, 0, 120)])
 }
 
 test "tiers are found, though their members never link to each other" {
@@ -57,18 +90,6 @@ test "hubs alone make no role, whether they're busy in one direction or both" {
   expect groups_of(Network(direction, 500, edges)) == planted_roles(1, 500)
 }
 
-// Gives the edges of a random network amounts, which are large where `is_large` says so.
-fn only_amounts(
-  direction: Direction,
-  node_count: Int,
-  edge_count: Int,
-  is_large: fn(Int, Int) -> Bool,
-) -> Network {
-  edges = planted(direction, 1, node_count, [(0, 0, edge_count)]).edges
-  rows = edges.map(((from, to)) => (from, to, if is_large(from, to) { 1600 } else { 100 }))
-  Network.with_amounts(direction, node_count, rows)
-}
-
 test "communities that differ only in their amounts are found" {
   network = only_amounts(each(Direction.all), 120, 1200, (from, to) => from % 2 == to % 2)
   expect groups_of(network) == planted_roles(2, 60)
@@ -106,46 +127,38 @@ test "both limits are tried, and the numbers next to the best, and nothing beyon
 }
 
 test "a retry parts two roles that were in one group" {
-  network = planted(:directed, 3, 20, [(0, 1, 120), (1, 2, 120), (2, 0, 120)])
-  codebook = Codebook(network)
-  pins = Pins.empty(60)
-  search = Search { codebook, pins, fewest: 1, most: 60 }
-  lumped = Grouping(planted_roles(3, 20).map(role => Size(min(role, 1))), pins)
-  var trials = Trials(), rng = random.new(1)
-  search.consider(edit trials, lumped)
-  search.split(edit trials, each(Split.all), edit rng)
-  expect trials.best().grouping.group_of == planted_roles(3, 20)
+  with_search(ring_of_three(), search => {
+    lumped = planted_roles(3, 20).map(role => Size(min(role, 1)))
+    var trials = search.starting_from(lumped), rng = random.new(1)
+    search.split(edit trials, each(Split.all), edit rng)
+    expect trials.best().grouping.group_of == planted_roles(3, 20)
+  })
 }
 
 test "ten retries unfold a chain whose alternate tiers share a group" {
   tier_count = each(5, 6, 7)
   links = List.filled_by(tier_count - 1, tier => (Int(tier), Int(tier + 1), 250))
-  network = planted(:undirected, tier_count, 50, links)
-  codebook = Codebook(network)
-  pins = Pins.empty(network.node_count)
-  search = Search { codebook, pins, fewest: 1, most: network.node_count }
-  var trials = Trials(), rng = random.new(each(1..=5))
-  search.consider(edit trials, grouped(planted_roles(tier_count, 50).map(tier => Size(tier % 2))))
-  for done in 0..10 {
-    if trials.best().grouping.group_count == tier_count { break }
-    search.split(edit trials, Split.all[done % 2], edit rng)
-  }
+  with_search(planted(:undirected, tier_count, 50, links), search => {
+    folded = planted_roles(tier_count, 50).map(tier => Size(tier % 2))
+    var trials = search.starting_from(folded), rng = random.new(each(1..=5))
+    for done in 0..10 {
+      if trials.best().grouping.group_count == tier_count { break }
+      search.split(edit trials, Split.all[done % 2], edit rng)
+    }
 
-  expect trials.best().grouping.group_count == tier_count
+    expect trials.best().grouping.group_count == tier_count
+  })
 }
 
 test "a retry keeps a shorter fit that has as many groups as the best so far" {
-  network = planted(:directed, 3, 20, [(0, 1, 120), (1, 2, 120), (2, 0, 120)])
-  codebook = Codebook(network)
-  pins = Pins.empty(60)
-  (fewest, most) = each((1, 60), (3, 3))
-  search = Search { codebook, pins, fewest, most }
   var misplaced = planted_roles(3, 20)
   misplaced.swap(58, 59)
-  var trials = Trials(), rng = random.new(1)
-  search.consider(edit trials, Grouping(misplaced, pins))
-  search.split(edit trials, each(Split.all), edit rng)
-  expect trials.best().grouping.group_of == planted_roles(3, 20)
+  (fewest, most) = each((1, 60), (3, 3))
+  with_search(ring_of_three(), (fewest, most), search => {
+    var trials = search.starting_from(misplaced), rng = random.new(1)
+    search.split(edit trials, each(Split.all), edit rng)
+    expect trials.best().grouping.group_of == planted_roles(3, 20)
+  })
 }
 
 test "the last sweeps leave no node of a noisy network that would be better off elsewhere" {
@@ -165,48 +178,43 @@ test "the last sweeps leave no node of a noisy network that would be better off 
 }
 
 test "the retries end after `patience` misses in a row, and a gain starts the count again" {
-  network = faint_ring()
-  codebook = Codebook(network)
-  pins = Pins.empty(network.node_count)
-  search = Search { codebook, pins, fewest: 1, most: network.node_count }
   (patience, retry_count) = each((0, 0), (1, 1), (2, 4), (3, 5))
+  with_search(faint_ring(), search => {
+    // With this seed, only the second retry gains anything.
+    var stepped_rng = random.new(179), rng = random.new(179)
+    var stepped = search.descend(Grouping.finest(search.pins), 1, :hot, edit stepped_rng)
+    for done in 0..retry_count {
+      before = stepped.best().bits
+      search.split(edit stepped, Split.all[done % 2], edit stepped_rng)
+      expect is_progress(before, stepped.best().bits) == (done == 1)
+    }
 
-  // With this seed, only the second retry gains anything.
-  var stepped_rng = random.new(179), rng = random.new(179)
-  var stepped = search.descend(Grouping.finest(pins), 1, :hot, edit stepped_rng)
-  for done in 0..retry_count {
-    before = stepped.best().bits
-    search.split(edit stepped, Split.all[done % 2], edit stepped_rng)
-    expect is_progress(before, stepped.best().bits) == (done == 1)
-  }
-
-  search.fill_gaps_and_cool(edit stepped, edit stepped_rng)
-  search.retry(edit stepped, :small_roles, patience, edit stepped_rng)
-  expect search.explore(patience, edit rng) == stepped and rng.next() == stepped_rng.next()
+    search.fill_gaps_and_cool(edit stepped, edit stepped_rng)
+    search.retry(edit stepped, :small_roles, patience, edit stepped_rng)
+    expect search.explore(patience, edit rng) == stepped and rng.next() == stepped_rng.next()
+  })
 }
 
 test "the siftings end after `patience` misses in a row, and a gain starts the count again" {
   core = planted(:undirected, 1, 12, [(0, 0, 120)])
   network =
     Network(:undirected, 400, core.edges + planted(:undirected, 1, 400, [(0, 0, 800)]).edges)
-  codebook = Codebook(network)
-  pins = Pins.empty(400)
-  search = Search { codebook, pins, fewest: 1, most: 400 }
-  var trials = Trials(), rng = random.new(1)
-  search.consider(edit trials, grouped([0; 400]))
-
-  // Only the first sifting gains anything.
   patience = each(1, 2)
-  var stepped = copy trials, stepped_rng = copy rng
-  for done in 0..=patience {
-    before = stepped.best().bits
-    search.sift(edit stepped, edit stepped_rng)
-    search.unfold(edit stepped, edit stepped_rng)
-    expect is_progress(before, stepped.best().bits) == (done == 0)
-    if stepped.best().bits < before { search.fill_gaps_and_cool(edit stepped, edit stepped_rng) }
-  }
+  with_search(network, search => {
+    var trials = search.starting_from([0; 400]), rng = random.new(1)
 
-  search.retry(edit trials, :small_roles, patience, edit rng)
-  expect trials == stepped and rng.next() == stepped_rng.next()
-  expect trials.best().grouping.group_of == List.filled_by(400, node => Size(Int(node >= 12)))
+    // Only the first sifting gains anything.
+    var stepped = copy trials, stepped_rng = copy rng
+    for done in 0..=patience {
+      before = stepped.best().bits
+      search.sift(edit stepped, edit stepped_rng)
+      search.unfold(edit stepped, edit stepped_rng)
+      expect is_progress(before, stepped.best().bits) == (done == 0)
+      if stepped.best().bits < before { search.fill_gaps_and_cool(edit stepped, edit stepped_rng) }
+    }
+
+    search.retry(edit trials, :small_roles, patience, edit rng)
+    expect trials == stepped and rng.next() == stepped_rng.next()
+    expect trials.best().grouping.group_of == List.filled_by(400, node => Size(Int(node >= 12)))
+  })
 }
