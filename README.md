@@ -1,15 +1,17 @@
 # roles
 
-A Stet package that groups the nodes of a network by the kinds of others that they link to. It finds
-tiers, cores and fringes, whose members may never link to each other, as well as ordinary communities.
+This Stet package groups the nodes of a network by the kinds of others that they link to. Suppliers may
+never deal with each other and still play the same role, so it finds tiers, cores and fringes as well as
+ordinary communities.
 
-It fits a degree-corrected stochastic block model: it moves nodes, and merges and splits groups, to
-shorten a description of the network. Each group has to pay for itself in bits, so you needn't say
+It looks for the groups that give the network its shortest *description*, measured in bits by a
+degree-corrected stochastic block model. Each group has to pay for itself in bits, so you needn't say
 how many there are.
 
-## Using it
+## Finding roles
 
-Add this folder to your project with `stet add DIR local/roles`.
+Add this folder to your project with `stet add DIR local/roles`, and give `find` a network and random
+numbers. [demo/main.stet](demo/main.stet) is a longer example.
 
 ```stet
 import random
@@ -31,37 +33,39 @@ fn main() {
 }
 ```
 
-[demo/main.stet](demo/main.stet) is a longer example, which prints every part of an answer.
-
 A network is `:directed` or `:undirected`, and its nodes are numbered from 0. List an undirected edge
-once. Edges may repeat, and may be loops. But without amounts, each repeat counts as fresh evidence,
-so repeats can shatter roles: five tiers with up to 16 edges for a pair came out as some 60 groups.
-To avoid that, give each edge an amount of 1, [as for a ledger](#a-ledger).
+once. Edges may be loops, and may repeat. But each repeat counts as fresh evidence, so five tiers with up
+to 16 edges for a pair came out as some 60 groups. To avoid that, give each edge an
+[amount](#edges-with-amounts) of 1.
 
-| `find` returns | |
+| The answer has | |
 |-|-|
-| `group_of[node]`, `group_count`, `members(group)` | The groups, numbered from 0. Named groups come first, and the rest are in the order of their first nodes, except that an idle group is last. |
-| `idle_group` | The group of the nodes that were [set aside](#idle-nodes) and have no pin, or `none` if there are none. |
-| `names` | The names of the first groups, in the order that the pins first give them. |
-| `links.between(from, to)` | The number of edges from one group to another. An undirected table is symmetric, and counts an edge inside a group once. |
-| `amounts` | The amounts and bands between the groups, or `none` if the network has no amounts. See below. |
-| `least_certain` | The nodes that aren't pinned or set aside, least certain first. Each has its `certainty` from 0 to 1, its `runner_up` group, and the `extra_bits` that moving there would cost. It's empty if all the nodes that aren't set aside are in one group. |
-| `bits`, `tried` | The length of the description, and the shortest that was found for each number of groups. |
+| `group_of[node]`, `group_count`, `members(group)` | The groups are numbered from 0. Named groups come first, and the rest are in the order of their first nodes. |
+| `names` | These name the first groups, in the order that the pins first give them. |
+| `links.between(from, to)` | This counts the edges from one group to another. An undirected table is symmetric, and counts an edge inside a group once. |
+| `least_certain` | This ranks the nodes that aren't pinned, unless there's only one group. Each has a `certainty` from 0 to 1, a `runner_up` group, and the `extra_bits` that moving there would cost. |
+| `bits`, `tried` | These give the description's length, and the shortest that was found for each number of groups. |
+| `amounts`, `idle_group` | These are `none` unless you use [amounts](#edges-with-amounts) or [set idle nodes aside](#idle-nodes). |
 
 | Option | Default | |
 |-|-|-|
-| `pins` | `[]` | Keeps nodes in named groups, which other nodes may join. Different names are different groups. |
-| `min_groups`, `max_groups` | No limit | Limits the number of groups. Make them equal to fix it. |
-| `patience` | 2 | The search retries for large roles, and then for small ones. Each stage ends after this many retries in a row have gained next to nothing. The retries are what find cores, circles and clubs. |
-| `set_idle_aside` | `false` | Leaves the nodes that have no edges [out of the search](#idle-nodes). Those with no pin get a group of their own. |
+| `pins` | `[]` | A pin keeps a node in a named group, which others may join. Different names are always different groups. |
+| `min_groups`, `max_groups` | No limit | These limit the number of groups. Make them equal to fix it. |
+| `patience` | 2 | More patience finds more, and less stops sooner. See below. |
+| `set_idle_aside` | `false` | This leaves the nodes that have no edges [out of the search](#idle-nodes). |
 
-`Network` fails on an edge to a node that isn't there, and on over 2^30 nodes or 2^29 edges. With
-amounts, that counts your rows, and not their relations. `find` fails on a pin to such a node, on a node
-that's pinned to two groups, and on limits that the nodes and pins can't meet.
+The search has four *stages*. It first merges down from a group for each node. It then makes *retries*,
+each of which cuts the best groups into pieces and joins them again. The second stage's retries seek
+large roles, and the third's seek small ones. Each of those two ends when `patience` retries in a row
+have gained next to nothing. The last stage moves single nodes, and ranks them.
 
-## A ledger
+`Network` refuses an edge to a node that isn't there, and over 2^30 nodes or 2^29 edges. `find` refuses a
+pin on a node that isn't there or is pinned to another group, and then limits that the nodes and pins
+can't meet.
 
-If your edges have amounts, pass every row as it is, with `Network.with_amounts`.
+## Edges with amounts
+
+If your edges have amounts, as a ledger's rows do, pass every row as it is to `Network.with_amounts`.
 
 ```stet
 import random
@@ -90,36 +94,26 @@ fn main() {
 }
 ```
 
-All the edges from one node to another make one *relation*, whose amount is their sum. Without
+All the rows from one node to another make one *relation*, whose amount is their sum. Without
 directions, either way around is the same relation. *Bands* begin at the smallest relation's amount, and
-at 4, 16, 64 and so on times that. Only those that hold a relation count. The description gives one edge
-for each relation, and says which band it's in, so roles can differ in their amounts alone.
+at 4, 16, 64 and so on times that. Each ends just before four times its start, and only those that hold
+a relation count. The description has one edge for each relation and says which band it's in, so roles
+can differ in their amounts alone.
 
-| `amounts` has | |
-|-|-|
-| `between(from, to)` | The exact total amount from one group to another. |
-| `band_starts` | The amounts at which the bands begin, in rising order. A band ends just before four times its start. |
-| `bands_between(from, to)` | The number of relations in each band, from one group to another. |
-
-Without directions these are symmetric, and count what's inside a group once. `links` still counts every
-edge that you gave, and `network.rows()` returns them with their amounts.
-
-The groups, lengths and ranking don't depend on your unit, on the order of your rows, on which way
-around an undirected one is, or on how a relation is split into rows.
+`amounts.between` gives the exact total from one group to another, and `bands_between` counts the
+relations in each band. Like `links`, they're symmetric without directions, and count what's inside a
+group once. `links` and the limit of 2^29 edges still count every row, and `network.rows()` returns the
+rows.
 
 `with_amounts` first refuses what `Network` does. Then it fails with an `AmountError`, which is
 `:below_one(position)` for the first amount under 1, or else `:total_too_large` for a total over 10^18.
 
 ## Idle nodes
 
-A node is *idle* if it has no edges, and a loop is an edge. Turn on `set_idle_aside` when your nodes come
-from a list that's longer than those who took part, such as a register of firms with one month's
-dealings. Otherwise idle nodes are described like any others. They may join a real role, where they're
-called nearly certain, and many of them can make two roles merge. Leave it off if having no edges is
-evidence of a node's role, as on a fringe whose members seldom deal.
-
-**A long register is slow unless idle nodes are set aside.** A million nodes with 2,400 edges took
-over 15 minutes with the option off, and under a second with it on.
+A node is *idle* if it has no edges, not even a loop. Turn on `set_idle_aside` if you list more nodes
+than took part, as with a register of firms and one month's dealings. Otherwise idle nodes are slow to
+search, may join a real role and be called nearly certain, and in large numbers can make two roles merge.
+Leave it off if having no edges is evidence of a role, as on a fringe whose members seldom deal.
 
 ```stet
 import random
@@ -140,152 +134,128 @@ fn main() {
 }
 ```
 
-- The idle group has the idle nodes that aren't pinned, and there's none if it would be empty. It's the
-  last, has no name, and has zeros in the tables of links, amounts and bands. Nothing moves into or out
-  of it, its nodes aren't ranked, and it's never a runner-up.
-- A pinned idle node stays in its named group, but the description leaves it out. A name whose pinned
-  nodes are all idle is a group of just those nodes. It keeps its place among the names, and is
-  otherwise like the idle group.
-- The nodes with edges get the groups, lengths and ranking that they would, with the same random numbers,
-  if you took out every idle node and its pins, and renumbered the rest in order. Only the groups'
-  numbers may differ, and the answer uses your own numbers for nodes. Since the description leaves nodes
-  out, don't compare `bits` with a run that has the option off.
-- The idle group, and each name that has only idle nodes, counts as one group in `group_count`, in
-  `tried`, against `min_groups` and `max_groups`, and in a `GroupLimitError`. So with an idle group, a
-  limit of six leaves five for the others.
-- If no node is idle, the answer is the same as with the option off.
+- The idle nodes that have no pin make up the `idle_group`, which is the last and has no name. There's
+  none if it would be empty.
+- A pinned idle node stays in its named group. A name with only idle nodes is a group of just those.
+- Both kinds of group have zeros in every table. Nothing moves into or out of them, and they're never a
+  runner-up. But they count in `group_count`, `tried`, your limits and a `GroupLimitError`, so with an
+  idle group, a limit of six leaves five for the others.
+- No idle node is ranked, and nobody is if all the others are in one group.
+- The description leaves out every idle node, so don't compare `bits` with a run that has the option off.
+  If no node is idle, the option changes nothing.
 
-## What to expect
+## What it can miss
 
-- The search may miss the shortest description of all, and nothing in the answer says so. Raise
-  `patience`, or try other seeds and keep the answer with the fewest `bits`.
-- At the default options, the search finds a small core, a small closed circle, and clubs whose dealings
-  with each other are 100 times as large. It misses an undirected chain of five tiers with plain links in
-  at most one run in 100, and more patience cures a miss. That's counted over drawn chains taken together,
-  and holds for each of the fixed chains in the tests. It isn't promised for every single network.
-- These were measured at the default options ([slow/miss_rates.stet](slow/miss_rates.stet)). A miss
-  is an answer that's over a bit longer than the planted roles.
+The search may miss the shortest description, and nothing in the answer says so. Raise `patience`, or try
+other seeds and keep the answer with the fewest `bits`.
 
-  | Drawn networks | Missed |
-  |-|-|
-  | Undirected chains of five tiers, each of 10 to 1,500 nodes | 0 of 500 |
-  | Such chains whose second and fourth tiers are hubs, around a large third | 0 of 300 |
-  | The hardest of those, with about 300, 135, 1,400, 135 and 300 nodes | 2 of 200 |
-  | A core of 12 to 40, with a fringe of 500 to 4,000 | 0 of 200 |
-  | One to three circles of 6 to 12, among 500 to 4,000 others | 0 of 200 |
-  | Three to eight clubs, whose amounts among themselves are 100 times as large | 0 of 200 |
+At the default options, it finds small cores, small closed circles, and clubs whose dealings with each
+other are 100 times as large. It misses an undirected chain of five tiers in at most one run in 100, if
+each tier links only to its neighbors, with three or more edges for each node of the larger. More
+patience cures such a miss. The one in 100 is counted over drawn chains taken together, and holds for
+each fixed chain in [test/chains.stet](test/chains.stet). It isn't promised for every single network.
 
-  Of 2,000 chains of five equal tiers, none came back with another number of groups and a longer
-  description ([slow/miss_rates.stet](slow/miss_rates.stet)).
-- The search can still miss these, and then lumps roles together:
-  - Sparse roles that each link to all the others. Four undirected roles of 1,000, with 4,000 edges
-    between each two, came back as one group for all of 10 seeds. Three of 2,000, with 8,000, were found.
-  - A noisy ring of large amounts. Ten roles of 200 had 40,000 random rows, which were 100 times as large
-    if they led to the next role, except that 5% had the other amount. 7 seeds of 10 missed them.
-  - Five tiers whose second and fourth are hubs of one size, around a large third. The table's two misses
-    were 8 and 43 bits too long.
+[slow/miss_rates.stet](slow/miss_rates.stet) counted the answers that were over a bit longer than the
+planted roles. For equal tiers, it counted those that were longer and had another number of groups.
+
+| Drawn networks | Missed |
+|-|-|
+| Undirected chains of five equal tiers | 0 of 2,000 |
+| Undirected chains of five tiers, each of 10 to 1,500 nodes | 0 of 500 |
+| Such chains whose second and fourth tiers are hubs, around a large third | 0 of 300 |
+| The hardest of those, with about 300, 135, 1,400, 135 and 300 nodes | 2 of 200, by 8 and 43 bits |
+| A core of 12 to 40, with a fringe of 500 to 4,000 | 0 of 200 |
+| One to three circles of 6 to 12, among 500 to 4,000 others | 0 of 200 |
+| Three to eight clubs | 0 of 200 |
+
+It often lumps roles together in two other kinds of network:
+
+- Sparse roles that each link to all the others are hard. Four undirected roles of 1,000, with 4,000
+  edges between each two, came back as one group for all of 10 seeds. Three of 2,000, with 8,000, were
+  found.
+- So is a noisy ring of large amounts. Ten roles of 200 had 40,000 random rows, which were 100 times as
+  large if they led to the next role, except that 5% had the other amount. Seven seeds of 10 missed them.
+
+## Reading an answer
+
 - Roles with too little evidence share a group, so a tiny network often has only one. In a chain of
   three small tiers, the first and the last may share one, since both deal only with the middle.
 - A certainty assumes that every other node stays where it is. It doesn't say how sure the groups
   themselves are.
-- You can't shorten an answer by more than a millionth of a bit by moving one node to another of its
-  groups, where your pins and limits allow that, and neither group has only nodes that are set aside.
-  This holds at any `patience`.
-- From about 100 million edges, or with amounts relations, a float can't hold a length to a millionth
-  of a bit. Rounding may then price a tie as a saving, and `find` panics rather than break that rule.
-  The size is an estimate, and hasn't been run.
-- `extra_bits` is below -0.000001 for just one kind of node: one that only
-  `min_groups` keeps alone in its group. It tells you that you've forced a group too many.
-- The time depends on the network as well as its size, since the search goes on for as long as its
-  retries gain. On one core, ten clear tiers with 50,000 edges took about 9 seconds, and with 500,000
-  about 110 ([test/large_network.stet](test/large_network.stet)). Ten tiers with 500,000 edges whose
-  hubs link differently came out as 20 groups, and took about 240 seconds
-  ([slow/heavy_tails.stet](slow/heavy_tails.stet)). At that size, they used 150 to 170 MB. These aren't
-  upper limits. Lower `patience` to stop sooner. With four groups or fewer, most of the time goes to
-  seeking small roles.
-- Ranking the nodes prices each in every group, and is repeated until it finds no better move. So
-  it's slow if limits or pins force many groups: 16,000 nodes in 1,000 groups took about a minute.
-- With random amounts in six bands, the clear tiers took about 1.5 times as long as without amounts, and
-  the larger used about 180 MB. The 1,000 groups took about twice as long
-  ([slow/ledger_times.stet](slow/ledger_times.stet)).
-- Further rows in a relation are only added up: 20 million took about 3 seconds and 1.3 GB.
-- Nodes that are set aside aren't searched: 100 million added about 2 seconds and 3 GB. The rest of the
-  network is copied, so 20 million rows then took about 2 GB.
+- `extra_bits` is below -0.000001 only for a node that `min_groups` keeps alone in its group. It tells you
+  that you've forced a group too many.
+
+## Time and memory
+
+The search goes on for as long as its retries gain, so these figures for one core aren't upper limits.
+With four groups or fewer, most of the time goes to seeking small roles. Many forced groups are slow,
+since the ranking prices each node in every group, and is repeated until it finds no better move.
+
+| Network | Time | Memory |
+|-|-|-|
+| [Ten clear tiers](test/large_network.stet) with 50,000 edges | 9 seconds | |
+| The same with 500,000 edges | 110 seconds | 150 to 170 MB |
+| [Ten tiers whose hubs link differently](slow/heavy_tails.stet), with 500,000 edges, which gave 20 groups | 240 seconds | 150 to 170 MB |
+| 16,000 nodes that are forced into 1,000 groups | 1 minute | |
+| The clear tiers, [with amounts in six bands](slow/ledger_times.stet) | 1.5 times as long | 180 MB for the larger |
+| The 1,000 groups, with such amounts | Twice as long | |
+| 20 million further rows in the same relations | 3 seconds more | 1.3 GB, or 2 GB if nodes are set aside |
+| **A million nodes with 2,400 edges** | **Over 15 minutes,** or under a second with `set_idle_aside` | |
+| 100 million nodes that are set aside | 2 seconds more | 3 GB |
+
+From about 100 million edges, or relations if they have amounts, a float can't hold a length to a
+millionth of a bit. Rounding may then price a tie as a saving, and `find` panics. That size is an
+estimate, and hasn't been run.
 
 ## What's proved
 
-Of refusals:
+The proofs assume the claims of the graph, random and standard libraries. `Network` and `with_amounts`
+refuse just what's said above, and an `AmountError` names the first amount under 1, if there is one.
+`find` fails with a `PinError` just when the pins are bad, and with a `GroupLimitError` only if you set a
+limit. Whenever it returns an answer, these hold:
 
-- `Network` refuses just the networks that have a bad size or an edge to a node that isn't there.
-- `with_amounts` refuses those too. Of the rest, it refuses just those with an amount under 1 or a total
-  over 10^18. Its error names the first amount under 1, if there is one.
-- `find` fails with a `PinError` just when the pins are bad, and with a `GroupLimitError` only if you set
-  a limit.
-
-Whenever `find` returns an answer:
-
-- Every node has exactly one group, and no group is empty. `members` has just that group's nodes.
-- Every cell of `links` equals a recount of your edges.
-- The answer has `amounts` just if your network does. Each total between groups is the sum of your edges'
-  amounts, and each band's count is the number of relations between those groups that lie in the band.
+- Every node has exactly one group, no group is empty, and `members` has just that group's nodes.
+- Every pinned node is in the group that has its pin's name, and the number of groups is within your
+  limits.
+- Every cell of `links` equals a recount of your edges. The answer has `amounts` just if your network
+  does, and its totals and bands' counts are a recount too.
 - The bands rise, and each begins at the smallest relation's amount times a power of 4. Each holds a
   relation, and every relation is in one.
-- Every pinned node is in the group that has its pin's name.
-- With `set_idle_aside`, the idle group has just the nodes with no edge and no pin. Without it, there's
-  none. The idle group is the last, has no name and is never a `runner_up`.
-- With `set_idle_aside`, a name whose pinned nodes are all idle has just those, and is never a `runner_up`.
-- The number of groups is within `min_groups` and `max_groups`.
-- The number of groups and its length are in `tried`, and nothing in `tried` is shorter. A tie goes to
-  fewer groups, and `tried` has each number once, in rising order.
-- If any smaller number of groups was tried, so was the number just below the answer's. If any larger
-  one was, so was the number just above.
+- There's an idle group only with `set_idle_aside`. It has just the nodes with no edge and no pin, is the
+  last and has no name. With that option, a name whose pinned nodes are all idle has no node with an
+  edge. Neither group is ever a `runner_up`.
+- `bits` is what the package's formula gives for your network and the groups returned, once any nodes
+  that are set aside have been taken out of both, and the rest renumbered in order.
+- `tried` has each number of groups once, in rising order. The answer is its shortest, and a tie goes to
+  fewer groups. If any smaller or larger number was tried, so was the next one on that side.
 - No grouping that the search built, with a number of groups that it allows, is shorter than what
-  `tried` gives for that number. It builds one at the end of each step, such as a round of merges. The
-  states partway through a step don't count.
-- `bits` is what the package's formula gives for your network and the groups returned. With
-  `set_idle_aside`, every idle node, pinned or not, is first taken out of both, and the rest are
-  renumbered in order.
-- `least_certain` has just the nodes that aren't pinned or set aside, once each. It's empty if all
-  the nodes that aren't set aside are in one group. It's in order of `certainty`, and equal certainties
-  are in order of `extra_bits`. A `runner_up` is never the node's own group.
-- No `extra_bits` is below -0.000001, unless its node is alone and there are just `min_groups` groups.
-  This rule is checked on every call: `find` moves nodes until it holds, and panics if that doesn't help.
+  `tried` gives for that number. The states partway through a round of merges or moves don't count.
+- `least_certain` has just the nodes that aren't pinned or set aside, once each, or nobody if all that
+  aren't set aside are in one group. It's in order of `certainty`, and then of `extra_bits`. A
+  `runner_up` is never the node's own group.
 
-It's only tested that the formula, a `certainty`, a `runner_up` or an `extra_bits` is right, and so that
-no move would really shorten your answer. It's also only tested that the search finds good groups, and
-that it allows every number of groups that your limits do. The proofs assume the claims of the graph,
-random and standard libraries.
-
-## What's checked as it runs
-
-`find` panics rather than go on with an index that's out of range, a sum that overflows, a length or
-`extra_bits` that isn't finite, a certainty that isn't from 0 to 1, or last moves that were priced as
-a saving but don't shorten the description.
+Some rules are checked on every call. `find` moves nodes until no `extra_bits` is below -0.000001, except
+where `min_groups` keeps a node alone, and panics if those moves don't shorten the description. It also
+panics on an index that's out of range, a sum that overflows, a length or `extra_bits` that isn't finite,
+or a certainty that isn't from 0 to 1.
 
 ## What's only tested
 
-- That `find` does return for valid input, and repeats for the same seed.
-- That the unit, the rows' order and direction, and how they're split don't change an answer.
-- That setting idle nodes aside gives the answer, or the range in a refusal, that taking them and their
-  pins out by hand would, and so that listing or pinning more of them changes nothing for the others.
-  That five tiers are found among 99,500 idle firms ([test/idle_firms.stet](test/idle_firms.stet)).
-- That it allows every number of groups that your limits, nodes and pins do.
-- That both limits are tried, which is what makes sure of the numbers next to the answer, and that
-  `patience` ends the retries.
-- The formula. The lengths of all tiny networks add up to a complete code, and those of networks of 7
-  and 1,324 nodes match a plain version. Both use one count of histograms, which is compared with
-  exact counts. Groupings of tiny networks that tie get the very same length.
-- The bands' part of the formula, in the same ways. The next three checks are made with amounts too,
-  the second of them on 7 nodes.
-- That each move's price and the running tables match a count from scratch, on 7 nodes and in the
-  sparse table that's used for over 1,024 groups.
-- Each `certainty`, `runner_up` and `extra_bits` that `find` returns, with and without pins, by moving
-  the node and measuring afresh, on up to 60 nodes.
-- That no allowed move shortens an answer, by making each one and measuring afresh, on up to 48 nodes.
-- That a name goes to the role that its pinned nodes play, on noisy networks of up to 20 roles.
-- That planted tiers, cores and communities are found, and that a random network gets one group.
-- That roles which differ only in their amounts are found, and tiers whose relations have many rows
-  ([test/ledgers.stet](test/ledgers.stet)).
-- That at most one undirected chain of five tiers in 100 is missed, equal or unequal, and that retries
-  unfold one.
-- That small cores and closed circles are found, pinned or not, and clubs with large amounts.
+- `find` does return for valid input, and gives the same answer for the same seed.
+- It finds planted tiers, cores, communities, circles and clubs, and roles that differ only in their
+  amounts. A random network gets one group, and a name goes to the role that its pinned nodes play.
+- It allows every number of groups that your limits, nodes and pins do. It tries both limits, and so the
+  numbers next to the answer. `patience` ends the retries.
+- The formula is right, with and without bands. The lengths of all tiny networks make up a complete code,
+  and ties among them are exact. Networks of 7 and 1,324 nodes match a plain version, which shares only a
+  count of histograms. That's compared with exact counts.
+- Each move's price matches a count from scratch, on 7 nodes and with over 1,024 groups. So does each
+  `certainty`, `runner_up` and `extra_bits`, on up to 60 nodes.
+- At any `patience`, you can't shorten an answer by more than a millionth of a bit by moving one node to
+  another of its groups, where your pins and limits allow that, and neither group has only nodes that
+  are set aside. Every such move is tried on up to 48 nodes.
+- The groups, lengths and ranking don't depend on your unit, on the order of your rows, on which way
+  around an undirected one is, or on how a relation is split into rows.
+- Setting idle nodes aside gives the others the answer, or the range in a refusal, that they'd get if you
+  took out those nodes and their pins by hand, and renumbered the rest in order. Only the numbers of
+  nodes and groups differ, and the answer uses your own numbers for nodes.
