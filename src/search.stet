@@ -94,7 +94,6 @@ fn Search.seek_small_roles(self, edit trials: Trials, edit rng: Rng) {
 
   before = trials.best().bits
   @sift(edit trials, edit rng)
-  prove @loses_nothing(old trials, trials)
   if trials.best().grouping.group_count <= max_folded_groups { @unfold(edit trials, edit rng) }
   prove @loses_nothing(old trials, trials)
   if trials.best().bits < before { @fill_gaps_and_cool(edit trials, edit rng) }

@@ -125,10 +125,6 @@ pub proof fn Layout.carries_claims_over(
     spec kept = grouping.group_of[@roster.index_of[node] else 0]
     prove kept < @name_numbers.size and group == @name_numbers[kept]
     prove @kept_pins.group_of.has(some(kept))
-    spec pinned = @roster.kept_nodes[@kept_pins.group_of.find(some(kept)) else 0]
-    prove @pins.group_of[pinned] == some(group)
-    prove is_kept(network, set_idle_aside, pinned) and whole.group_of[pinned] == group
-    prove requested.any(pin => pin.node == pinned)
   }
 
   // Each runner-up has a node that's kept.
@@ -150,11 +146,8 @@ pub proof fn Layout.carries_claims_over(
     )
   } by {
     @counts_kept_groups(network, requested, set_idle_aside, grouping, whole)
-    prove @pins.is_free(node) == requested.all(pin => pin.node != node)
     if @roster.index_of[node] is some(index) {
       prove @kept_pins.is_free(index) == @pins.is_free(node)
-      prove ranked.count(membership => membership.node == index)
-        == Int(@kept_pins.is_free(index) and grouping.group_count > 1)
     }
   }
 
